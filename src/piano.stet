@@ -1,0 +1,201 @@
+// The shape of a piano, and the squares that it and its carriers cross as it moves.
+//
+// A piano is a true rectangle, which rests with its center where four squares meet. It takes up
+// every square that it touches.
+import math { pi }
+import ./grid { Cell, Direction, Turn }
+
+// A move is looked at in this many frames, with the piano grown by `margin` on every side. No point
+// travels twice the margin from one frame to the next, so nothing slips between two frames.
+const frame_count = 96
+const margin = 0.05
+
+// Lengths are in squares. `reach` is how far from the center the carriers at the ends stand.
+pub table Shape | half_length: F64 | half_width: F64 | reach: F64 {
+  short         | 1.7              | 0.65            | 2.6
+  long          | 2.85             | 0.65            | 3.9
+}
+
+// `center` is the square to the southeast of the piano's center. Its front faces `heading`.
+pub data Pose { center: Cell, heading: Direction }
+
+pub table Corner | title: Str {
+  front_left     | "front-left"
+  front_right    | "front-right"
+  back_left      | "back-left"
+  back_right     | "back-right"
+}
+
+// Where a carrier can take hold. The side grips are just off the middle, one in each half.
+// `inward` is the way that the carrier faces, in eighths of a turn from the piano's heading.
+pub table Grip | title: Str    | is_in_front: Bool | inward: Int {
+  front_left   | "front-left"  | true              | 4
+  front_right  | "front-right" | true              | 4
+  back_left    | "back-left"   | false             | 0
+  back_right   | "back-right"  | false             | 0
+  left         | "left"        | true              | 2
+  right        | "right"       | false             | -2
+}
+
+// The number that players see on the map.
+pub fn Grip.number(self) -> Int { Int(self) + 1 }
+
+// A veer slides and turns at once. A swing turns around a carrier, who stays on their square.
+pub type Motion = slide(Direction) | spin(Turn) | veer(Direction, Turn) | swing(Grip, Turn)
+
+// A position on the piano: toward its front, and toward its right.
+pub data Spot { along: F64, across: F64 }
+
+pub fn Shape.spot(self, grip: Grip) -> Spot {
+  match grip {
+    :front_left => Spot { along: @reach, across: -0.7 }
+    :front_right => Spot { along: @reach, across: 0.7 }
+    :back_left => Spot { along: -@reach, across: -0.7 }
+    :back_right => Spot { along: -@reach, across: 0.7 }
+    :left => Spot { along: 0.5, across: -1.5 }
+    :right => Spot { along: -0.5, across: 1.5 }
+  }
+}
+
+// ## At rest
+
+pub fn footprint(shape: Shape, pose: Pose) -> List<Cell> {
+  resting(pose.heading).cells(shape).map(cell => cell.plus(pose.center))
+}
+
+// The square that the carrier at this grip stands on.
+pub fn stand(shape: Shape, pose: Pose, grip: Grip) -> Cell {
+  resting(pose.heading).cell_at(shape.spot(grip)).plus(pose.center)
+}
+
+// ## In motion
+
+pub fn moved(shape: Shape, pose: Pose, motion: Motion) -> Pose {
+  heading = pose.heading.rotated(motion.eighths())
+  center = match motion {
+    :slide(direction) | :veer(direction, _) => pose.center.toward(direction)
+    :spin(_) => pose.center
+    :swing(grip, _) => stand(shape, pose, grip).minus(resting(heading).cell_at(shape.spot(grip)))
+  }
+
+  Pose { center, heading }
+}
+
+fn Motion.eighths(self) -> Int {
+  match self {
+    :slide(_) => 0
+    :spin(turn) | :veer(_, turn) | :swing(_, turn) => turn.eighths
+  }
+}
+
+// A square that the piano moves over, and the corner that's nearest when it first gets there.
+pub data Touch { cell: Cell, corner: Corner }
+
+// Every square that the piano touches during the move, in the order that it reaches them.
+pub fn sweep(shape: Shape, pose: Pose, motion: Motion) -> List<Touch> {
+  var touches = List<Touch>(), seen = Set<Cell>()
+  for frame in frames(shape, pose, motion) {
+    for cell in frame.cells(shape) {
+      if seen.add(cell) {
+        touches.push(Touch { cell: cell.plus(pose.center), corner: frame.corner_toward(cell) })
+      }
+    }
+  }
+
+  touches
+}
+
+// The squares that the carrier at this grip walks through, ending with the one that they stop on.
+pub fn walk(shape: Shape, pose: Pose, motion: Motion, grip: Grip) -> List<Cell> {
+  spot = shape.spot(grip)
+  var cells = frames(shape, pose, motion).map(frame => frame.cell_at(spot).plus(pose.center))
+  cells.dedup()
+  cells
+}
+
+// ## Frames
+
+// Where the piano's center is at one instant, measured from where it began, and how it's turned.
+data Frame { x: F64, y: F64, cos: F64, sin: F64 }
+
+fn turned_by(eighths: F64) -> Frame {
+  angle = eighths * pi / 4.0
+  Frame { x: 0.0, y: 0.0, cos: angle.cos(), sin: angle.sin() }
+}
+
+fn resting(heading: Direction) -> Frame { turned_by(F64(Int(heading))) }
+
+// One spot, the pivot, travels in a straight line while the piano turns evenly around it.
+fn frames(shape: Shape, pose: Pose, motion: Motion) -> List<Frame> {
+  end = moved(shape, pose, motion)
+  shift = end.center.minus(pose.center)
+  pivot = if motion is :swing(grip, _) {
+    shape.spot(grip)
+  } else {
+    Spot { along: 0.0, across: 0.0 }
+  }
+
+  (from_x, from_y) = resting(pose.heading).point_at(pivot)
+  (to_x, to_y) = Frame { ..resting(end.heading), x: F64(shift.x), y: F64(shift.y) }.point_at(pivot)
+  List.filled_by(frame_count + 1, index => {
+    done = F64(index) / F64(frame_count)
+    turned = turned_by(F64(Int(pose.heading)) + F64(motion.eighths()) * done)
+    (pivot_x, pivot_y) = turned.point_at(pivot)
+    x = from_x + (to_x - from_x) * done - pivot_x
+    y = from_y + (to_y - from_y) * done - pivot_y
+    Frame { ..turned, x, y }
+  })
+}
+
+fn Frame.point_at(self, spot: Spot) -> (F64, F64) {
+  (@x + spot.along * @cos - spot.across * @sin, @y + spot.along * @sin + spot.across * @cos)
+}
+
+fn Frame.cell_at(self, spot: Spot) -> Cell {
+  (x, y) = @point_at(spot)
+  Cell { x: whole(x), y: whole(y) }
+}
+
+// Where the middle of a square is, as seen from the piano.
+fn Frame.spot_of(self, cell: Cell) -> Spot {
+  x = F64(cell.x) + 0.5 - @x
+  y = F64(cell.y) + 0.5 - @y
+  Spot { along: x * @cos + y * @sin, across: y * @cos - x * @sin }
+}
+
+// Two rectangles overlap unless there's a gap along one of their four axes. The loops' bounds cover
+// the squares' axes, and the test covers the piano's.
+fn Frame.cells(self, shape: Shape) -> List<Cell> {
+  length = shape.half_length + margin
+  width = shape.half_width + margin
+  extent_x = length * @cos.abs() + width * @sin.abs()
+  extent_y = length * @sin.abs() + width * @cos.abs()
+  half_square = (@cos.abs() + @sin.abs()) / 2.0
+  var cells = List<Cell>()
+  for y in whole(@y - extent_y)..=whole(@y + extent_y) {
+    for x in whole(@x - extent_x)..=whole(@x + extent_x) {
+      spot = @spot_of(Cell { x, y })
+      if spot.along.abs() < length + half_square and spot.across.abs() < width + half_square {
+        cells.push(Cell { x, y })
+      }
+    }
+  }
+
+  cells
+}
+
+fn Frame.corner_toward(self, cell: Cell) -> Corner {
+  spot = @spot_of(cell)
+  corner_of(spot.along >= 0.0, spot.across < 0.0)
+}
+
+table corner_of(is_in_front: Bool, is_on_left: Bool) -> Corner {
+  true  | true  => :front_left
+  true  | false => :front_right
+  false | true  => :back_left
+  false | false => :back_right
+}
+
+fn whole(length: F64) -> Int {
+  length.floor().to_int() else panic("a piano's size is finite")
+}

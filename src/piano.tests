@@ -1,0 +1,138 @@
+// The shapes don't depend on where the piano is, so one center with each shape, heading and motion
+// covers every move in the game.
+const origin = Cell { x: 0, y: 0 }
+
+fn all_motions() -> List<Motion> {
+  var motions = Direction.all.map(direction => Motion.slide(direction))
+  for turn in Turn.all {
+    motions.push(:spin(turn))
+    for direction in Direction.all { motions.push(:veer(direction, turn)) }
+    for grip in Grip.all { motions.push(:swing(grip, turn)) }
+  }
+
+  motions
+}
+
+// Points all over the true piano, closest together around its edge.
+fn sample_spots(shape: Shape) -> List<Spot> {
+  var spots = List<Spot>()
+  for i in -12..=12 {
+    for j in -3..=3 {
+      if i.abs() == 12 or j.abs() == 3 or j == 0 {
+        along = shape.half_length * F64(i) / 12.0
+        spots.push(Spot { along, across: shape.half_width * F64(j) / 3.0 })
+      }
+    }
+  }
+
+  spots
+}
+
+// A plain model of a move, which says where a spot is when the fraction `done` of it is over.
+data Model { pivot: Spot, from: (F64, F64), to: (F64, F64), angle: F64, turn: F64 }
+
+fn offset(along: F64, across: F64, angle: F64) -> (F64, F64) {
+  (along * angle.cos() - across * angle.sin(), along * angle.sin() + across * angle.cos())
+}
+
+fn Model.new(shape: Shape, start: Pose, motion: Motion) -> Model {
+  end = moved(shape, start, motion)
+  pivot = if motion is :swing(grip, _) {
+    shape.spot(grip)
+  } else {
+    Spot { along: 0.0, across: 0.0 }
+  }
+
+  angle = F64(45 * Int(start.heading)).to_radians()
+  turn = F64(45 * ((Int(end.heading) - Int(start.heading) + 4).floor_mod(8) - 4)).to_radians()
+  (x, y) = offset(pivot.along, pivot.across, angle + turn)
+  to = (F64(end.center.x) + x, F64(end.center.y) + y)
+  Model { pivot, from: offset(pivot.along, pivot.across, angle), to, angle, turn }
+}
+
+fn Model.cell(self, spot: Spot, done: F64) -> Cell {
+  (x, y) = offset(spot.along - @pivot.along, spot.across - @pivot.across, @angle + @turn * done)
+  Cell {
+    x: (@from.0 * (1.0 - done) + @to.0 * done + x).floor().to_int_clamped(-99, 99),
+    y: (@from.1 * (1.0 - done) + @to.1 * done + y).floor().to_int_clamped(-99, 99),
+  }
+}
+
+test "a sweep has every square that the true piano crosses, even between frames" {
+  set_time_limit(120s)
+  shape = each(Shape.all)
+  pose = Pose { center: origin, heading: each(Direction.all) }
+  spots = sample_spots(shape)
+  for motion in all_motions() {
+    swept = Set.of(sweep(shape, pose, motion).map(touch => touch.cell))
+    model = Model(shape, pose, motion)
+    for instant in 0..=251 {
+      expect spots.all(spot => swept.has(model.cell(spot, F64(instant) / 251.0)))
+    }
+  }
+}
+
+test "no corner travels twice the margin between frames, so the grown frames leave no gap" {
+  shape = each(Shape.all)
+  pose = Pose { center: origin, heading: each(Direction.all) }
+  for motion in all_motions() {
+    steps = frames(shape, pose, motion)
+    for (along, across) in [(1.0, 1.0), (1.0, -1.0), (-1.0, 1.0), (-1.0, -1.0)] {
+      corner = Spot { along: along * shape.half_length, across: across * shape.half_width }
+      for index in 1..steps.size {
+        (x0, y0) = steps[index - 1].point_at(corner)
+        (x1, y1) = steps[index].point_at(corner)
+        expect ((x1 - x0).powi(2) + (y1 - y0).powi(2)).sqrt() < 1.5 * margin
+      }
+    }
+  }
+}
+
+test "a move's sweep and walks end where the piano and its carriers come to rest" {
+  shape = each(Shape.all)
+  pose = Pose { center: Cell { x: 7, y: -3 }, heading: each(Direction.all) }
+  for motion in all_motions() {
+    end = moved(shape, pose, motion)
+    swept = sweep(shape, pose, motion).map(touch => touch.cell)
+    expect footprint(shape, end).all(cell => swept.has(cell))
+    for grip in Grip.all {
+      expect walk(shape, pose, motion, grip).last() == stand(shape, end, grip)
+    }
+  }
+}
+
+test "carriers stand apart from each other and from the piano" {
+  shape = each(Shape.all)
+  pose = Pose { center: origin, heading: each(Direction.all) }
+  stands = Grip.all.map(grip => stand(shape, pose, grip))
+  expect Set.of(stands).size == 6
+  expect not footprint(shape, pose).any(cell => stands.has(cell))
+
+  // A carrier keeps their spot all through a move, and it's more than half a square from the case.
+  spot = shape.spot(each(Grip.all))
+  expect spot.along.abs() > shape.half_length + 0.5 or spot.across.abs() > shape.half_width + 0.5
+}
+
+test "the carrier that a piano swings around stays on their square" {
+  shape = each(Shape.all)
+  pose = Pose { center: origin, heading: each(Direction.all) }
+  grip = each(Grip.all)
+  expect walk(shape, pose, :swing(grip, each(Turn.all)), grip) == [stand(shape, pose, grip)]
+}
+
+test "a piano that's square to the street takes up two rows, and slides along them" {
+  pose = Pose { center: origin, heading: :e }
+  expect footprint(:short, pose).size == 8
+  expect footprint(:long, pose).size == 12
+  expect sweep(:short, pose, :slide(:e))[8..] == [
+    Touch { cell: Cell { x: 2, y: -1 }, corner: :front_left },
+    Touch { cell: Cell { x: 2, y: 0 }, corner: :front_right },
+  ]
+}
+
+test "a swing crosses squares that are clear both before and after it" {
+  pose = Pose { center: origin, heading: :e }
+  motion: Motion = :swing(:back_left, :clockwise)
+  at_rest = footprint(:long, pose) + footprint(:long, moved(:long, pose, motion))
+  expect sweep(:long, pose, motion).any(touch => not at_rest.has(touch.cell))
+}
