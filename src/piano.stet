@@ -91,8 +91,23 @@ fn Motion.eighths(self) -> Int {
 // A square that the piano moves over, and the corner that's nearest when it first gets there.
 pub data Touch { cell: Cell, corner: Corner }
 
-// Every square that the piano touches during the move, in the order that it reaches them.
+// Every square that the piano touches during the move, in the order that it reaches them. Those
+// that it comes to rest on are listed again at the end.
 pub fn sweep(shape: Shape, pose: Pose, motion: Motion) -> List<Touch> {
+  claim every cell in footprint(shape, moved(shape, pose, motion)) {
+    any touch in result { touch.cell == cell }
+  }
+
+  end = moved(shape, pose, motion)
+  at_rest = footprint(shape, end).map(cell => Touch { cell, corner: nearest_corner(end, cell) })
+  first_touches(shape, pose, motion) + at_rest
+}
+
+fn nearest_corner(pose: Pose, cell: Cell) -> Corner {
+  resting(pose.heading).corner_toward(cell.minus(pose.center))
+}
+
+fn first_touches(shape: Shape, pose: Pose, motion: Motion) -> List<Touch> {
   var touches = List<Touch>(), seen = Set<Cell>()
   for frame in frames(shape, pose, motion) {
     for cell in frame.cells(shape) {

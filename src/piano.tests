@@ -124,7 +124,7 @@ test "a piano that's square to the street takes up two rows, and slides along th
   pose = Pose { center: origin, heading: :e }
   expect footprint(:short, pose).size == 8
   expect footprint(:long, pose).size == 12
-  expect sweep(:short, pose, :slide(:e))[8..] == [
+  expect first_touches(:short, pose, :slide(:e))[8..] == [
     Touch { cell: Cell { x: 2, y: -1 }, corner: :front_left },
     Touch { cell: Cell { x: 2, y: 0 }, corner: :front_right },
   ]

@@ -1,0 +1,80 @@
+// A piano in its street. Only this module can move the piano, and it refuses any move that snags.
+import ./grid { Cell }
+import ./orders { Order }
+import ./piano { Corner, Grip, Motion, Pose }
+import ./streets { Tile }
+
+// What would be hit: a corner of the piano, or the carrier at a grip.
+pub type Part = corner(Corner) | carrier(Grip)
+
+pub type Obstacle = fixture(Tile) | empty_berth
+
+pub data Snag { part: Part, obstacle: Obstacle, cell: Cell }
+
+pub type Scene { pub readonly order: Order, pub readonly pose: Pose }
+  // **At rest,** the piano is on no wall.
+  claim every cell in piano.footprint(@order.shape, @pose) { is_vacant(@order, cell) }
+
+spec fn is_vacant(order: Order, cell: Cell) -> Bool { not order.street().tile(cell).is_solid }
+
+pub fn Scene.new(order: Order) -> Scene {
+  pose = order.start()
+  if piano.footprint(order.shape, pose).any(cell => order.street().tile(cell).is_solid) {
+    panic("a piano starts in a wall")
+  }
+
+  Scene { order, pose }
+}
+
+pub fn Scene.tile(self, cell: Cell) -> Tile { @order.street().tile(cell) }
+
+pub fn Scene.piano_cells(self) -> List<Cell> { piano.footprint(@order.shape, @pose) }
+
+pub fn Scene.stand(self, grip: Grip) -> Cell { piano.stand(@order.shape, @pose, grip) }
+
+pub fn Scene.is_aboard(self) -> Bool { @piano_cells().all(cell => @tile(cell) is :berth) }
+
+// The berth can only be stepped on by a crew that's boarding the tram.
+pub fn Scene.obstacle_at(self, cell: Cell, is_boarding: Bool = false) -> Obstacle? {
+  tile = @tile(cell)
+  if tile.is_solid { return :fixture(tile) }
+  if tile is :berth and not is_boarding { return :empty_berth }
+  none
+}
+
+// What would stop this move, with carriers at these grips.
+pub fn Scene.snag(self, motion: Motion, grips: [Grip], is_boarding: Bool = false) -> Snag? {
+  for touch in piano.sweep(@order.shape, @pose, motion) {
+    if @obstacle_at(touch.cell, is_boarding) is some(obstacle) {
+      return Snag { part: :corner(touch.corner), obstacle, cell: touch.cell }
+    }
+  }
+
+  for grip in grips {
+    for cell in piano.walk(@order.shape, @pose, motion, grip) {
+      if @obstacle_at(cell, is_boarding) is some(obstacle) {
+        return Snag { part: :carrier(grip), obstacle, cell }
+      }
+    }
+  }
+
+  none
+}
+
+// Makes the whole move, or returns what stops it.
+pub fn Scene.shift(edit self, motion: Motion, grips: [Grip], is_boarding: Bool = false) -> Snag? {
+  claim if result is none {
+    @pose == piano.moved(@order.shape, old @pose, motion)
+  } else {
+    @pose == old @pose
+  }
+
+  // **Partway.** The piano crosses no wall on the way either.
+  claim if result is none {
+    every touch in piano.sweep(@order.shape, old @pose, motion) { is_vacant(@order, touch.cell) }
+  }
+
+  if @snag(motion, grips, is_boarding) is some(snag) { return snag }
+  @pose = piano.moved(@order.shape, @pose, motion)
+  none
+}

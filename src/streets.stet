@@ -1,0 +1,160 @@
+// The streets that lead to the summit. North is uphill, and each row of stairs is one step.
+import ./grid { Cell }
+
+// The berth is where the tram's flatbed stands when it's in.
+pub table Tile | symbol: u8 | title: Str          | is_solid: Bool {
+  paving       | '.'        | "the paving"        | false
+  stairs       | '^'        | "the stairs"        | false
+  berth        | 'T'        | "the tram's berth"  | false
+  wall         | '#'        | "the wall"          | true
+  gatepost     | 'G'        | "a gatepost"        | true
+  fountain     | 'O'        | "the fountain"      | true
+  fence        | '-'        | "the tramway fence" | true
+}
+
+pub type Street { rows: List<List<Tile>> }
+
+pub fn Street.new(plan: Str) -> Street {
+  Street { rows: plan.lines().map(line => line.bytes.map(symbol => tile_for(symbol))) }
+}
+
+fn tile_for(symbol: u8) -> Tile {
+  Tile.all.first_where(tile => tile.symbol == symbol) else panic("a plan has an unknown symbol")
+}
+
+pub fn Street.width(self) -> Size { @rows[0].size }
+
+pub fn Street.depth(self) -> Size { @rows.size }
+
+// Everything off the plan is wall.
+pub fn Street.tile(self, cell: Cell) -> Tile {
+  row = @rows.get(cell.y) else return :wall
+  row.get(cell.x) else :wall
+}
+
+// How many steps up from the bottom of the street a square is.
+pub fn Street.height(self, cell: Cell) -> Size { @rows[cell.y..].count(row => row.has(:stairs)) }
+
+pub const cobblers_lane = Street("""
+  ------------------------
+  ----------TTTTTTTT------
+  ----------TTTTTTTT------
+  ----------TTTTTTTT------
+  #########..........#####
+  ########.............###
+  ########.............###
+  ########.............###
+  ########.............###
+  ########.............###
+  #################^^^^###
+  #################^^^^###
+  #################^^^^###
+  #################^^^^###
+  #################^^^^###
+  ###############......###
+  #........G...........###
+  #....................###
+  #....................###
+  #........G...........###
+  ########################
+  """)
+
+pub const laundry_steps = Street("""
+  --------------------------
+  ---TTTTTTTT---------------
+  ---TTTTTTTT---------------
+  ---TTTTTTTT---------------
+  ##..........##############
+  ##..........G.........####
+  ##....................####
+  ##....................####
+  ##..........G.........####
+  #################.....####
+  ###################^^^####
+  ###################^^^####
+  ###################^^^####
+  ###################^^^####
+  #################.....####
+  ####..................####
+  ####..................####
+  ####..................####
+  ####.....#################
+  ####.....#################
+  ####^^^###################
+  ####^^^###################
+  ####^^^###################
+  ####^^^###################
+  ####^^^###################
+  ###.....##################
+  ###.....##################
+  ###.....##################
+  ###.....##################
+  ###.....##################
+  ###.....##################
+  ###.....##################
+  ##########################
+  """)
+
+pub const crooked_alley = Street("""
+  ------------------------------
+  ------------------TTTTTTTT----
+  ------------------TTTTTTTT----
+  ------------------TTTTTTTT----
+  #################..........###
+  ################...........###
+  ################...........###
+  ###############............###
+  ##############......##########
+  #############......###########
+  ############......############
+  ###########......#############
+  #######.........##############
+  #######........###############
+  #######.......################
+  #######......#################
+  #######.....##################
+  #######.....##################
+  ########^^####################
+  ########^^####################
+  ########^^####################
+  ########^^####################
+  #######.....##################
+  #######......#################
+  #######.......G###############
+  #######..............G.......#
+  #######......................#
+  ########......G..............#
+  #####################G.......#
+  ##############################
+  """)
+
+pub const fountain_square = Street("""
+  --------------------------------
+  ----TTTTTTTTTT------------------
+  ----TTTTTTTTTT------------------
+  ----TTTTTTTTTT------------------
+  ###............#################
+  ###............G...............#
+  ###............................#
+  ###............................#
+  ###............G...............#
+  #######################........#
+  ########################.......#
+  ##########################^^^^##
+  ##########################^^^^##
+  ##########################^^^^##
+  ##########################^^^^##
+  ##########################^^^^##
+  ##########################^^^^##
+  ##############.................#
+  #############..................#
+  #############..................#
+  #..........G...................#
+  #...................OO.........#
+  #...................OO.........#
+  #..........G...................#
+  #############..................#
+  #############..................#
+  ##############................##
+  ################################
+  """)
