@@ -1,0 +1,85 @@
+// How a piano's weight falls on its carriers, and how it tires them.
+import ./orders { Kilos }
+
+pub const max_share = 120  // The most that one carrier can bear, in kilos.
+
+// The top carrier takes this many parts of the weight, and the others one more for each step down.
+const top_parts = 8
+
+// Splits the weight among carriers who stand at these heights.
+pub fn shares(weight: Kilos, heights: [Size]) -> List<Int> {
+  require not heights.is_empty()
+  claim result.size == heights.size
+
+  // **Shares** add up to the weight, and nobody's is negative.
+  claim result.sum() == weight
+  claim every share in result { share >= 0 }
+
+  // **Stairs.** Nobody bears less than someone above them.
+  claim every i, upper in heights {
+    every j, lower in heights {
+      if lower < upper { result[j] >= result[i] }
+    }
+  }
+
+  top = heights.max() else panic("there's a carrier")
+  parts = heights.map(height => top_parts + top - height)
+  var kilos = rounded_down(weight, parts)
+
+  // The few kilos that rounding leaves over go to the lowest carrier.
+  lowest = heights.find_min_by(height => height) else panic("there's a carrier")
+  kilos[lowest] += weight - kilos.sum()
+  kilos
+}
+
+fn rounded_down(weight: Kilos, parts: [Int]) -> List<Int> {
+  proved require parts.size > 0 and every part in parts { part > 0 }
+  claim result.size == parts.size and result.sum() <= weight
+  claim every share in result { share >= 0 }
+  claim every i, small in parts {
+    every j, large in parts {
+      if small <= large { result[i] <= result[j] }
+    }
+  }
+
+  total = parts.sum()
+  var kilos = List<Int>()
+  for at, part in parts {
+    invariant kilos.size == at and kilos.sum() * total <= weight * parts[..at].sum()
+    invariant every i in 0..at { kilos[i] == weight * parts[i] / total }
+
+    kilos.push(weight * part / total)
+  }
+
+  kilos
+}
+
+// ## Breath
+
+// A beat of carrying costs one breath for each kilo that's borne.
+pub const full_breath = 2400
+pub type Breath = Int where 0 <= it <= full_breath
+
+pub table Work | extra_breath: Int | divisor: Int {
+  shoving      | 20                | 1
+  carrying     | 0                 | 1
+  bracing      | 0                 | 2
+}
+
+pub fn breath_after(breath: Breath, share: Size, work: Work) -> Breath {
+  max(breath - share / work.divisor - work.extra_breath, 0)
+}
+
+// **Tiring.** Of two carriers who do the same, the one who bears more never outlasts the other.
+pub proof fn heavier_tires_sooner(a: Breath, b: Breath, heavy: Size, light: Size, work: Work) {
+  require a <= b, heavy >= light
+  claim breath_after(a, heavy, work) <= breath_after(b, light, work)
+}
+
+// A piano has to be steadied on the stairs, so a rest there does less good.
+pub fn breath_after_rest(breath: Breath, is_on_stairs: Bool) -> Breath {
+  min(breath + if is_on_stairs { full_breath / 6 } else { full_breath / 2 }, full_breath)
+}
+
+// This rounds up, so that only someone with no breath at all is shown 0.
+pub fn percent(breath: Breath) -> Int { (breath * 100).ceil_div(full_breath) }

@@ -1,0 +1,31 @@
+import ./orders { Order }
+
+expect shares(180, [3, 3]) == [90, 90]
+expect shares(180, [5, 0]) == [68, 112]
+expect shares(240, [0, 5, 0]) == [93, 56, 91]
+expect shares(360, [7]) == [360]
+
+// No two carriers are ever more than eight rows apart.
+type Height = Int where 0 <= it <= 8
+
+test "a carrier on a lower step bears strictly more" (order: Order, a: Height, rest: [Height]) {
+  heights: List<Size> = ([a] + rest.first_items(5)).map(height => Size(height))
+  kilos = shares(order.weight, heights)
+  for i, upper in heights {
+    for j, lower in heights {
+      if lower < upper { expect kilos[j] > kilos[i] }
+    }
+  }
+}
+
+test "on the level, any crew shares the weight evenly" {
+  weight = each(Order.all).weight
+  count = each(1..=6)
+  expect shares(weight, List.filled(count, Size(2))) == List.filled(count, weight / count)
+}
+
+expect breath_after(1000, 90, :shoving) == 890
+expect breath_after(1000, 90, :bracing) == 955
+expect breath_after(50, 90, :carrying) == 0
+expect breath_after_rest(0, true) < breath_after_rest(0, false)
+expect percent(1) == 1
