@@ -1,0 +1,46 @@
+// The outcome for an upright that faces east, with one carrier at each end.
+fn outcome_of(front: Effort, back: Effort) -> Outcome {
+  attempts = [
+    Attempt { grip: :front_left, effort: front },
+    Attempt { grip: :back_right, effort: back },
+  ]
+  combine(:short, :e, attempts)
+}
+
+expect outcome_of(:pull(none), :push(none)) == :moves(:slide(:e))
+expect outcome_of(:follow, :pull(none)) == :moves(:slide(:w))
+expect outcome_of(:push(:n), :push(:s)) == :moves(:spin(:anticlockwise))
+expect outcome_of(:push(:s), :brace) == :moves(:swing(:back_right, :clockwise))
+expect outcome_of(:pull(:n), :push(:e)) == :moves(:veer(:ne, :anticlockwise))
+expect outcome_of(:push(none), :push(none)) == :stalls(:canceled_out)
+expect outcome_of(:pull(none), :brace) == :stalls(:held_fast)
+expect outcome_of(:brace, :follow) == :stalls(:no_effort)
+
+test "a crew that agrees slides the piano without turning it" (grips: [Grip], shape: Shape) {
+  heading = each(Direction.all)
+  direction = each(Direction.all)
+  attempts = ([Grip.left] + grips).map(grip => Attempt { grip, effort: :push(direction) })
+  expect combine(shape, heading, attempts) == :moves(:slide(direction))
+}
+
+test "any two carriers at opposite ends can spin it or swing it, either way" {
+  shape = each(Shape.all)
+  heading = each(Direction.all)
+  turn = each(Turn.all)
+  front = each(Grip.front_left, Grip.front_right)
+  back = each(Grip.back_left, Grip.back_right)
+  lead = Attempt { grip: front, effort: :push(heading.rotated(2 * turn.eighths)) }
+  against = Attempt { grip: back, effort: :push(heading.rotated(-2 * turn.eighths)) }
+  expect combine(shape, heading, [lead, against]) == :moves(:spin(turn))
+  expect combine(shape, heading, [lead, Attempt { grip: back, effort: :brace }])
+    == :moves(:swing(back, turn))
+}
+
+test "braces in both halves hold it against any effort" (effort: Effort, heading: Direction) {
+  attempts = [
+    Attempt { grip: :front_left, effort: :brace },
+    Attempt { grip: :right, effort: :brace },
+    Attempt { grip: :back_left, effort },
+  ]
+  expect combine(:long, heading, attempts) is :stalls(_)
+}
