@@ -1,0 +1,186 @@
+// One piano on its way up the hill: who has hold of it, how tired they are, and each beat of work.
+import ./efforts { Attempt, Stall }
+import ./load { Breath }
+import ./orders { Order }
+import ./piano { Grip, Motion }
+import ./scene { Scene, Snag }
+
+const breath_regained_per_beat = 200  // by someone who isn't carrying
+
+pub data Carrier { name: Text, grip: Grip }
+
+// This leaves out anyone who has all their breath. It outlasts a connection, so that coming back
+// isn't a way to rest.
+type Breaths = Map<Text, Breath>
+
+pub type Haul {
+  pub readonly scene: Scene,
+  pub readonly carriers: List<Carrier> = [],
+  pub readonly is_lifted: Bool = false,
+  pub readonly beats: Int = 0,
+  breaths: Breaths = Map(),
+}
+  // **Holding.** A piano is only ever off the ground in hands that can hold it.
+  claim if @is_lifted { can_hold(@scene, @carriers, @breaths) }
+
+pub fn Haul.new(order: Order) -> Haul { Haul { scene: Scene(order) } }
+
+pub fn Haul.grip_of(self, name: Str) -> Grip? {
+  @carriers.first_where(carrier => carrier.name == name)?.grip
+}
+
+pub fn Haul.grips(self) -> List<Grip> { @carriers.map(carrier => carrier.grip) }
+
+pub fn Haul.breath(self, name: Str) -> Breath { breath_of(@breaths, name) }
+
+fn breath_of(breaths: Breaths, name: Str) -> Breath { breaths.get(name) else load.full_breath }
+
+// ## The load
+
+// What each carrier bears, or would bear if they lifted it.
+pub fn shares(scene: Scene, carriers: [Carrier]) -> List<Int> {
+  claim result.size == carriers.size
+  claim if carriers.size > 0 { result.sum() == scene.order.weight }
+
+  if carriers.is_empty() { return [] }
+  heights = carriers.map(carrier => scene.order.street().height(scene.stand(carrier.grip)))
+  load.shares(scene.order.weight, heights)
+}
+
+spec fn can_hold(scene: Scene, carriers: [Carrier], breaths: Breaths) -> Bool {
+  (any carrier in carriers { carrier.grip.is_in_front })
+    and (any carrier in carriers { not carrier.grip.is_in_front })
+    and (every carrier in carriers { breath_of(breaths, carrier.name) > 0 })
+    and (every share in shares(scene, carriers) { share <= load.max_share })
+}
+
+// Why a crew can't hold the piano up.
+pub type Trouble = unbalanced | spent(name: Text) | overloaded(name: Text, kilos: Int)
+
+fn trouble(scene: Scene, carriers: [Carrier], breaths: Breaths) -> Trouble? {
+  claim (result is none) == can_hold(scene, carriers, breaths)
+
+  in_front = carriers.any(carrier => carrier.grip.is_in_front)
+  behind = carriers.any(carrier => not carrier.grip.is_in_front)
+  if not (in_front and behind) { return :unbalanced }
+  if carriers.first_where(carrier => breath_of(breaths, carrier.name) == 0) is some(carrier) {
+    return :spent(carrier.name)
+  }
+
+  kilos = shares(scene, carriers)
+  index = try kilos.find_where(share => share > load.max_share)
+  :overloaded(carriers[index].name, kilos[index])
+}
+
+// What keeps the present carriers from holding it, if anything does.
+pub fn Haul.trouble(self) -> Trouble? { trouble(@scene, @carriers, @breaths) }
+
+// ## Taking hold and letting go
+
+pub type GripRefusal = taken(by: Text) | no_room | out_of_breath
+
+// Someone who already has hold moves to the new grip.
+pub fn Haul.take_hold(edit self, name: Str, grip: Grip) -> GripRefusal? {
+  claim identical(@scene, old @scene)
+
+  if @carriers.first_where(carrier => carrier.grip == grip) is some(holder) {
+    return :taken(holder.name)
+  }
+
+  if @scene.obstacle_at(@scene.stand(grip)) is not none { return :no_room }
+  if @breath(name) == 0 { return :out_of_breath }
+  @carriers.retain(carrier => carrier.name != name)
+  @carriers.push(Carrier { name, grip })
+  @is_lifted = @is_lifted and trouble(@scene, @carriers, @breaths) is none
+  none
+}
+
+pub fn Haul.let_go(edit self, name: Str) {
+  // **Leaving.** The piano doesn't move, and stays up exactly when the others can hold it.
+  claim identical(@scene, old @scene)
+  claim @carriers == (old @carriers).filter(carrier => carrier.name != name)
+  claim @is_lifted == (old @is_lifted and can_hold(@scene, @carriers, old @breaths))
+
+  @carriers = @carriers.filter(carrier => carrier.name != name)
+  @is_lifted = @is_lifted and trouble(@scene, @carriers, @breaths) is none
+}
+
+// ## Beats
+
+pub type Beat =
+  | moved(Motion)
+  | stalled(Stall)
+  | stuck(Snag)
+  | cannot_lift(Trouble)  // This takes no time.
+  | too_steep(Trouble)    // They couldn't have held it after the move, so they didn't make it.
+
+// Plays one beat, in which the crew first lifts the piano if it has to. A carrier who has no
+// attempt follows the others.
+pub fn Haul.beat(edit self, attempts: [Attempt]) -> Beat {
+  claim if result is not :moved(_) { @scene.pose == old @scene.pose }
+
+  grips = @grips()
+  own_attempts = attempts.filter(attempt => grips.has(attempt.grip))
+  outcome = efforts.combine(@scene.order.shape, @scene.pose.heading, own_attempts)
+  if outcome is not :stalls(:no_effort) {
+    if @trouble() is some(why) { return :cannot_lift(why) }
+    @is_lifted = true
+  }
+
+  beat: Beat = match outcome {
+    :moves(motion) => @carry(motion)
+    :stalls(stall) => :stalled(stall)
+  }
+
+  @tire(own_attempts)
+  beat
+}
+
+fn Haul.carry(edit self, motion: Motion) -> Beat {
+  var next = copy @scene
+  if next.shift(motion, @grips()) is some(snag) { return :stuck(snag) }
+  if trouble(next, @carriers, @breaths) is some(why) { return :too_steep(why) }
+  @scene = next
+  :moved(motion)
+}
+
+// Ends a beat. If it leaves a carrier with no breath, the piano is set down.
+fn Haul.tire(edit self, attempts: [Attempt]) {
+  var breaths =
+    recovered(@breaths, breath => min(breath + breath_regained_per_beat, load.full_breath))
+  if @is_lifted {
+    for index, share in shares(@scene, @carriers) {
+      Carrier { name, grip } = @carriers[index]
+      effort = attempts.first_where(attempt => attempt.grip == grip)?.effort else :follow
+      breaths[name] = load.breath_after(@breath(name), share, effort.work())
+    }
+  }
+
+  @breaths = breaths
+  @beats += 1
+  @is_lifted = @is_lifted and trouble(@scene, @carriers, @breaths) is none
+}
+
+// Sets the piano down for a beat, while everyone gets some breath back.
+pub fn Haul.rest(edit self) {
+  claim @scene.pose == old @scene.pose and not @is_lifted
+
+  @is_lifted = false
+  is_on_stairs = @is_on_stairs()
+  @breaths = recovered(@breaths, breath => load.breath_after_rest(breath, is_on_stairs))
+  @beats += 1
+}
+
+pub fn Haul.is_on_stairs(self) -> Bool {
+  @scene.piano_cells().any(cell => @scene.tile(cell) is :stairs)
+}
+
+fn recovered(breaths: Breaths, recover: fn(Breath) -> Breath) -> Breaths {
+  var after = Map<Text, Breath>()
+  for name, breath in breaths {
+    regained = recover(breath)
+    if regained < load.full_breath { after[name] = regained }
+  }
+
+  after
+}

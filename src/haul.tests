@@ -1,0 +1,101 @@
+import ./efforts { Effort }
+import ./grid { Direction }
+
+fn manned(order: Order, grips: [Grip]) -> Haul {
+  var haul = Haul(order)
+  for index, grip in grips {
+    expect haul.take_hold(["ann", "bo", "cy", "di"][index], grip) is none
+  }
+
+  haul
+}
+
+fn Haul.push(edit self, direction: Direction) -> Beat {
+  @beat(@grips().map(grip => Attempt { grip, effort: :push(direction) }))
+}
+
+test "it takes someone in each half to lift it, and enough of them for its weight" {
+  var haul = manned(:baker, [:front_left, :front_right])
+  expect haul.push(:e) == :cannot_lift(:unbalanced)
+
+  haul = manned(:mayor, [:front_left, :back_right])
+  expect haul.push(:e) == :cannot_lift(:overloaded("ann", 180))
+  expect haul.beats == 0 and not haul.is_lifted
+
+  expect haul.take_hold("cy", :left) is none
+  expect haul.push(:e) == :moved(:slide(:e))
+  expect haul.beats == 1 and haul.is_lifted
+}
+
+test "a grip has to be free, and have standing room" {
+  var haul = manned(:baker, [:front_left, :back_right])
+  expect haul.take_hold("cy", :front_left) == :taken("ann")
+  for _ in 0..4 { _ = haul.push(:e) }
+  expect haul.take_hold("cy", :left) == :no_room
+}
+
+test "when someone lets go, the others carry on if they can, or else set it down where it is" {
+  var haul = manned(:baker, [:front_left, :back_right, :back_left])
+  _ = haul.push(:e)
+  pose = haul.scene.pose
+  haul.let_go("cy")
+  expect haul.is_lifted and shares(haul.scene, haul.carriers) == [90, 90]
+  haul.let_go("bo")
+  expect not haul.is_lifted and haul.scene.pose == pose
+}
+
+test "two can carry the pianola on the level, but not up the stairs" {
+  var haul = manned(:doctor, [:front_left, :back_right])
+  expect haul.push(:nw) is :moved(_)
+  expect haul.push(:n) == :too_steep(:overloaded("bo", 128))
+  expect haul.is_lifted
+}
+
+test "on the stairs, the lower carrier bears more and tires sooner" {
+  var haul = manned(:doctor, [:front_left, :back_right, :back_left])
+  _ = haul.push(:nw)
+  for _ in 0..5 { expect haul.push(:n) is :moved(_) }
+  expect shares(haul.scene, haul.carriers) == [56, 93, 91]
+  expect haul.breath("bo") < haul.breath("ann") and haul.breath("cy") < haul.breath("ann")
+}
+
+test "a carrier with no breath left sets it down, until they've rested" {
+  var haul = manned(:baker, [:front_left, :back_right])
+  for beat in 0..22 {
+    expect haul.push(if beat % 2 == 0 { :e } else { :w }) is :moved(_)
+  }
+
+  expect not haul.is_lifted
+  expect haul.push(:e) == :cannot_lift(:spent("ann"))
+
+  haul.let_go("ann")
+  expect haul.take_hold("ann", :front_left) == :out_of_breath
+  haul.rest()
+  expect haul.take_hold("ann", :front_left) is none
+  expect haul.push(:e) is :moved(_)
+}
+
+type Hand = ann | bo | cy | di
+type Step = hold(Hand, Grip) | let_go(Hand) | rest | march(Direction) | strive([Effort; 6])
+
+fn Haul.expect_nobody_overlaps(self) {
+  people = @grips().map(grip => @scene.stand(grip))
+  expect Set.of(people).size == people.size
+  expect not people.any(cell => @scene.tile(cell).is_solid)
+  expect not @scene.piano_cells().any(cell => @scene.tile(cell).is_solid or people.has(cell))
+}
+
+test "whatever a crew does, nobody ends up in a wall or the piano" (order: Order, steps: [Step]) {
+  var haul = manned(order, [:front_left, :back_right, :back_left, :front_right])
+  for step in steps {
+    match step {
+      :hold(hand, grip) => _ = haul.take_hold(hand.name, grip)
+      :let_go(hand) => haul.let_go(hand.name)
+      :rest => haul.rest()
+      :march(direction) => for _ in 0..5 { _ = haul.push(direction) }
+      :strive(all) => _ = haul.beat(Grip.all.map(grip => Attempt { grip, effort: all[Int(grip)] }))
+    }
+
+    haul.expect_nobody_overlaps()
+  }
+}
