@@ -109,15 +109,22 @@ pub fn Haul.let_go(edit self, name: Str) {
 
 pub type Beat =
   | moved(Motion)
+  | boarded
   | stalled(Stall)
   | stuck(Snag)
+  | misses_tram(Snag)     // It isn't lined up well enough to go aboard in one heave.
+  | tram_away             // It's lined up, and has to wait.
   | cannot_lift(Trouble)  // This takes no time.
   | too_steep(Trouble)    // They couldn't have held it after the move, so they didn't make it.
 
 // Plays one beat, in which the crew first lifts the piano if it has to. A carrier who has no
 // attempt follows the others.
-pub fn Haul.beat(edit self, attempts: [Attempt]) -> Beat {
-  claim if result is not :moved(_) { @scene.pose == old @scene.pose }
+pub fn Haul.beat(edit self, attempts: [Attempt], is_tram_in: Bool) -> Beat {
+  claim if result is not (:moved(_) | :boarded) { @scene.pose == old @scene.pose }
+
+  // **The tram.** A piano gets onto the track only by boarding, all at once, while the tram is in.
+  claim if result is :boarded { is_tram_in and @scene.is_aboard() }
+  claim if result is not :boarded and (old @scene).is_off_track() { @scene.is_off_track() }
 
   grips = @grips()
   own_attempts = attempts.filter(attempt => grips.has(attempt.grip))
@@ -128,7 +135,7 @@ pub fn Haul.beat(edit self, attempts: [Attempt]) -> Beat {
   }
 
   beat: Beat = match outcome {
-    :moves(motion) => @carry(motion)
+    :moves(motion) => @carry(motion, is_tram_in)
     :stalls(stall) => :stalled(stall)
   }
 
@@ -136,12 +143,30 @@ pub fn Haul.beat(edit self, attempts: [Attempt]) -> Beat {
   beat
 }
 
-fn Haul.carry(edit self, motion: Motion) -> Beat {
+fn Haul.carry(edit self, motion: Motion, is_tram_in: Bool) -> Beat {
   var next = copy @scene
-  if next.shift(motion, @grips()) is some(snag) { return :stuck(snag) }
+  if next.shift(motion, @grips()) is some(snag) {
+    is_heave = snag.obstacle is :empty_berth and motion is :slide(_)
+    return if is_heave { @board(motion, is_tram_in) } else { :stuck(snag) }
+  }
+
   if trouble(next, @carriers, @breaths) is some(why) { return :too_steep(why) }
   @scene = next
   :moved(motion)
+}
+
+// The crew keeps going until the whole piano is aboard, so the tram can't leave with half of it.
+// The loop ends because the berth is fenced in.
+fn Haul.board(edit self, slide: Motion, is_tram_in: Bool) -> Beat {
+  var next = copy @scene
+  while not next.is_aboard() {
+    if next.shift(slide, @grips(), is_boarding: true) is some(snag) { return :misses_tram(snag) }
+  }
+
+  if not is_tram_in { return :tram_away }
+  @is_lifted = false
+  @scene = next
+  :boarded
 }
 
 // Ends a beat. If it leaves a carrier with no breath, the piano is set down.

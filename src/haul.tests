@@ -10,8 +10,8 @@ fn manned(order: Order, grips: [Grip]) -> Haul {
   haul
 }
 
-fn Haul.push(edit self, direction: Direction) -> Beat {
-  @beat(@grips().map(grip => Attempt { grip, effort: :push(direction) }))
+fn Haul.push(edit self, direction: Direction, is_tram_in: Bool = false) -> Beat {
+  @beat(@grips().map(grip => Attempt { grip, effort: :push(direction) }), is_tram_in)
 }
 
 test "it takes someone in each half to lift it, and enough of them for its weight" {
@@ -75,6 +75,49 @@ test "a carrier with no breath left sets it down, until they've rested" {
   expect haul.push(:e) is :moved(_)
 }
 
+// Ann pushes the front that way, while Bo braces the back.
+fn Haul.swing(edit self, direction: Direction) -> Beat {
+  front = Attempt { grip: :front_left, effort: :push(direction) }
+  @beat([front, Attempt { grip: :back_left, effort: :brace }], false)
+}
+
+// The baker's piano at the top of the stairs, facing north.
+fn at_the_summit() -> Haul {
+  var haul = manned(:baker, [:front_left, :back_left])
+  for _ in 0..12 { expect haul.push(:e) is :moved(_) }
+  expect haul.push(:ne) is :moved(_)
+  expect haul.swing(:n) is :moved(_)
+  spin = [
+    Attempt { grip: :front_left, effort: :push(:nw) },
+    Attempt { grip: :back_left, effort: :push(:se) },
+  ]
+  expect haul.beat(spin, false) is :moved(_)
+  for _ in 0..2 { haul.rest() }
+  for _ in 0..8 { expect haul.push(:n) is :moved(_) }
+  for _ in 0..2 { haul.rest() }
+  for _ in 0..3 { expect haul.push(:w) is :moved(_) }
+  haul
+}
+
+test "a piano that won't fit on the tram doesn't start to board" {
+  var haul = at_the_summit()
+  pose = haul.scene.pose
+  expect haul.push(:n, is_tram_in: true) is :misses_tram(Snag { obstacle: :fixture(:fence), .. })
+  expect haul.scene.pose == pose
+}
+
+test "a piano that's lined up boards in one beat, but only while the tram is in" {
+  var haul = at_the_summit()
+  for direction in [Direction.w, Direction.sw] { expect haul.swing(direction) is :moved(_) }
+  expect haul.push(:e) is :moved(_)
+  while haul.push(:n) is :moved(_) {}
+  expect haul.push(:n) == :tram_away
+  expect not haul.scene.piano_cells().any(cell => haul.scene.tile(cell) is :berth)
+
+  expect haul.push(:n, is_tram_in: true) == :boarded
+  expect haul.scene.is_aboard()
+}
+
 type Hand = ann | bo | cy | di
 type Step = hold(Hand, Grip) | let_go(Hand) | rest | march(Direction) | strive([Effort; 6])
 
@@ -93,7 +136,8 @@ test "whatever a crew does, nobody ends up in a wall or the piano" (order: Order
       :let_go(hand) => haul.let_go(hand.name)
       :rest => haul.rest()
       :march(direction) => for _ in 0..5 { _ = haul.push(direction) }
-      :strive(all) => _ = haul.beat(Grip.all.map(grip => Attempt { grip, effort: all[Int(grip)] }))
+      :strive(all) =>
+        _ = haul.beat(Grip.all.map(grip => Attempt { grip, effort: all[Int(grip)] }), false)
     }
 
     haul.expect_nobody_overlaps()

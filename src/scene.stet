@@ -34,6 +34,10 @@ pub fn Scene.stand(self, grip: Grip) -> Cell { piano.stand(@order.shape, @pose, 
 
 pub fn Scene.is_aboard(self) -> Bool { @piano_cells().all(cell => @tile(cell) is :berth) }
 
+pub spec fn Scene.is_off_track(self) -> Bool {
+  every cell in piano.footprint(@order.shape, @pose) { @tile(cell) is not :berth }
+}
+
 // The berth can only be stepped on by a crew that's boarding the tram.
 pub fn Scene.obstacle_at(self, cell: Cell, is_boarding: Bool = false) -> Obstacle? {
   tile = @tile(cell)
@@ -68,6 +72,8 @@ pub fn Scene.shift(edit self, motion: Motion, grips: [Grip], is_boarding: Bool =
   } else {
     @pose == old @pose
   }
+
+  claim if not is_boarding and (old self).is_off_track() { @is_off_track() }
 
   // **Partway.** The piano crosses no wall on the way either.
   claim if result is none {
