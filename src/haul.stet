@@ -139,7 +139,7 @@ pub fn Haul.beat(edit self, attempts: [Attempt], is_tram_in: Bool) -> Beat {
     :stalls(stall) => :stalled(stall)
   }
 
-  @tire(own_attempts)
+  @end_beat(own_attempts)
   beat
 }
 
@@ -169,8 +169,9 @@ fn Haul.board(edit self, slide: Motion, is_tram_in: Bool) -> Beat {
   :boarded
 }
 
-// Ends a beat. If it leaves a carrier with no breath, the piano is set down.
-fn Haul.tire(edit self, attempts: [Attempt]) {
+// The carriers tire and the neighbors walk on. If that leaves a carrier with no breath, the piano
+// is set down.
+fn Haul.end_beat(edit self, attempts: [Attempt]) {
   var breaths =
     recovered(@breaths, breath => min(breath + breath_regained_per_beat, load.full_breath))
   if @is_lifted {
@@ -181,6 +182,7 @@ fn Haul.tire(edit self, attempts: [Attempt]) {
     }
   }
 
+  @scene.stroll(@grips())
   @breaths = breaths
   @beats += 1
   @is_lifted = @is_lifted and trouble(@scene, @carriers, @breaths) is none
@@ -193,6 +195,7 @@ pub fn Haul.rest(edit self) {
   @is_lifted = false
   is_on_stairs = @is_on_stairs()
   @breaths = recovered(@breaths, breath => load.breath_after_rest(breath, is_on_stairs))
+  @scene.stroll(@grips())
   @beats += 1
 }
 

@@ -122,7 +122,8 @@ type Hand = ann | bo | cy | di
 type Step = hold(Hand, Grip) | let_go(Hand) | rest | march(Direction) | strive([Effort; 6])
 
 fn Haul.expect_nobody_overlaps(self) {
-  people = @grips().map(grip => @scene.stand(grip))
+  neighbors = @scene.neighbors.filter_map(neighbor => neighbor.cell)
+  people = @grips().map(grip => @scene.stand(grip)) + neighbors
   expect Set.of(people).size == people.size
   expect not people.any(cell => @scene.tile(cell).is_solid)
   expect not @scene.piano_cells().any(cell => @scene.tile(cell).is_solid or people.has(cell))

@@ -1,5 +1,6 @@
 // The pianos that the town has ordered, and the street that each has to go up.
 import ./grid { Cell }
+import ./neighbors { Errand }
 import ./piano { Pose, Shape }
 import ./streets { Street }
 
@@ -31,5 +32,20 @@ pub fn Order.start(self) -> Pose {
     :doctor => Pose { center: Cell { x: 6, y: 29 }, heading: :n }
     :priest => Pose { center: Cell { x: 26, y: 27 }, heading: :w }
     :mayor => Pose { center: Cell { x: 6, y: 22 }, heading: :e }
+  }
+}
+
+pub fn Order.errands(self) -> List<Errand> {
+  match self {
+    :baker => [Errand { name: "the postman", door: Cell { x: 13, y: 15 }, toward: :s, length: 5 }]
+    :doctor => [
+      Errand { name: "the washerwoman", door: Cell { x: 12, y: 14 }, toward: :s, length: 4 },
+      Errand { name: "the lamplighter", door: Cell { x: 14, y: 9 }, toward: :n, length: 5 },
+    ]
+    :priest => [Errand { name: "the sexton", door: Cell { x: 18, y: 24 }, toward: :s, length: 4 }]
+    :mayor => [
+      Errand { name: "the flower seller", door: Cell { x: 15, y: 16 }, toward: :s, length: 11 },
+      Errand { name: "the alderman", door: Cell { x: 20, y: 9 }, toward: :n, length: 5 },
+    ]
   }
 }

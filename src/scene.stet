@@ -1,5 +1,7 @@
-// A piano in its street. Only this module can move the piano, and it refuses any move that snags.
+// A piano in its street, among the people who live there. Only this module can move either of them,
+// and it refuses any move that snags.
 import ./grid { Cell }
+import ./neighbors { Neighbor }
 import ./orders { Order }
 import ./piano { Corner, Grip, Motion, Pose }
 import ./streets { Tile }
@@ -7,15 +9,21 @@ import ./streets { Tile }
 // What would be hit: a corner of the piano, or the carrier at a grip.
 pub type Part = corner(Corner) | carrier(Grip)
 
-pub type Obstacle = fixture(Tile) | empty_berth
+pub type Obstacle = fixture(Tile) | neighbor(name: Text) | empty_berth
 
 pub data Snag { part: Part, obstacle: Obstacle, cell: Cell }
 
-pub type Scene { pub readonly order: Order, pub readonly pose: Pose }
-  // **At rest,** the piano is on no wall.
-  claim every cell in piano.footprint(@order.shape, @pose) { is_vacant(@order, cell) }
+pub type Scene {
+  pub readonly order: Order,
+  pub readonly pose: Pose,
+  pub readonly neighbors: List<Neighbor>,
+}
+  // **At rest,** the piano is on no wall and no neighbor.
+  claim every cell in piano.footprint(@order.shape, @pose) { is_vacant(@order, @neighbors, cell) }
 
-spec fn is_vacant(order: Order, cell: Cell) -> Bool { not order.street().tile(cell).is_solid }
+spec fn is_vacant(order: Order, neighbors: [Neighbor], cell: Cell) -> Bool {
+  not order.street().tile(cell).is_solid and every neighbor in neighbors { neighbor.cell != cell }
+}
 
 pub fn Scene.new(order: Order) -> Scene {
   pose = order.start()
@@ -23,7 +31,7 @@ pub fn Scene.new(order: Order) -> Scene {
     panic("a piano starts in a wall")
   }
 
-  Scene { order, pose }
+  Scene { order, pose, neighbors: order.errands().map(errand => Neighbor { errand }) }
 }
 
 pub fn Scene.tile(self, cell: Cell) -> Tile { @order.street().tile(cell) }
@@ -42,12 +50,22 @@ pub spec fn Scene.is_off_track(self) -> Bool {
 pub fn Scene.obstacle_at(self, cell: Cell, is_boarding: Bool = false) -> Obstacle? {
   tile = @tile(cell)
   if tile.is_solid { return :fixture(tile) }
+  if @neighbors.first_where(neighbor => neighbor.cell == cell) is some(neighbor) {
+    return :neighbor(neighbor.errand.name)
+  }
+
   if tile is :berth and not is_boarding { return :empty_berth }
   none
 }
 
 // What would stop this move, with carriers at these grips.
 pub fn Scene.snag(self, motion: Motion, grips: [Grip], is_boarding: Bool = false) -> Snag? {
+  claim if result is none {
+    every touch in piano.sweep(@order.shape, @pose, motion) {
+      is_vacant(@order, @neighbors, touch.cell) and (is_boarding or @tile(touch.cell) is not :berth)
+    }
+  }
+
   for touch in piano.sweep(@order.shape, @pose, motion) {
     if @obstacle_at(touch.cell, is_boarding) is some(obstacle) {
       return Snag { part: :corner(touch.corner), obstacle, cell: touch.cell }
@@ -75,12 +93,20 @@ pub fn Scene.shift(edit self, motion: Motion, grips: [Grip], is_boarding: Bool =
 
   claim if not is_boarding and (old self).is_off_track() { @is_off_track() }
 
-  // **Partway.** The piano crosses no wall on the way either.
+  // **Partway.** The piano crosses no wall and no neighbor on the way either.
   claim if result is none {
-    every touch in piano.sweep(@order.shape, old @pose, motion) { is_vacant(@order, touch.cell) }
+    every touch in piano.sweep(@order.shape, old @pose, motion) {
+      is_vacant(@order, @neighbors, touch.cell)
+    }
   }
 
   if @snag(motion, grips, is_boarding) is some(snag) { return snag }
   @pose = piano.moved(@order.shape, @pose, motion)
   none
+}
+
+// Lets each neighbor take a step, around the piano and the carriers at these grips.
+pub fn Scene.stroll(edit self, grips: [Grip]) {
+  blocked = @piano_cells() + grips.map(grip => @stand(grip))
+  @neighbors = @neighbors.map(neighbor => neighbor.strolled(blocked))
 }

@@ -32,6 +32,45 @@ test "a move is refused if it would cut a corner, though the piano would fit whe
   expect scene.snag(:slide(:ne), []) is some(Snag { obstacle: :fixture(:gatepost), .. })
 }
 
+test "a neighbor in the way stops the piano, and is gone within a few beats" {
+  var scene = scene_at(:baker, 11, 18, :e)
+  for _ in 0..3 { scene.stroll([]) }
+  postman = Snag {
+    part: :corner(:front_right),
+    obstacle: :neighbor("the postman"),
+    cell: Cell { x: 13, y: 18 },
+  }
+
+  expect scene.shift(:slide(:e), []) == postman
+
+  scene.stroll([])
+  expect scene.shift(:slide(:e), []) is none
+}
+
+test "a neighbor turns back from the piano, or from a carrier" {
+  var scene = scene_at(:baker, each(11, 13), 18, :e)
+  var rows = Set<Int>()
+  for _ in 0..20 {
+    scene.stroll(ends)
+    if scene.neighbors[0].cell is some(cell) { rows.add(cell.y) }
+  }
+
+  expect rows.keys() == [16]
+}
+
+test "every errand goes from a wall to a wall, across paving that no other errand crosses" {
+  order = each(Order.all)
+  var crossed = Set<Cell>()
+  for errand in order.errands() {
+    var cell = errand.door
+    for step in 0..=errand.length {
+      expect order.street().tile(cell) == if 0 < step < errand.length { :paving } else { :wall }
+      expect crossed.add(cell)
+      cell = cell.toward(errand.toward)
+    }
+  }
+}
+
 // The fewest moves that get the piano aboard, or none if it can't be done.
 fn shortest_route(order: Order, grips: [Grip]) -> List<Motion>? {
   var motions = Direction.all.map(direction => Motion.slide(direction))
