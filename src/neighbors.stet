@@ -4,10 +4,15 @@ import ./grid { Cell, Direction }
 // `door` and the square `length` steps from it are doors, and the squares between are in the open.
 pub data Errand { name: Text, door: Cell, toward: Direction, length: Int }
 
+fn Errand.square(self, steps: Int) -> Cell {
+  Cell { x: @door.x + @toward.dx * steps, y: @door.y + @toward.dy * steps }
+}
+
+pub fn Errand.doors(self) -> [Cell; 2] { [@door, @square(@length)] }
+
 // This is none for a step that's indoors.
 fn Errand.cell_at(self, steps: Int) -> Cell? {
-  if not 0 < steps < @length { return none }
-  Cell { x: @door.x + @toward.dx * steps, y: @door.y + @toward.dy * steps }
+  if 0 < steps < @length { @square(steps) } else { none }
 }
 
 // `cell` is none while they're indoors.
