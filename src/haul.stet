@@ -29,6 +29,10 @@ pub fn Haul.grip_of(self, name: Str) -> Grip? {
   @carriers.first_where(carrier => carrier.name == name)?.grip
 }
 
+pub fn Haul.holder(self, grip: Grip) -> Text? {
+  @carriers.first_where(carrier => carrier.grip == grip)?.name
+}
+
 pub fn Haul.grips(self) -> List<Grip> { @carriers.map(carrier => carrier.grip) }
 
 pub fn Haul.breath(self, name: Str) -> Breath { breath_of(@breaths, name) }
@@ -83,10 +87,7 @@ pub type GripRefusal = taken(by: Text) | no_room | out_of_breath
 pub fn Haul.take_hold(edit self, name: Str, grip: Grip) -> GripRefusal? {
   claim identical(@scene, old @scene)
 
-  if @carriers.first_where(carrier => carrier.grip == grip) is some(holder) {
-    return :taken(holder.name)
-  }
-
+  if @holder(grip) is some(holder) { return :taken(holder) }
   if @scene.obstacle_at(@scene.stand(grip)) is not none { return :no_room }
   if @breath(name) == 0 { return :out_of_breath }
   @carriers.retain(carrier => carrier.name != name)

@@ -1,0 +1,125 @@
+// Puts what happens to a piano into words.
+import ./drawing
+import ./grid { Direction, Turn }
+import ./haul { Beat, Haul, Trouble }
+import ./load
+import ./orders { Order }
+import ./piano { Motion }
+import ./scene { Snag }
+import ./tram { Tram }
+
+pub fn order_summary(order: Order) -> Text {
+  "{order.customer}'s {order.instrument}, {order.weight} kg, up {order.address}"
+}
+
+pub fn tram_line(tram_now: Tram) -> Text {
+  match tram_now {
+    :standing(seconds) => "The tram is in, and leaves in {seconds} s."
+    :away(seconds) => "The tram is due in {seconds} s."
+  }
+}
+
+// The close view, and the state of the piano and its carriers.
+pub fn situation(job: Haul, tram_now: Tram, snag: Snag? = none) -> Text {
+  "{drawing.close_view(job, tram_now.is_in(), snag?.cell)}\n{status(job, tram_now)}"
+}
+
+pub fn status(job: Haul, tram_now: Tram) -> Text {
+  posture = if job.is_lifted { "carried" } else { "on the ground" }
+  var text = "Beat {job.beats}: {posture}, facing {job.scene.pose.heading.title}. "
+  text.add(tram_line(tram_now))
+  kilos = haul.shares(job.scene, job.carriers)
+  for index, carrier in job.carriers {
+    place = "{carrier.grip.number()} {carrier.grip.title}"
+    share = if job.is_lifted { "{kilos[index]} kg" } else { "" }
+    breath = "breath {load.percent(job.breath(carrier.name))}%"
+    text.add("\n  {place.pad_end(14)}{carrier.name.pad_end(13)}{share.pad_start(6)}  {breath}")
+  }
+
+  text
+}
+
+// `job` is as the beat left it. `count` is how many beats in a row went the same way.
+pub fn beat_line(job: Haul, beat: Beat, count: Int) -> Text {
+  match beat {
+    :moved(motion) => "The piano {motion_words(job, motion, count)}."
+    :boarded => "HEAVE! The piano rolls aboard the tram."
+    :stalled(:no_effort) => "Nobody pushes or pulls, and a beat goes by."
+    :stalled(:canceled_out) => "You strain against each other, and it goes nowhere."
+    :stalled(:held_fast) =>
+      "The bracing holds it fast. To swing it, brace one end and push the other sideways."
+    :stuck(snag) => "STUCK: {snag_words(job, snag)}.\n{room_line(job)}"
+    :misses_tram(snag) =>
+      "STUCK: on the way aboard, {snag_words(job, snag)}. Line it up with the berth, side on."
+    :tram_away => "It's lined up, but the tram isn't in. Push again when it is."
+    :cannot_lift(trouble) => "You can't lift it: {trouble_words(trouble)}."
+    :too_steep(trouble) => "You can't take that step: {trouble_words(trouble)}."
+  }
+}
+
+pub fn set_down_line(job: Haul) -> Text {
+  why = job.trouble() else panic("a piano is only set down unasked if it can't be held")
+  "The piano is set down safely where it is: {trouble_words(why)}."
+}
+
+fn trouble_words(trouble: Trouble) -> Text {
+  match trouble {
+    :unbalanced => "it needs a carrier in front (grip 1, 2 or 5) and one behind (3, 4 or 6)"
+    :spent(name) => "{name} is out of breath, and needs a rest"
+    :overloaded(name, kilos) => "{name} would bear {kilos} kg, and {load.max_share} kg is the limit, so it needs another carrier"
+  }
+}
+
+fn motion_words(job: Haul, motion: Motion, count: Int) -> Text {
+  squares = count.with_noun("square", "squares")
+  degrees = "{45 * count} degrees"
+  match motion {
+    :slide(direction) => "slides {squares} {direction.title}"
+    :spin(turn) => "spins {degrees} {turn.title}"
+    :veer(direction, turn) => "slides {squares} {direction.title}, turning {degrees} {turn.title}"
+    :swing(grip, turn) =>
+      "swings {degrees} {turn.title} around {job.holder(grip) else panic("a pivot is held")}"
+  }
+}
+
+fn snag_words(job: Haul, snag: Snag) -> Text {
+  obstacle: Str = match snag.obstacle {
+    :fixture(tile) => tile.title
+    :neighbor(name) => name
+    :empty_berth => "the edge of the track, which you can only cross in a straight push"
+  }
+
+  match snag.part {
+    :corner(corner) => "the {corner.title} corner would hit {obstacle}"
+    :carrier(grip) => {
+      name = job.holder(grip) else panic("only a carrier's walk is checked")
+      place = if grip is :left | :right { "side" } else { "corner" }
+      "{name}, at the {grip.title} {place}, would walk into {obstacle}"
+    }
+  }
+}
+
+// The ways out of a tight spot.
+fn room_line(job: Haul) -> Text {
+  grips = job.grips()
+  var ways = List<Text>()
+  slides = Direction.all.filter(direction => job.scene.snag(:slide(direction), grips) is none)
+  if not slides.is_empty() {
+    ways.push("slide {slides.map(direction => direction.name).join(" ")}")
+  }
+
+  for turn in Turn.all {
+    if job.scene.snag(:spin(turn), grips) is none { ways.push("spin {turn.title}") }
+    pivots =
+      job.carriers.filter(carrier => job.scene.snag(:swing(carrier.grip, turn), grips) is none)
+    if not pivots.is_empty() {
+      ways.push("swing {turn.title} around {pivots.map(carrier => carrier.name).join(" or ")}")
+    }
+  }
+
+  if ways.is_empty() {
+    "There's no room to move. Wait a beat, or try other grips."
+  } else {
+    "There's room to: {ways.join("; ")}."
+  }
+}

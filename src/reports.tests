@@ -1,0 +1,40 @@
+import ./efforts { Attempt }
+
+fn Haul.push(edit self, direction: Direction) -> Text {
+  beat = @beat([Attempt { grip: :back_right, effort: :push(direction) }], false)
+  beat_line(self, beat, 1)
+}
+
+fn upright_held_by_two() -> Haul {
+  var job = Haul(:baker)
+  _ = job.take_hold("ann", :front_left)
+  _ = job.take_hold("bo", :back_right)
+  job
+}
+
+test "a stuck piano's corner is named, with the ways out" {
+  var job = upright_held_by_two()
+  expect job.push(:se) == "The piano slides 1 square southeast."
+  _ = job.push(:e)
+  expect job.push(:e) == """
+    STUCK: the front-right corner would hit a gatepost.
+    There's room to: slide w nw n.
+    """
+}
+
+test "a carrier who has no room is named, with their corner" {
+  var job = upright_held_by_two()
+  _ = job.push(:ne)
+  expect job.push(:e)
+    .starts_with("STUCK: ann, at the front-left corner, would walk into a gatepost.")
+}
+
+test "the status gives each carrier's share and breath" {
+  var job = upright_held_by_two()
+  _ = job.push(:e)
+  expect status(job, :away(12)) == """
+    Beat 1: carried, facing east. The tram is due in 12 s.
+      1 front-left  ann           90 kg  breath 97%
+      4 back-right  bo            90 kg  breath 96%
+    """
+}
