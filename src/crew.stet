@@ -1,0 +1,206 @@
+// A crew of players around one piano. It collects their calls, and moves when everyone who has hold
+// has made one. Each method returns what the whole crew should be told.
+import ./drawing
+import ./efforts { Attempt, Effort }
+import ./haul { Beat, Haul }
+import ./names { Name }
+import ./orders { Order }
+import ./piano { Grip }
+import ./reports
+import ./scene { Snag }
+import ./tram
+
+pub const max_members = 6
+pub const max_run = 20
+
+pub type RunLength = Int where 1 <= it <= max_run
+
+// What a carrier means to do next. `beats` is how long they'll keep up a push or a pull.
+pub data Call { effort: Effort, beats: RunLength = 1 }
+
+pub type Action = hold(Grip) | let_go | call(Call) | rest | start(Order)
+
+// An action that's refused changes nothing, and only the player who tried it is told.
+pub data Refusal { why: Text }
+
+pub type Crew {
+  pub readonly members: List<Name> = [],
+  pub readonly job: Haul = Haul(Order.baker),
+  calls: Map<Grip, Call> = Map(),
+}
+
+pub fn Crew.new() -> Crew { Crew {} }
+
+// ## Members
+
+pub fn Crew.join(edit self, name: Name) -> Text {
+  if @members.size >= max_members { fail Refusal { why: "That crew is full." } }
+  @members.push(name)
+  "{name} joins the crew."
+}
+
+pub fn Crew.leave(edit self, name: Name) -> Text {
+  claim identical(@job.scene, old @job.scene)
+  claim not @job.carriers.any(carrier => carrier.name == name)
+
+  @members.retain(member => member != name)
+  @release(name, "{name} leaves the crew.")
+}
+
+// ## Actions
+
+pub fn Crew.act(edit self, name: Name, action: Action, now: Moment) -> Text fails Refusal {
+  match action {
+    :hold(grip) => @hold(name, grip)
+    :let_go => {
+      _ = @grip_of(name)
+      @release(name, "{name} lets go.")
+    }
+    :call(call) => @call(name, call, now)
+    :rest => @rest(name, now)
+    :start(order) => {
+      if @job.beats > 0 and @job.carriers.any(carrier => carrier.name != name) {
+        fail Refusal { why: "The others have to let go of this piano first." }
+      }
+
+      "{name} sends for another piano.\n{@start(order, now)}"
+    }
+  }
+}
+
+fn Crew.grip_of(self, name: Name) -> Grip {
+  @job.grip_of(name) else fail Refusal { why: "You don't have hold of it. Try `hold 1`." }
+}
+
+fn Crew.hold(edit self, name: Str, grip: Grip) -> Text {
+  was_lifted = @job.is_lifted
+  if @job.take_hold(name, grip) is some(refusal) {
+    fail Refusal {
+      why: match refusal {
+        :taken(holder) => "{holder} has that grip."
+        :no_room => "There's no room to stand at that grip."
+        :out_of_breath => "{name} is out of breath, and needs a rest."
+      },
+    }
+  }
+
+  @regripped("{name} takes hold at {grip.number()}, {grip.title}.", was_lifted)
+}
+
+fn Crew.release(edit self, name: Str, headline: Str) -> Text {
+  was_holding = @job.grip_of(name) is not none
+  was_lifted = @job.is_lifted
+  @job.let_go(name)
+  if was_holding { @regripped(headline, was_lifted) } else { headline }
+}
+
+// The calls were made for other hands, so they're dropped rather than moving the piano by surprise.
+fn Crew.regripped(edit self, headline: Str, was_lifted: Bool) -> Text {
+  var text: Text = headline
+  if was_lifted and not @job.is_lifted { text.add("\n{reports.set_down_line(@job)}") }
+  if not @calls.is_empty() { text.add("\nThe grips have changed, so call again.") }
+  @forget_calls()
+  text
+}
+
+fn Crew.forget_calls(edit self) { @calls.clear() }
+
+fn Crew.rest(edit self, name: Name, now: Moment) -> Text {
+  @forget_calls()
+  @job.rest()
+  quality = if @job.is_on_stairs() { ", though it's a poor rest on the stairs" } else { "" }
+  "{name} calls a rest. You get some breath back{quality}.\n{reports.situation(@job, tram.at(now))}"
+}
+
+fn Crew.start(edit self, order: Order, now: Moment) -> Text {
+  @forget_calls()
+  @job = Haul(order)
+  @briefing(now)
+}
+
+pub fn Crew.briefing(self, now: Moment) -> Text {
+  order = @job.scene.order
+  [
+    "Order {order.number()}: {reports.order_summary(order)}. Get it onto the tram at the top.",
+    drawing.whole_street(@job, tram.at(now).is_in()),
+    drawing.legend,
+    reports.status(@job, tram.at(now)),
+  ].join("\n")
+}
+
+// ## Moving
+
+fn Crew.call(edit self, name: Name, call: Call, now: Moment) -> Text {
+  grip = @grip_of(name)
+  @calls[grip] = call
+  line = @call_line(name, grip, call)
+  awaited = @awaited()
+  if awaited.is_empty() { return "{line}\n{@run(now)}" }
+  "{line} Waiting for {awaited.join(", ")}."
+}
+
+fn Crew.call_line(self, name: Str, grip: Grip, call: Call) -> Text {
+  direction = Attempt { grip, effort: call.effort }.direction(@job.scene.pose.heading)
+  way = direction?.title else ""
+  length = if call.beats > 1 { " for {call.beats} beats" } else { "" }
+  match call.effort {
+    :push(_) => "{name} pushes {way}{length}."
+    :pull(_) => "{name} pulls {way}{length}."
+    :brace => "{name} braces."
+    :follow => "{name} follows."
+  }
+}
+
+fn Crew.awaited(self) -> List<Text> {
+  @job.carriers.filter(carrier => not @calls.has(carrier.grip)).map(carrier => carrier.name)
+}
+
+// Plays the calls for as long as the shortest push or pull, or until something stops the piano.
+fn Crew.run(edit self, now: Moment) -> Text {
+  attempts = @calls.map((grip, call) => Attempt { grip, effort: call.effort })
+  shoves = @calls.values().filter(call => call.effort.work() is :shoving)
+  length = shoves.map(call => call.beats).min() else 1
+  @forget_calls()
+
+  tram_now = tram.at(now)
+  var beats = List<Beat>(), is_set_down = false
+  for _ in 0..length {
+    was_lifted = @job.is_lifted
+    beat = @job.beat(attempts, tram_now.is_in())
+    beats.push(beat)
+    is_set_down = not @job.is_lifted and was_carried(beat, was_lifted)
+    if is_set_down or beat is not :moved(_) { break }
+  }
+
+  var lines = List<Text>()
+  for same in beats.chunks_by(beat => beat) {
+    lines.push(reports.beat_line(@job, same[0], same.size))
+  }
+
+  last = beats[beats.size - 1]
+  if last is :boarded {
+    lines.push(drawing.close_view(@job, true))
+    lines.push(@deliver(now))
+    return lines.join("\n")
+  }
+
+  if is_set_down { lines.push(reports.set_down_line(@job)) }
+  snag: Snag? = if last is :stuck(found) | :misses_tram(found) { found } else { none }
+  lines.push(reports.situation(@job, tram_now, snag))
+  lines.join("\n")
+}
+
+// Whether the crew had the piano in the air as this beat ended.
+fn was_carried(beat: Beat, was_lifted: Bool) -> Bool {
+  match beat {
+    :cannot_lift(_) | :boarded => false
+    :stalled(:no_effort) => was_lifted
+    :moved(_) | :stalled(_) | :stuck(_) | :misses_tram(_) | :tram_away | :too_steep(_) => true
+  }
+}
+
+fn Crew.deliver(edit self, now: Moment) -> Text {
+  order = @job.scene.order
+  cheer = "DELIVERED: {order.customer}'s {order.instrument}, in {@job.beats} beats."
+  "{cheer}\n\n{@start(order.following(), now)}"
+}

@@ -1,0 +1,80 @@
+import ./grid { Cell, Direction }
+
+const tram_in = Moment.from_ms(0)
+
+fn Crew.push(edit self, name: Name, direction: Direction, beats: RunLength = 1) -> Text {
+  @act(name, :call(Call { effort: :push(direction), beats }), tram_in)
+}
+
+// Ann has the front of the baker's upright, and Bo has the back.
+fn pair() -> Crew {
+  var crew = Crew()
+  _ = crew.join("ann")
+  _ = crew.join("bo")
+  _ = crew.act("ann", :hold(:front_left), tram_in)
+  _ = crew.act("bo", :hold(:back_left), tram_in)
+  crew
+}
+
+test "the piano waits for everyone's call, and goes as far as the shortest" {
+  var crew = pair()
+  expect crew.push("ann", :e, 5) == "ann pushes east for 5 beats. Waiting for bo."
+  expect crew.job.beats == 0
+  expect crew.push("bo", :e, 3).contains("\nThe piano slides 3 squares east.\n")
+  expect crew.job.scene.pose.center == Cell { x: 8, y: 18 }
+  expect crew.push("bo", :e) == "bo pushes east. Waiting for ann."
+}
+
+test "a run stops at the first snag, which is marked on the drawing" {
+  var crew = pair()
+  _ = crew.act("ann", :call(Call { effort: :follow }), tram_in)
+  news = crew.push("bo", :w, 20)
+  expect news.contains("slides 1 square west.\nSTUCK: bo, at the back-left corner")
+  expect news.contains("\n!!BO[][][][]AN")
+  expect crew.job.beats == 2
+}
+
+test "a run stops when someone's breath gives out" {
+  var crew = pair()
+  for direction in [Direction.e, Direction.w] {
+    _ = crew.push("ann", direction, 12)
+    news = crew.push("bo", direction, 12)
+    expect news.contains("set down safely where it is: ann is out of breath") == (direction == :w)
+  }
+
+  expect crew.job.beats == 22
+}
+
+test "when someone leaves, the piano is set down, and a call that was waiting doesn't move it" {
+  var crew = pair()
+  for name in ["ann", "bo", "ann"] { _ = crew.push(Name(name), :e) }
+  expect crew.leave("bo") == """
+    bo leaves the crew.
+    The piano is set down safely where it is: it needs a carrier in front (grip 1, 2 or 5) and one behind (3, 4 or 6).
+    The grips have changed, so call again.
+    """
+  expect crew.job.scene.pose.center == Cell { x: 6, y: 18 }
+}
+
+test "someone who isn't carrying can come and go without upsetting a call" {
+  var crew = pair()
+  _ = crew.push("ann", :e)
+  _ = crew.join("cy")
+  expect crew.push("cy", :e) fails Refusal { why: "You don't have hold of it. Try `hold 1`." }
+  expect crew.leave("cy") == "cy leaves the crew."
+  expect crew.push("bo", :e).contains("slides 1 square east")
+}
+
+test "nobody can swap a piano that others are moving" {
+  var crew = pair()
+  for name in ["ann", "bo"] { _ = crew.push(Name(name), :e) }
+  expect crew.act("ann", :start(:mayor), tram_in) fails Refusal { .. }
+  _ = crew.act("bo", :let_go, tram_in)
+  expect crew.act("ann", :start(:mayor), tram_in).contains("Order 4: the mayor's concert grand")
+}
+
+test "a crew has room for six" {
+  var crew = Crew()
+  for index in 0..6 { _ = crew.join(Name("p{index}")) }
+  expect crew.join("late") fails Refusal { why: "That crew is full." }
+}
