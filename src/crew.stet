@@ -128,6 +128,11 @@ pub fn Crew.briefing(self, now: Moment) -> Text {
   ].join("\n")
 }
 
+pub fn Crew.look(self, now: Moment) -> Text {
+  situation = reports.situation(@job, tram.at(now))
+  if @calls.is_empty() { situation } else { "{situation}\nWaiting for {@awaited().join(", ")}." }
+}
+
 // ## Moving
 
 fn Crew.call(edit self, name: Name, call: Call, now: Moment) -> Text {

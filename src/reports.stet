@@ -19,6 +19,10 @@ pub fn tram_line(tram_now: Tram) -> Text {
   }
 }
 
+pub fn timetable(tram_now: Tram) -> Text {
+  "{tram_line(tram_now)} It comes every {tram.period_seconds} s, and stops for {tram.stop_seconds} s."
+}
+
 // The close view, and the state of the piano and its carriers.
 pub fn situation(job: Haul, tram_now: Tram, snag: Snag? = none) -> Text {
   "{drawing.close_view(job, tram_now.is_in(), snag?.cell)}\n{status(job, tram_now)}"

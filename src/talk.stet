@@ -4,6 +4,7 @@ import rate_limit { Bucket, BucketLimit }
 import shared_state
 import tasks
 import server/listener
+import ./commands
 import ./names { Name }
 import ./town { Shared }
 
@@ -26,7 +27,7 @@ pub const options: listener.Options = listener.Options {
 unique type Presence { name: Name } cleanup depart(name)
 
 fn depart(name: Name) {
-  shared_state.change(Shared, (state, _) => state.depart(name))
+  shared_state.change(Shared, (state, tx) => state.depart(edit tx, name))
 }
 
 pub fn handle_connection(edit connection: listener.Connection) {
@@ -42,7 +43,19 @@ pub fn handle_connection(edit connection: listener.Connection) {
     connection.mark_idle()
     line = next_line(edit connection, name) else continue
     keep_pace(edit connection, edit allowance)
-    if line.trim() == "quit" { return connection.send("Goodbye.\n") }
+    if line.trim().equals_no_case_ascii("quit") { return connection.send("Goodbye.\n") }
+    if not line.is_blank() { run_line(name, line) }
+  }
+}
+
+// A refusal goes through the outbox too, so that a player sees everything in order.
+fn run_line(name: Name, line: Str) {
+  {
+    command = commands.parse(line)
+    now = Clock.now()
+    shared_state.change(Shared, (state, tx) => state.obey(edit tx, name, command, now))
+  } catch refusal {
+    shared_state.change(Shared, (state, tx) => state.tell(edit tx, name, refusal.why))
   }
 }
 

@@ -1,21 +1,38 @@
-// The state that all connections share: who is in town, and what each has yet to be sent.
-import shared_state { SharedState, Table, Tx, Visitor }
+// The state that all connections share: the players, what each has yet to be sent, and their crews.
+import shared_state { KeyQueue, SharedState, Table, Tx, Visitor }
 import tasks
+import ./commands { Command }
+import ./crew { Crew, Refusal }
 import ./names { Name }
+import ./orders { Order }
+import ./reports
+import ./tram
 
 const max_outbox_size = 256 << 10  // A player who falls further behind than this is disconnected.
+
+// This is more than the server has players, so there's always a deserted crew to make room.
+const max_crews = 2000
+const max_crews_listed = 20
 const output_added = tasks.Notify.new()
 
 // What a player has yet to be sent. If `is_last` is set, their connection ends after that.
 pub data Outbox { text: Text = "", is_last: Bool = false }
 
-data Player { outbox: Outbox = Outbox {} }
+data Player { outbox: Outbox = Outbox {}, crew: Name? = none }
 
 pub shared port Shared = SharedState<Town>
 
-pub type Town { players: Table<Name, Player> = Table() }
+pub type Town {
+  players: Table<Name, Player> = Table(),
+  crews: Table<Name, Crew> = Table(),
+  deserted: KeyQueue<Name> = KeyQueue(),  // The crews that have no members, longest deserted first.
+}
 
-fn Town.visit_tables(edit self, edit visitor: Visitor) { @players.visit(edit visitor) }
+fn Town.visit_tables(edit self, edit visitor: Visitor) {
+  @players.visit(edit visitor)
+  @crews.visit(edit visitor)
+  @deserted.visit(edit visitor)
+}
 
 pub fn new() -> SharedState<Town> { shared_state.new(Town {}, Town.visit_tables) }
 
@@ -32,6 +49,10 @@ pub fn Town.tell(edit self, edit tx: Tx, name: Name, text: Str) {
   tx.wake_all(output_key(name))
 }
 
+fn Town.tell_crew(edit self, edit tx: Tx, crew_name: Name, text: Str) {
+  for member in copy @crews.at(crew_name).members { @tell(edit tx, member, text) }
+}
+
 pub fn Town.has_output(self, name: Name) -> Bool { not @players.at(name).outbox.text.is_empty() }
 
 pub fn Town.take_outbox(edit self, name: Name) -> Outbox {
@@ -44,8 +65,87 @@ pub fn Town.take_outbox(edit self, name: Name) -> Outbox {
 pub fn Town.arrive(edit self, edit tx: Tx, name: Name) -> Bool {
   if @players.has(name) { return false }
   @players.put(name, Player {})
-  @tell(edit tx, name, "Hello, {name}.")
+  @tell(
+    edit tx,
+    name,
+    "Hello, {name}. {@crew_list()}\nType `join CREW` to join or found one, or `help`.",
+  )
   true
 }
 
-pub fn Town.depart(edit self, name: Name) { @players.remove(name) }
+pub fn Town.depart(edit self, edit tx: Tx, name: Name) {
+  @leave_crew(edit tx, name)
+  @players.remove(name)
+}
+
+fn Town.join_crew(edit self, edit tx: Tx, name: Name, crew_name: Name, now: Moment) {
+  if @players.at(name).crew == crew_name { fail Refusal { why: "You're already in that crew." } }
+  if not @crews.has(crew_name) and @crews.size() >= max_crews {
+    @crews.remove(@deserted.pop_front() else panic("there are more crews than players"))
+  }
+
+  // This comes first, so that a player who is refused keeps their place in their old crew.
+  news = @crews.get_or_insert(crew_name, Crew()).join(name)
+  @deserted.remove(crew_name)
+  @leave_crew(edit tx, name)
+  @players.at_to_edit(name).crew = crew_name
+  @tell_crew(edit tx, crew_name, news)
+  briefing = @crews.at(crew_name).briefing(now)
+  @tell(edit tx, name, "{briefing}\nTake a grip, as in `hold 1`. Type `help` to learn the rest.")
+}
+
+// A deserted piano stays where it was set down, for whoever joins that crew next.
+fn Town.leave_crew(edit self, edit tx: Tx, name: Name) {
+  crew_name = @players.at_to_edit(name).crew.take() else return
+  news = @crews.at_to_edit(crew_name).leave(name)
+  @tell_crew(edit tx, crew_name, news)
+  left = @crews.at(crew_name)
+  if not left.members.is_empty() { return }
+  if left.job.beats == 0 { @crews.remove(crew_name) } else { @deserted.push_back(crew_name) }
+}
+
+// ## Commands
+
+pub fn Town.obey(edit self, edit tx: Tx, name: Name, command: Command, now: Moment) fails Refusal {
+  match command {
+    :help => @tell(edit tx, name, commands.help)
+    :crews => @tell(edit tx, name, @crew_list())
+    :orders => @tell(edit tx, name, order_list())
+    :tram => @tell(edit tx, name, reports.timetable(tram.at(now)))
+    :join(crew_name) => @join_crew(edit tx, name, crew_name, now)
+    :leave => {
+      crew_name = @crew_of(name)
+      @leave_crew(edit tx, name)
+      @tell(edit tx, name, "You leave {crew_name}.")
+    }
+    :look => @tell(edit tx, name, @crews.at(@crew_of(name)).look(now))
+    :map => @tell(edit tx, name, @crews.at(@crew_of(name)).briefing(now))
+    :say(words) => @tell_crew(edit tx, @crew_of(name), "{name} says: {words}")
+    :act(action) => {
+      crew_name = @crew_of(name)
+      news = @crews.at_to_edit(crew_name).act(name, action, now)
+      @tell_crew(edit tx, crew_name, news)
+    }
+  }
+}
+
+fn Town.crew_of(self, name: Name) -> Name {
+  @players.at(name).crew else fail Refusal { why: "Join a crew first, as in `join movers`." }
+}
+
+fn Town.crew_list(self) -> Text {
+  working = @crews.keys_where((_, crew) => not crew.members.is_empty()).sorted()
+  if working.is_empty() { return "No crews are at work." }
+  var text = "The crews at work are:"
+  for crew_name in working.first_items(max_crews_listed) {
+    at_work = @crews.at(crew_name)
+    text.add("\n  {crew_name}: {at_work.members.join(", ")}, on {at_work.job.scene.order.address}")
+  }
+
+  if working.size > max_crews_listed { text.add("\n  and {working.size - max_crews_listed} more") }
+  text
+}
+
+fn order_list() -> Text {
+  Order.all.map(order => "Order {order.number()}: {reports.order_summary(order)}.").join("\n")
+}

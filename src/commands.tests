@@ -1,0 +1,18 @@
+expect parse("push") == :act(:call(Call { effort: :push(none) }))
+expect parse("pull 3") == :act(:call(Call { effort: :pull(none), beats: 3 }))
+expect parse("  PUSH  NorthEast 20 ") == :act(:call(Call { effort: :push(:ne), beats: 20 }))
+expect parse(each("hold 2", "hold front-right", "hold front right")) == :act(:hold(:front_right))
+expect parse("order 4") == :act(:start(:mayor))
+expect parse("join Blue") == :join("blue")
+expect parse("Say To me, Björn!") == :say("To me, Björn!")
+
+expect parse(
+  each("push e 0", "push e 21", "push e -1", "push up", "push e 2 3", "push 2 e")
+) fails Refusal { .. }
+
+expect parse(each("", "dance", "hold", "hold 7", "order 0", "join a!", "say")) fails Refusal { .. }
+expect parse(each("say a\rbo leaves", "say \u{1b}[2J")) fails Refusal { .. }
+
+test "any line is understood or refused" (line: Text) {
+  _ = parse(line) catch _ { return }
+}
