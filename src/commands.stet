@@ -14,6 +14,8 @@ pub const help = """
   brace         plant your feet as a pivot      rest     set it down and get your breath back
   look, map     the piano, or the whole street  tram     when the tram is due
   orders        list the pianos                 order 2  start on another, or start again
+  hire 1-6      put a porter at a grip          dismiss 1-6  send off a porter or a daydreamer
+  porter 3 push n   give that porter a call, before your own. Otherwise they follow.
   say WORDS     talk to your crew               leave, quit
   The piano moves once everyone who has hold has made a call, and the first push lifts it.
   Push the same way to slide it. Push its ends sideways, in opposite ways, to spin it.
@@ -51,6 +53,10 @@ pub fn parse(line: Str) -> Command fails Refusal {
     ["map"] => :map
     ["hold", ..] => :act(:hold(parse_grip(words[1..])))
     ["let", "go"] => :act(:let_go)
+    ["hire", ..] => :act(:hire(parse_grip(words[1..])))
+    ["dismiss", ..] => :act(:dismiss(parse_grip(words[1..])))
+    ["porter", _, _, ..] => :act(:direct(parse_grip(words[1..2]), parse_call(words[2..])))
+    ["porter", ..] => refuse("Give a porter's grip and their call, as in `porter 3 brace`.")
     ["rest"] => :act(:rest)
     ["order", ..] => :act(:start(parse_order(words[1..])))
     else => :act(:call(parse_call(words)))

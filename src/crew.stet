@@ -12,13 +12,25 @@ import ./tram
 
 pub const max_members = 6
 pub const max_run = 20
+const patience = 30s  // How long a call waits for the other carriers.
+
+// The tram goes by the time of day, and patience by a clock that's never set back.
+pub data Now { time: Moment, steady: MonotonicTime }
 
 pub type RunLength = Int where 1 <= it <= max_run
 
 // What a carrier means to do next. `beats` is how long they'll keep up a push or a pull.
 pub data Call { effort: Effort, beats: RunLength = 1 }
 
-pub type Action = hold(Grip) | let_go | call(Call) | rest | start(Order)
+pub type Action =
+  | hold(Grip)
+  | let_go
+  | call(Call)
+  | rest
+  | start(Order)
+  | hire(Grip)
+  | direct(Grip, Call)  // the porter there
+  | dismiss(Grip)
 
 // An action that's refused changes nothing, and only the player who tried it is told.
 pub data Refusal { why: Text }
@@ -27,6 +39,8 @@ pub type Crew {
   pub readonly members: List<Name> = [],
   pub readonly job: Haul = Haul(Order.baker),
   calls: Map<Grip, Call> = Map(),
+  deadline: MonotonicTime? = none,  // When the calls are played, even if some are missing.
+  daydreamers: Set<Text> = Set(),   // They missed a deadline, and aren't waited for until they act.
 }
 
 pub fn Crew.new() -> Crew { Crew {} }
@@ -44,12 +58,19 @@ pub fn Crew.leave(edit self, name: Name) -> Text {
   claim not @job.carriers.any(carrier => carrier.name == name)
 
   @members.retain(member => member != name)
+  @daydreamers.swap_remove(name)
   @release(name, "{name} leaves the crew.")
 }
 
 // ## Actions
 
-pub fn Crew.act(edit self, name: Name, action: Action, now: Moment) -> Text fails Refusal {
+pub fn Crew.act(edit self, name: Name, action: Action, now: Now) -> Text fails Refusal {
+  news = @perform(name, action, now)
+  @daydreamers.swap_remove(name)
+  news
+}
+
+fn Crew.perform(edit self, name: Name, action: Action, now: Now) -> Text {
   match action {
     :hold(grip) => @hold(name, grip)
     :let_go => {
@@ -58,8 +79,24 @@ pub fn Crew.act(edit self, name: Name, action: Action, now: Moment) -> Text fail
     }
     :call(call) => @call(name, call, now)
     :rest => @rest(name, now)
+    :hire(grip) => "{name} hires a porter.\n{@hold(porter_name(grip), grip)}"
+    :direct(grip, call) => {
+      porter = porter_name(grip)
+      if @job.holder(grip) != porter { fail Refusal { why: "There's no porter at that grip." } }
+      @calls[grip] = call
+      "At {name}'s word, {@call_line(porter, grip, call)}"
+    }
+    :dismiss(grip) => {
+      holder = @job.holder(grip) else fail Refusal { why: "Nobody has that grip." }
+      if @is_attentive(holder) {
+        fail Refusal { why: "{holder} has to let go for themselves." }
+      }
+
+      @release(holder, "{name} waves {holder} off the piano.")
+    }
     :start(order) => {
-      if @job.beats > 0 and @job.carriers.any(carrier => carrier.name != name) {
+      if @job.beats > 0
+          and @job.carriers.any(carrier => carrier.name != name and @is_attentive(carrier.name)) {
         fail Refusal { why: "The others have to let go of this piano first." }
       }
 
@@ -67,6 +104,9 @@ pub fn Crew.act(edit self, name: Name, action: Action, now: Moment) -> Text fail
     }
   }
 }
+
+// The space keeps a player from having the same name.
+fn porter_name(grip: Grip) -> Text { "porter {grip.number()}" }
 
 fn Crew.grip_of(self, name: Name) -> Grip {
   @job.grip_of(name) else fail Refusal { why: "You don't have hold of it. Try `hold 1`." }
@@ -103,44 +143,48 @@ fn Crew.regripped(edit self, headline: Str, was_lifted: Bool) -> Text {
   text
 }
 
-fn Crew.forget_calls(edit self) { @calls.clear() }
+fn Crew.forget_calls(edit self) {
+  @calls.clear()
+  @deadline = none
+}
 
-fn Crew.rest(edit self, name: Name, now: Moment) -> Text {
+fn Crew.rest(edit self, name: Name, now: Now) -> Text {
   @forget_calls()
   @job.rest()
   quality = if @job.is_on_stairs() { ", though it's a poor rest on the stairs" } else { "" }
-  "{name} calls a rest. You get some breath back{quality}.\n{reports.situation(@job, tram.at(now))}"
+  "{name} calls a rest. You get some breath back{quality}.\n{reports.situation(@job, tram.at(now.time))}"
 }
 
-fn Crew.start(edit self, order: Order, now: Moment) -> Text {
+fn Crew.start(edit self, order: Order, now: Now) -> Text {
   @forget_calls()
   @job = Haul(order)
   @briefing(now)
 }
 
-pub fn Crew.briefing(self, now: Moment) -> Text {
+pub fn Crew.briefing(self, now: Now) -> Text {
   order = @job.scene.order
   [
     "Order {order.number()}: {reports.order_summary(order)}. Get it onto the tram at the top.",
-    drawing.whole_street(@job, tram.at(now).is_in()),
+    drawing.whole_street(@job, tram.at(now.time).is_in()),
     drawing.legend,
-    reports.status(@job, tram.at(now)),
+    reports.status(@job, tram.at(now.time)),
   ].join("\n")
 }
 
-pub fn Crew.look(self, now: Moment) -> Text {
-  situation = reports.situation(@job, tram.at(now))
-  if @calls.is_empty() { situation } else { "{situation}\nWaiting for {@awaited().join(", ")}." }
+pub fn Crew.look(self, now: Now) -> Text {
+  situation = reports.situation(@job, tram.at(now.time))
+  if @deadline is none { situation } else { "{situation}\nWaiting for {@awaited().join(", ")}." }
 }
 
 // ## Moving
 
-fn Crew.call(edit self, name: Name, call: Call, now: Moment) -> Text {
+fn Crew.call(edit self, name: Name, call: Call, now: Now) -> Text {
   grip = @grip_of(name)
   @calls[grip] = call
   line = @call_line(name, grip, call)
   awaited = @awaited()
   if awaited.is_empty() { return "{line}\n{@run(now)}" }
+  @deadline = @deadline else now.steady + patience
   "{line} Waiting for {awaited.join(", ")}."
 }
 
@@ -156,18 +200,37 @@ fn Crew.call_line(self, name: Str, grip: Grip, call: Call) -> Text {
   }
 }
 
+// The crew doesn't wait for a daydreamer, or for a porter, who isn't a member.
+fn Crew.is_attentive(self, name: Str) -> Bool {
+  @members.any(member => member == name) and not @daydreamers.has(name)
+}
+
+pub fn Crew.is_overdue(self, now: Now) -> Bool {
+  @deadline is some(deadline) and deadline <= now.steady
+}
+
+// Plays the calls without those who haven't made one in time.
+pub fn Crew.hurry(edit self, now: Now) -> Text? {
+  if not @is_overdue(now) { return none }
+  late = @awaited()
+  @daydreamers.extend(late)
+  "The crew stops waiting for {late.join(", ")}, who will just follow until they call again.\n{@run(now)}"
+}
+
 fn Crew.awaited(self) -> List<Text> {
-  @job.carriers.filter(carrier => not @calls.has(carrier.grip)).map(carrier => carrier.name)
+  @job.carriers
+    .filter(carrier => @is_attentive(carrier.name) and not @calls.has(carrier.grip))
+    .map(carrier => carrier.name)
 }
 
 // Plays the calls for as long as the shortest push or pull, or until something stops the piano.
-fn Crew.run(edit self, now: Moment) -> Text {
+fn Crew.run(edit self, now: Now) -> Text {
   attempts = @calls.map((grip, call) => Attempt { grip, effort: call.effort })
   shoves = @calls.values().filter(call => call.effort.work() is :shoving)
   length = shoves.map(call => call.beats).min() else 1
   @forget_calls()
 
-  tram_now = tram.at(now)
+  tram_now = tram.at(now.time)
   var beats = List<Beat>(), is_set_down = false
   for _ in 0..length {
     was_lifted = @job.is_lifted
@@ -204,7 +267,7 @@ fn was_carried(beat: Beat, was_lifted: Bool) -> Bool {
   }
 }
 
-fn Crew.deliver(edit self, now: Moment) -> Text {
+fn Crew.deliver(edit self, now: Now) -> Text {
   order = @job.scene.order
   cheer = "DELIVERED: {order.customer}'s {order.instrument}, in {@job.beats} beats."
   "{cheer}\n\n{@start(order.following(), now)}"

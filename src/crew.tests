@@ -1,9 +1,9 @@
 import ./grid { Cell, Direction }
 
-const tram_in = Moment.from_ms(0)
+fn now() -> Now { Now { time: Moment.epoch(), steady: Clock.monotonic() } }
 
 fn Crew.push(edit self, name: Name, direction: Direction, beats: RunLength = 1) -> Text {
-  @act(name, :call(Call { effort: :push(direction), beats }), tram_in)
+  @act(name, :call(Call { effort: :push(direction), beats }), now())
 }
 
 // Ann has the front of the baker's upright, and Bo has the back.
@@ -11,8 +11,8 @@ fn pair() -> Crew {
   var crew = Crew()
   _ = crew.join("ann")
   _ = crew.join("bo")
-  _ = crew.act("ann", :hold(:front_left), tram_in)
-  _ = crew.act("bo", :hold(:back_left), tram_in)
+  _ = crew.act("ann", :hold(:front_left), now())
+  _ = crew.act("bo", :hold(:back_left), now())
   crew
 }
 
@@ -27,7 +27,7 @@ test "the piano waits for everyone's call, and goes as far as the shortest" {
 
 test "a run stops at the first snag, which is marked on the drawing" {
   var crew = pair()
-  _ = crew.act("ann", :call(Call { effort: :follow }), tram_in)
+  _ = crew.act("ann", :call(Call { effort: :follow }), now())
   news = crew.push("bo", :w, 20)
   expect news.contains("slides 1 square west.\nSTUCK: bo, at the back-left corner")
   expect news.contains("\n!!BO[][][][]AN")
@@ -68,13 +68,60 @@ test "someone who isn't carrying can come and go without upsetting a call" {
 test "nobody can swap a piano that others are moving" {
   var crew = pair()
   for name in ["ann", "bo"] { _ = crew.push(Name(name), :e) }
-  expect crew.act("ann", :start(:mayor), tram_in) fails Refusal { .. }
-  _ = crew.act("bo", :let_go, tram_in)
-  expect crew.act("ann", :start(:mayor), tram_in).contains("Order 4: the mayor's concert grand")
+  expect crew.act("ann", :start(:mayor), now()) fails Refusal { .. }
+  _ = crew.act("bo", :let_go, now())
+  expect crew.act("ann", :start(:mayor), now()).contains("Order 4: the mayor's concert grand")
 }
 
 test "a crew has room for six" {
   var crew = Crew()
   for index in 0..6 { _ = crew.join(Name("p{index}")) }
   expect crew.join("late") fails Refusal { why: "That crew is full." }
+}
+
+fn after(delay: Duration) -> Now { Now { ..now(), steady: now().steady + delay } }
+
+test "a carrier who goes quiet holds the crew up once, and is waited for again after they act" {
+  var crew = pair()
+  _ = crew.push("ann", :e)
+  expect crew.hurry(after(29s)) is none
+  expect crew.hurry(after(30s)) is some(news) and news.contains("slides 1 square east")
+  expect crew.hurry(after(60s)) is none
+  expect crew.push("ann", :e).contains("slides 1 square east")
+
+  expect crew.push("bo", :e).ends_with("Waiting for ann.")
+  _ = crew.push("ann", :e)
+  expect crew.push("ann", :e).ends_with("Waiting for bo.")
+}
+
+test "changing a call doesn't put off its deadline" {
+  var crew = pair()
+  _ = crew.push("ann", :e)
+  _ = crew.act("ann", :call(Call { effort: :brace }), after(20s))
+  expect crew.is_overdue(after(30s))
+}
+
+test "one player can slide and turn a piano with a porter, who otherwise follows" {
+  var crew = Crew()
+  _ = crew.join("ann")
+  _ = crew.act("ann", :hold(:front_left), now())
+  _ = crew.act("ann", :hire(:back_left), now())
+  expect crew.push("ann", :e, 12).contains("slides 12 squares east")
+  _ = crew.push("ann", :ne)
+
+  expect crew.act("ann", :direct(:back_left, Call { effort: :brace }), now())
+    == "At ann's word, porter 3 braces."
+  expect crew.push("ann", :n).contains("swings 45 degrees anticlockwise around porter 3")
+}
+
+test "a porter or a daydreamer can be sent off, but not a player who's paying attention" {
+  var crew = pair()
+  expect crew.act("ann", :dismiss(:back_left), now()) fails Refusal { .. }
+  expect crew.act("ann", :direct(:back_left, Call { effort: :brace }), now()) fails Refusal { .. }
+
+  _ = crew.act("ann", :hire(:back_right), now())
+  _ = crew.push("ann", :e)
+  _ = crew.hurry(after(30s))
+  expect crew.act("ann", :dismiss(:back_left), now()) == "ann waves bo off the piano."
+  expect crew.act("ann", :dismiss(:back_right), now()).contains("set down safely")
 }

@@ -7,7 +7,7 @@ import ./streets { Tile }
 const rows_each_way = 6  // from the piano's center, in a close view
 
 pub const legend = """
-  [] piano   AN a carrier   1 a free grip   o/ a neighbor   !! where it's stuck
+  [] piano   AN or P3 a carrier   1 a free grip   o/ a neighbor   !! where it's stuck
   ## wall    || gatepost    DD door         () fountain     ^^ stairs, up to the north
   -- fence   == the tram    :: its berth, while it's away
   """
@@ -71,11 +71,22 @@ fn figures(haul: Haul) -> Map<Cell, Text> {
     if scene.obstacle_at(cell) is none { marks[cell] = " {grip.number()}" }
   }
 
-  for carrier in haul.carriers {
-    marks[scene.stand(carrier.grip)] = carrier.name.first_bytes(2).upper_ascii().pad_start(2)
-  }
+  for carrier in haul.carriers { marks[scene.stand(carrier.grip)] = initials(carrier.name) }
 
   for cell in scene.piano_cells() { marks[cell] = "[]" }
 
   marks
 }
+
+fn initials(name: Str) -> Text {
+  (first, second) = name.cut(' ')
+  letters = if second is some(word) {
+    first.first_bytes(1) + word.first_bytes(1)
+  } else {
+    copy first.first_bytes(2)
+  }
+
+  letters.upper_ascii().pad_start(2)
+}
+
+expect ["ann", "x", "porter 3"].map(name => initials(name)) == ["AN", " X", "P3"]

@@ -8,6 +8,7 @@ import system
 import tasks
 import server/listener
 import ./talk
+import ./timekeeper
 import ./town { Shared }
 
 data Options is cli.Cli {
@@ -29,6 +30,7 @@ fn serve(address: net.Address) {
     port => Console.line("listening on {address.line_with_port(port)}"),
     connection => talk.handle_connection(edit connection),
     talk.send_goodbye,
+    background: timekeeper.run,
   )
   if not has_listened { tasks.quit(1) }
 }

@@ -146,3 +146,67 @@ test "a call that races with a dropped connection never leaves one player holdin
     expect send("bo", "look").lines().last_items(2)[0].contains(": on the ground")
   })
 }
+
+// ## The clock
+
+test "a crew goes on without a player who says nothing" {
+  with_server(() => {
+    enter_pair()
+    _ = send("ann", "pull 2")
+    wait(28s)
+    expect receive("ann") == ""
+    wait(2s)
+    news = receive("ann")
+    expect news.starts_with("The crew stops waiting for bo") and news.contains("2 squares east")
+  })
+}
+
+// Sends Ann's call and then Bo's, and returns what Bo is told.
+fn both(ann: Str, bo: Str) -> Text {
+  _ = send("ann", ann)
+  send("bo", bo)
+}
+
+// Takes the baker's upright to the edge of the track.
+fn carry_to_the_summit() {
+  enter_pair()
+  route = [
+    ("pull 12", "push 12"),
+    ("pull ne", "push ne"),
+    ("push n", "brace"),
+    ("push nw", "push se"),
+    ("rest", "rest"),
+    ("pull 8", "push 8"),
+    ("push w 3", "push w 3"),
+    ("push w", "brace"),
+    ("push sw", "brace"),
+    ("push e", "push e"),
+    ("rest", "rest"),
+    ("push n 4", "push n 4"),
+  ]
+  for (ann, bo) in route { expect not both(ann, bo).contains("STUCK") }
+}
+
+fn wait_for_news(text: Str) {
+  _ = receive("ann")
+  expect scenarios.becomes_true(46s, () => receive("ann").contains(text))
+}
+
+test "the tram comes and goes by its timetable, and takes a piano only while it's in" {
+  with_server(() => {
+    carry_to_the_summit()
+    wait_for_news("Ding ding!")
+    arrived = checkpoint().at
+
+    // A call that's waiting doesn't hold the tram.
+    _ = send("ann", "push n")
+    wait_for_news("The tram pulls away.")
+    expect (checkpoint().at - arrived - 15_000).abs() < 1500
+    expect send("bo", "push n").contains("It's lined up, but the tram isn't in.")
+
+    wait_for_news("Ding ding!")
+    expect (checkpoint().at - arrived - 45_000).abs() < 1500
+    news = both("push n", "push n")
+    expect news.contains("DELIVERED: the baker's upright") and news.contains("Order 2:")
+  })
+}

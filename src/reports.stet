@@ -19,6 +19,13 @@ pub fn tram_line(tram_now: Tram) -> Text {
   }
 }
 
+pub fn tram_bell(tram_now: Tram) -> Text {
+  match tram_now {
+    :standing(seconds) => "Ding ding! The tram is in, for {seconds} s."
+    :away(seconds) => "The tram pulls away. It's back in {seconds} s."
+  }
+}
+
 pub fn timetable(tram_now: Tram) -> Text {
   "{tram_line(tram_now)} It comes every {tram.period_seconds} s, and stops for {tram.stop_seconds} s."
 }

@@ -42,6 +42,11 @@ pub fn Scene.stand(self, grip: Grip) -> Cell { piano.stand(@order.shape, @pose, 
 
 pub fn Scene.is_aboard(self) -> Bool { @piano_cells().all(cell => @tile(cell) is :berth) }
 
+pub fn Scene.is_at_summit(self) -> Bool {
+  street = @order.street()
+  street.height(@pose.center) == street.height(Cell { x: 0, y: 0 })
+}
+
 pub spec fn Scene.is_off_track(self) -> Bool {
   every cell in piano.footprint(@order.shape, @pose) { @tile(cell) is not :berth }
 }

@@ -6,6 +6,7 @@ import tasks
 import server/listener
 import ./commands
 import ./names { Name }
+import ./timekeeper
 import ./town { Shared }
 
 const max_line_size = 400
@@ -52,7 +53,7 @@ pub fn handle_connection(edit connection: listener.Connection) {
 fn run_line(name: Name, line: Str) {
   {
     command = commands.parse(line)
-    now = Clock.now()
+    now = timekeeper.now()
     shared_state.change(Shared, (state, tx) => state.obey(edit tx, name, command, now))
   } catch refusal {
     shared_state.change(Shared, (state, tx) => state.tell(edit tx, name, refusal.why))

@@ -2,11 +2,11 @@
 import shared_state { KeyQueue, SharedState, Table, Tx, Visitor }
 import tasks
 import ./commands { Command }
-import ./crew { Crew, Refusal }
+import ./crew { Crew, Now, Refusal }
 import ./names { Name }
 import ./orders { Order }
 import ./reports
-import ./tram
+import ./tram { Tram }
 
 const max_outbox_size = 256 << 10  // A player who falls further behind than this is disconnected.
 
@@ -78,7 +78,7 @@ pub fn Town.depart(edit self, edit tx: Tx, name: Name) {
   @players.remove(name)
 }
 
-fn Town.join_crew(edit self, edit tx: Tx, name: Name, crew_name: Name, now: Moment) {
+fn Town.join_crew(edit self, edit tx: Tx, name: Name, crew_name: Name, now: Now) {
   if @players.at(name).crew == crew_name { fail Refusal { why: "You're already in that crew." } }
   if not @crews.has(crew_name) and @crews.size() >= max_crews {
     @crews.remove(@deserted.pop_front() else panic("there are more crews than players"))
@@ -104,14 +104,34 @@ fn Town.leave_crew(edit self, edit tx: Tx, name: Name) {
   if left.job.beats == 0 { @crews.remove(crew_name) } else { @deserted.push_back(crew_name) }
 }
 
+// ## The clock
+
+// Only the crews that are near enough to hear its bell are told.
+pub fn Town.announce_tram(edit self, edit tx: Tx, tram_now: Tram) {
+  for crew_name in @crews.keys_where((_, crew) => crew.job.scene.is_at_summit()) {
+    @tell_crew(edit tx, crew_name, reports.tram_bell(tram_now))
+  }
+}
+
+pub fn Town.overdue_crews(self, now: Now) -> List<Name> {
+  @crews.keys_where((_, crew) => crew.is_overdue(now))
+}
+
+// The crew may have moved, or gone, since it was found to be overdue.
+pub fn Town.hurry(edit self, edit tx: Tx, crew_name: Name, now: Now) {
+  edit overdue = @crews.get_to_edit(crew_name) else return
+  news = overdue.hurry(now) else return
+  @tell_crew(edit tx, crew_name, news)
+}
+
 // ## Commands
 
-pub fn Town.obey(edit self, edit tx: Tx, name: Name, command: Command, now: Moment) fails Refusal {
+pub fn Town.obey(edit self, edit tx: Tx, name: Name, command: Command, now: Now) fails Refusal {
   match command {
     :help => @tell(edit tx, name, commands.help)
     :crews => @tell(edit tx, name, @crew_list())
     :orders => @tell(edit tx, name, order_list())
-    :tram => @tell(edit tx, name, reports.timetable(tram.at(now)))
+    :tram => @tell(edit tx, name, reports.timetable(tram.at(now.time)))
     :join(crew_name) => @join_crew(edit tx, name, crew_name, now)
     :leave => {
       crew_name = @crew_of(name)

@@ -1,6 +1,9 @@
 fn Town.type_in(edit self, name: Name, line: Str) {
   var tx = Tx.for_test()
-  @obey(edit tx, name, commands.parse(line), Moment.epoch())
+  @obey(edit tx, name, commands.parse(line), Now {
+    time: Moment.epoch(),
+    steady: Clock.monotonic(),
+  })
 }
 
 fn town_of(players: [Str]) -> Town {
