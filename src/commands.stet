@@ -16,7 +16,8 @@ pub const help = """
   orders        list the pianos                 order 2  start on another, or start again
   hire 1-6      put a porter at a grip          dismiss 1-6  send off a porter or a daydreamer
   porter 3 push n   give that porter a call, before your own. Otherwise they follow.
-  say WORDS     talk to your crew               leave, quit
+  say WORDS     talk to your crew               records  the book of deliveries
+  leave         leave your crew                 quit     hang up
   The piano moves once everyone who has hold has made a call, and the first push lifts it.
   Push the same way to slide it. Push its ends sideways, in opposite ways, to spin it.
   To swing it, one end braces and the other pushes sideways.
@@ -27,6 +28,7 @@ pub type Command =
   | help
   | crews
   | orders
+  | records
   | tram
   | join(Name)
   | leave
@@ -45,6 +47,7 @@ pub fn parse(line: Str) -> Command fails Refusal {
     ["help" | "?"] => :help
     ["crews"] => :crews
     ["orders"] => :orders
+    ["records"] => :records
     ["tram"] => :tram
     ["join"] => refuse("Which crew? Try `join movers`.")
     ["join", name] => :join(names.parse_name(name) else refuse(names.name_rule))

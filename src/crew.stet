@@ -35,12 +35,15 @@ pub type Action =
 // An action that's refused changes nothing, and only the player who tried it is told.
 pub data Refusal { why: Text }
 
+pub data Finish { order: Order, beats: Int }
+
 pub type Crew {
   pub readonly members: List<Name> = [],
   pub readonly job: Haul = Haul(Order.baker),
   calls: Map<Grip, Call> = Map(),
   deadline: MonotonicTime? = none,  // When the calls are played, even if some are missing.
   daydreamers: Set<Text> = Set(),   // They missed a deadline, and aren't waited for until they act.
+  finish: Finish? = none,           // A delivery that the town has yet to take for the book.
 }
 
 pub fn Crew.new() -> Crew { Crew {} }
@@ -269,6 +272,9 @@ fn was_carried(beat: Beat, was_lifted: Bool) -> Bool {
 
 fn Crew.deliver(edit self, now: Now) -> Text {
   order = @job.scene.order
+  @finish = Finish { order, beats: @job.beats }
   cheer = "DELIVERED: {order.customer}'s {order.instrument}, in {@job.beats} beats."
   "{cheer}\n\n{@start(order.following(), now)}"
 }
+
+pub fn Crew.take_finish(edit self) -> Finish? { @finish.take() }

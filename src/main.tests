@@ -1,6 +1,8 @@
 // These tests run the real main on a simulated network and clock.
 import tasks
-import server/scenarios { checkpoint, close, send_sigterm, wait, write_bytes }
+import server/scenarios {
+  checkpoint, close, power_loss, send_sigterm, set_disk_fault, start, wait, write_bytes,
+}
 
 with scenarios
 
@@ -208,5 +210,67 @@ test "the tram comes and goes by its timetable, and takes a piano only while it'
     expect (checkpoint().at - arrived - 45_000).abs() < 1500
     news = both("push n", "push n")
     expect news.contains("DELIVERED: the baker's upright") and news.contains("Order 2:")
+  })
+}
+
+// ## The book
+
+// Leaves the piano one call from Bo away from boarding.
+fn get_ready_to_board() {
+  carry_to_the_summit()
+  wait_for_news("Ding ding!")
+  _ = send("ann", "push n")
+}
+
+fn records() -> Text { send("reader", "reader\nrecords") }
+
+test "a delivery that's confirmed survives a power failure" {
+  with_server(() => {
+    get_ready_to_board()
+    expect (send("bo", "push n") + receive("bo")).contains("is in the book, and it's a new record!")
+    power_loss()
+    start([])
+    expect records()
+      .contains("1 piano delivered. The best:\n  Cobblers' Lane   38 beats  movers (ann, bo)")
+  })
+}
+
+test "a delivery waits out a full disk, and isn't confirmed until it's saved" {
+  with_server(() => {
+    get_ready_to_board()
+    set_disk_fault(:full)
+    news = send("bo", "push n")
+    wait(20s)
+    expect news.contains("DELIVERED") and not (news + receive("bo")).contains("in the book")
+
+    set_disk_fault(:ok)
+    wait(10s)
+    expect receive("bo").contains("is in the book")
+    expect records().contains("1 piano delivered.")
+  })
+}
+
+test "a shutdown saves a delivery that the clerk hasn't finished with" {
+  with_server(() => {
+    get_ready_to_board()
+    set_disk_fault(:full)
+    _ = send("bo", "push n")
+    set_disk_fault(:ok)
+    send_sigterm()
+    start([])
+    expect records().contains("1 piano delivered.")
+  })
+}
+
+test "whatever fails, a delivery is in the book at most once, and a confirmed one is there" {
+  set_time_limit(120s)
+  with_server(() => {
+    get_ready_to_board()
+    news = simulate(() => send("bo", "push n") + receive("bo"))
+    wait(10s)
+    listing = records()
+    is_missing = listing.contains("No pianos have been delivered yet.")
+    expect listing.contains("1 piano delivered.")
+      or (is_missing and not news.contains("in the book"))
   })
 }

@@ -4,6 +4,7 @@ import rate_limit { Bucket, BucketLimit }
 import shared_state
 import tasks
 import server/listener
+import ./book
 import ./commands
 import ./names { Name }
 import ./timekeeper
@@ -54,7 +55,8 @@ fn run_line(name: Name, line: Str) {
   {
     command = commands.parse(line)
     now = timekeeper.now()
-    shared_state.change(Shared, (state, tx) => state.obey(edit tx, name, command, now))
+    saved = book.database.state()
+    shared_state.change(Shared, (state, tx) => state.obey(edit tx, name, command, now, saved))
   } catch refusal {
     shared_state.change(Shared, (state, tx) => state.tell(edit tx, name, refusal.why))
   }

@@ -1,8 +1,10 @@
 // The state that all connections share: the players, what each has yet to be sent, and their crews.
-import shared_state { KeyQueue, SharedState, Table, Tx, Visitor }
+import shared_state { KeyQueue, Queue, SharedState, Table, Tx, Visitor }
 import tasks
+import uuid { Uuid }
+import ./book { Book, Delivery, Entry }
 import ./commands { Command }
-import ./crew { Crew, Now, Refusal }
+import ./crew { Crew, Finish, Now, Refusal }
 import ./names { Name }
 import ./orders { Order }
 import ./reports
@@ -14,11 +16,14 @@ const max_outbox_size = 256 << 10  // A player who falls further behind than thi
 const max_crews = 2000
 const max_crews_listed = 20
 const output_added = tasks.Notify.new()
+pub const delivery_added = tasks.Notify.new()
 
 // What a player has yet to be sent. If `is_last` is set, their connection ends after that.
 pub data Outbox { text: Text = "", is_last: Bool = false }
 
 data Player { outbox: Outbox = Outbox {}, crew: Name? = none }
+
+pub data Unsaved { id: Uuid, delivery: Delivery }
 
 pub shared port Shared = SharedState<Town>
 
@@ -26,12 +31,14 @@ pub type Town {
   players: Table<Name, Player> = Table(),
   crews: Table<Name, Crew> = Table(),
   deserted: KeyQueue<Name> = KeyQueue(),  // The crews that have no members, longest deserted first.
+  unsaved: Queue<Unsaved> = Queue(),
 }
 
 fn Town.visit_tables(edit self, edit visitor: Visitor) {
   @players.visit(edit visitor)
   @crews.visit(edit visitor)
   @deserted.visit(edit visitor)
+  @unsaved.visit(edit visitor)
 }
 
 pub fn new() -> SharedState<Town> { shared_state.new(Town {}, Town.visit_tables) }
@@ -104,6 +111,35 @@ fn Town.leave_crew(edit self, edit tx: Tx, name: Name) {
   if left.job.beats == 0 { @crews.remove(crew_name) } else { @deserted.push_back(crew_name) }
 }
 
+// ## Deliveries
+
+// Tells a crew what it has just done, and passes on any delivery to the clerk.
+fn Town.publish(edit self, edit tx: Tx, crew_name: Name, news: Str, now: Now) {
+  @tell_crew(edit tx, crew_name, news)
+  Finish { order, beats } = @crews.at_to_edit(crew_name).take_finish() else return
+  members = copy @crews.at(crew_name).members
+  delivery = Delivery { order, crew: crew_name, members, beats, at: now.time }
+  @unsaved.push_back(Unsaved { id: uuid.v4(Random.bytes(16)), delivery })
+  tx.wake_all(delivery_added)
+}
+
+pub fn Town.next_unsaved(self) -> Unsaved? { @unsaved.first() }
+
+// Says how the saving of `next_unsaved` ended, to those of its crew who are still in town.
+pub fn Town.confirm_saved(edit self, edit tx: Tx, entry: Entry) {
+  delivery = (@unsaved.pop_front() else panic("only the clerk takes deliveries")).delivery
+  what = "Your delivery up {delivery.order.address}"
+  text: Text = match entry {
+    :entered => "{what} is in the book."
+    :new_record => "{what} is in the book, and it's a new record!"
+    :book_full => "{what} can't be entered, because the book is full."
+  }
+
+  for member in delivery.members {
+    if @players.has(member) { @tell(edit tx, member, text) }
+  }
+}
+
 // ## The clock
 
 // Only the crews that are near enough to hear its bell are told.
@@ -121,15 +157,17 @@ pub fn Town.overdue_crews(self, now: Now) -> List<Name> {
 pub fn Town.hurry(edit self, edit tx: Tx, crew_name: Name, now: Now) {
   edit overdue = @crews.get_to_edit(crew_name) else return
   news = overdue.hurry(now) else return
-  @tell_crew(edit tx, crew_name, news)
+  @publish(edit tx, crew_name, news, now)
 }
 
 // ## Commands
 
-pub fn Town.obey(edit self, edit tx: Tx, name: Name, command: Command, now: Now) fails Refusal {
+pub fn Town.obey(edit self, edit tx: Tx, name: Name, command: Command, now: Now, saved: Book)
+    fails Refusal {
   match command {
     :help => @tell(edit tx, name, commands.help)
     :crews => @tell(edit tx, name, @crew_list())
+    :records => @tell(edit tx, name, saved.records())
     :orders => @tell(edit tx, name, order_list())
     :tram => @tell(edit tx, name, reports.timetable(tram.at(now.time)))
     :join(crew_name) => @join_crew(edit tx, name, crew_name, now)
@@ -144,7 +182,7 @@ pub fn Town.obey(edit self, edit tx: Tx, name: Name, command: Command, now: Now)
     :act(action) => {
       crew_name = @crew_of(name)
       news = @crews.at_to_edit(crew_name).act(name, action, now)
-      @tell_crew(edit tx, crew_name, news)
+      @publish(edit tx, crew_name, news, now)
     }
   }
 }

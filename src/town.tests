@@ -1,9 +1,12 @@
 fn Town.type_in(edit self, name: Name, line: Str) {
   var tx = Tx.for_test()
-  @obey(edit tx, name, commands.parse(line), Now {
-    time: Moment.epoch(),
-    steady: Clock.monotonic(),
-  })
+  @obey(
+    edit tx,
+    name,
+    commands.parse(line),
+    Now { time: Moment.epoch(), steady: Clock.monotonic() },
+    Book(),
+  )
 }
 
 fn town_of(players: [Str]) -> Town {
