@@ -1,4 +1,6 @@
-import ./grid { Cell, Direction }
+import ./grid { Cell, Direction, Turn }
+import ./piano { Motion, Pose }
+import ./scene { Scene }
 
 fn now() -> Now { Now { time: Moment.epoch(), steady: Clock.monotonic() } }
 
@@ -124,4 +126,94 @@ test "a porter or a daydreamer can be sent off, but not a player who's paying at
   _ = crew.hurry(after(30s))
   expect crew.act("ann", :dismiss(:back_left), now()) == "ann waves bo off the piano."
   expect crew.act("ann", :dismiss(:back_right), now()).contains("set down safely")
+}
+
+// ## Whole deliveries
+
+// The fewest moves that get the piano aboard, or none if it can't be done.
+fn shortest_route(order: Order, grips: [Grip]) -> List<Motion>? {
+  var motions = Direction.all.map(direction => Motion.slide(direction))
+  for turn in Turn.all {
+    motions.push(:spin(turn))
+    for grip in grips { motions.push(:swing(grip, turn)) }
+  }
+
+  var waiting = Deque<(Scene, List<Motion>)>(), seen = Set<Pose>()
+  waiting.push_back((Scene(order), []))
+  while waiting.pop_front() is some((scene, route)) {
+    if scene.is_aboard() { return route }
+    for motion in motions {
+      var next = copy scene
+      if next.shift(motion, grips, motion == :slide(:n)) is none and seen.add(next.pose) {
+        waiting.push_back((next, route + [motion]))
+      }
+    }
+  }
+
+  none
+}
+
+// The effort at this grip that helps to make this motion.
+fn effort_for(motion: Motion, heading: Direction, grip: Grip) -> Effort {
+  side = if grip.is_in_front { 2 } else { -2 }
+  match motion {
+    :slide(direction) => :push(direction)
+    :swing(pivot, _) if pivot == grip => :brace
+    :swing(pivot, _) if pivot.is_in_front == grip.is_in_front => :follow
+    :spin(turn) | :swing(_, turn) => :push(heading.rotated(side * turn.eighths))
+    :veer(_, _) => panic("a route has no veers")
+  }
+}
+
+// Everyone calls for this motion, resting or trying again until it's made. Returns the last news.
+fn Crew.make(edit self, motion: Motion) -> Text {
+  pose = @job.scene.pose
+  var news = ""
+  for _ in 0..20 {
+    if @job.trouble() is not none { _ = @act("p1", :rest, now()) }
+    for carrier in copy @job.carriers {
+      // Two against one would slide the piano as well as spin it, so one from each end does that.
+      first = @job.grips().first_where(grip => grip.is_in_front == carrier.grip.is_in_front)
+      is_spare = motion is :spin(_) and first != carrier.grip
+      effort: Effort = if is_spare {
+        :follow
+      } else {
+        effort_for(motion, pose.heading, carrier.grip)
+      }
+
+      news = @act(Name(carrier.name), :call(Call { effort }), now())
+    }
+
+    if @job.scene.pose != pose { return news }
+  }
+
+  panic("the crew got stuck at {motion}: {news}")
+}
+
+fn grips_at(numbers: [Int]) -> List<Grip> { numbers.map(number => Grip.all[number - 1]) }
+
+test "every order can be delivered, past its neighbors and up its stairs" {
+  set_time_limit(120s)
+  (order, grips) = each(
+    (Order.baker, grips_at([1, 4])),
+    (Order.baker, grips_at([1, 2, 3, 4])),
+    (Order.doctor, grips_at([1, 2, 3, 4])),
+    (Order.doctor, grips_at([1, 3, 4])),
+    (Order.priest, grips_at([2, 4])),
+    (Order.priest, grips_at([1, 2, 3, 4])),
+    (Order.mayor, grips_at([1, 2, 3, 4])),
+  )
+  var crew = Crew { job: Haul(order) }
+  for index, grip in grips {
+    name = Name("p{index + 1}")
+    _ = crew.join(name)
+    _ = crew.act(name, :hold(grip), now())
+  }
+
+  for motion in shortest_route(order, grips) else panic("there's no way up") {
+    if crew.make(motion).contains("DELIVERED") { break }
+  }
+
+  expect crew.take_finish()?.order == order
+  expect crew.job.scene.order == order.following() and crew.job.carriers.is_empty()
 }

@@ -1,4 +1,4 @@
-import ./grid { Direction, Turn }
+import ./grid { Direction }
 
 const ends: List<Grip> = [:front_left, :back_right]
 
@@ -69,37 +69,6 @@ test "every errand goes from a wall to a wall, across paving that no other erran
       cell = cell.toward(errand.toward)
     }
   }
-}
-
-// The fewest moves that get the piano aboard, or none if it can't be done.
-fn shortest_route(order: Order, grips: [Grip]) -> List<Motion>? {
-  var motions = Direction.all.map(direction => Motion.slide(direction))
-  for turn in Turn.all {
-    motions.push(:spin(turn))
-    for grip in grips { motions.push(:swing(grip, turn)) }
-  }
-
-  var waiting = Deque<(Scene, List<Motion>)>(), seen = Set<Pose>()
-  waiting.push_back((Scene(order), []))
-  while waiting.pop_front() is some((scene, route)) {
-    if scene.is_aboard() { return route }
-    for motion in motions {
-      var next = copy scene
-      if next.shift(motion, grips, motion == :slide(:n)) is none and seen.add(next.pose) {
-        waiting.push_back((next, route + [motion]))
-      }
-    }
-  }
-
-  none
-}
-
-test "every piano can get to the tram, even with four carriers at its ends" {
-  set_time_limit(120s)
-  order = each(Order.all)
-  grips: List<Grip> = [:front_left, :front_right, :back_left, :back_right]
-  expect grips.all(grip => Scene(order).obstacle_at(Scene(order).stand(grip)) is none)
-  expect shortest_route(order, grips) is not none
 }
 
 test "no plan has paving beside its stairs, since a whole row is at one height" {
