@@ -7,21 +7,26 @@ import ./orders { Order }
 import ./piano { Grip }
 
 pub const help = """
-  join CREW     join a crew, or found one       crews    list the crews
-  hold 1-6      take hold at a numbered grip    let go   stand clear
-  push e 5      push east for up to 5 beats     pull nw  the directions are n ne e se s sw w nw
-  push, pull    into the piano, or toward you   follow   just carry, and go with the others
-  brace         plant your feet as a pivot      rest     set it down and get your breath back
-  look, map     the piano, or the whole street  tram     when the tram is due
-  orders        list the pianos                 order 2  start on another, or start again
-  hire 1-6      put a porter at a grip          dismiss 1-6  send off a porter or a daydreamer
-  porter 3 push n   give that porter a call, before your own. Otherwise they follow.
-  say WORDS     talk to your crew               records  the book of deliveries
-  leave         leave your crew                 quit     hang up
-  The piano moves once everyone who has hold has made a call, and the first push lifts it.
-  Push the same way to slide it. Push its ends sideways, in opposite ways, to spin it.
-  To swing it, one end braces and the other pushes sideways.
-  On stairs, put your extra hands at the low end. At the top, push it side on into the tram.
+  The piano moves once everyone who has hold has made a call. The first push lifts it.
+    To slide it, push the same way.
+    To spin it, push its ends sideways, in opposite ways.
+    To swing it, one end braces and the other pushes sideways.
+    On stairs, put extra hands at the low end. At the top, push it side on into the tram.
+  Calls
+    push e 5, pull nw   push or pull toward n ne e se s sw w nw, for up to that many beats
+    push, pull          push into the piano, or pull it toward you
+    brace               plant your feet, which also saves your breath
+    follow              just carry, and go with the others
+  Hands
+    hold 1, let go      take hold at a numbered grip, or stand clear
+    rest                set it down, and get some breath back
+    hire 3, dismiss 3   put a porter at a grip, or send off a porter or a silent player
+    porter 3 brace      give that porter a call, before your own, or else they follow
+  The town
+    look, map, tram     see the piano, the whole street, or the timetable
+    orders, order 2     list the pianos, or start on one
+    crews, join CREW    list the crews, or join or found one
+    say WORDS, records, leave, quit
   """
 
 pub type Command =

@@ -1,10 +1,13 @@
 #!/usr/bin/env python3
 """Plays against the built server, over real sockets and by the real clock."""
 import os
+import resource
 import socket
 import subprocess
+import time
 
 PORT = int(os.environ["PORT"])
+MAX_PLAYERS = 1000
 
 
 def start_server():
@@ -34,10 +37,76 @@ class Player:
         raise AssertionError(f"{self.name} was never told {texts}")
 
 
+def deliver_the_bakers_piano():
+    ann, bo = Player("ann"), Player("bo")
+    for player, grip in [(ann, 1), (bo, 3)]:
+        player.send(f"join movers\nhold {grip}")
+        player.wait_for(f"{player.name} takes hold")
+
+    def both(first, second):
+        """Returns the line that says how the calls turned out."""
+        ann.send(first)
+        bo.wait_for("Waiting for bo.")
+        bo.send(second)
+        return bo.wait_for("The piano ", "STUCK", "can't", "tram isn't in")
+
+    def carry(route):
+        for first, second in route:
+            outcome = both(first, second)
+            assert outcome.startswith("The piano "), outcome
+
+    def rest():
+        bo.send("rest\nrest")
+        for _ in range(2):
+            bo.wait_for("calls a rest")
+
+    carry([("pull 12", "push 12"), ("pull ne", "push ne")])
+    carry([("push n", "brace"), ("push nw", "push se")])
+    rest()
+    carry([("pull 8", "push 8"), ("push w 3", "push w 3")])
+    carry([("push w", "brace"), ("push sw", "brace"), ("push e", "push e")])
+    rest()
+    carry([("push n 4", "push n 4")])
+    if "tram isn't in" in both("push n", "push n"):
+        bo.wait_for("Ding ding!")
+        assert "aboard the tram" in both("push n", "push n")
+    bo.wait_for("is in the book")
+
+
+def fill_the_town():
+    """As many players as fit each move the largest piano, with every grip taken, at once."""
+    players = [Player(f"p{i}") for i in range(MAX_PLAYERS)]
+    with socket.create_connection(("127.0.0.1", PORT), timeout=60) as late:
+        assert late.makefile().readline() == "The town is full. Try again later.\n"
+
+    hires = "".join(f"hire {grip}\n" for grip in range(2, 7))
+    began = time.monotonic()
+    for player in players:
+        player.send(f"join {player.name}\norder 4\nhold 1\n{hires}pull 20\ncrews\nsay {'x' * 390}")
+    for player in players:
+        player.wait_for("STUCK")
+        player.wait_for("says: x")
+    print(f"{MAX_PLAYERS} players were served in {time.monotonic() - began:.1f} s")
+    return players
+
+
+_, most_files = resource.getrlimit(resource.RLIMIT_NOFILE)
+resource.setrlimit(resource.RLIMIT_NOFILE, (min(most_files, 4096), most_files))
+
 server = start_server()
 try:
-    players = [Player(f"p{i}") for i in range(100)]
+    deliver_the_bakers_piano()
+    server.kill()
+    server.wait()
+
+    server = start_server()
+    players = fill_the_town()
+    players[0].send("records")
+    players[0].wait_for("1 piano delivered.")
+    assert "movers (ann, bo)" in players[0].wait_for("Cobblers' Lane")
+
     server.terminate()
+    players[0].wait_for("The server is shutting down.")
     assert server.wait(10) == 0
 finally:
     server.kill()
