@@ -217,3 +217,37 @@ test "every order can be delivered, past its neighbors and up its stairs" {
   expect crew.take_finish()?.order == order
   expect crew.job.scene.order == order.following() and crew.job.carriers.is_empty()
 }
+
+// ## Any play at all
+
+type Player = ann | bo | cy
+type Step = come(Player) | go(Player) | act(Player, Action) | push(Player, Direction) | time_passes
+
+test "whatever players do, the crew never waits without a deadline or for someone who has left" (
+  steps: [Step],
+) {
+  var crew = pair()
+  for step in steps {
+    crew.try_step(step) catch _ {}
+    for name in crew.awaited() { expect crew.members.has(Name(name)) }
+    has_player_call = crew.calls.any((grip, _) => crew.job.holder(grip) != porter_name(grip))
+    expect (crew.deadline is not none) == has_player_call
+    expect crew.look(now()).contains("[]")
+  }
+}
+
+fn Crew.try_step(edit self, step: Step) {
+  match step {
+    :come(who) if not @has(who) => _ = @join(Name(who.name))
+    :go(who) if @has(who) => _ = @leave(Name(who.name))
+    :act(who, action) if @has(who) => _ = @act(Name(who.name), action, now())
+    :push(who, direction) if @has(who) => _ = @push(Name(who.name), direction, 5)
+    :time_passes => {
+      _ = @hurry(after(30s))
+      expect @deadline is none
+    }
+    else => {}
+  }
+}
+
+fn Crew.has(self, who: Player) -> Bool { @members.has(Name(who.name)) }
