@@ -15,3 +15,32 @@
 5. The tram keeps its timetable whatever we do, and a piano only boards while it's in.
 6. A delivery that we're told is in the book stays there, and is there once.
 7. Nobody who goes quiet, or drops out, leaves the rest of the crew waiting for good.
+
+## Other rules
+- A name is 1 to 12 letters or digits, in any case, and is free again when its player hangs up.
+- A run lasts as long as its shortest push or pull, up to 20 beats, and ends at the first beat that
+  doesn't move the piano. Each such beat counts toward the score, unless the piano couldn't be lifted.
+- Any change of grips, and any rest, drops the calls that were waiting.
+- A call waits 30 seconds for the other carriers. Whoever missed it just follows, and can be
+  dismissed, until they next act.
+- If several carriers brace in one half, the pivot is the lowest-numbered grip. Braces in both halves
+  hold the piano still.
+- A push and a pull in the same direction do the same thing.
+- The corner that's named is the one nearest to the obstacle, even if a side would touch it first.
+- A step that would put over 120 kg on someone isn't taken. If someone's breath runs out, the piano
+  is set down.
+- Anyone in the crew can call a rest. It takes a beat, and gives back half of a full breath, or a
+  sixth on the stairs. Bracing tires you half as much as carrying, and pushing a little more.
+- Players who don't have hold stand clear. They aren't on the map, and get their breath back.
+- Neighbors take one step for each beat, and turn back from anything in their way.
+- Only a straight slide can board the tram, and only crews above the last stairs hear its bell.
+- A delivery is credited to everyone in the crew at that moment, and the next order then begins.
+- `order` abandons the present piano. Once a beat has passed, it's refused while another attentive
+  player has hold.
+- A deserted piano waits for whoever joins that crew next, until the server restarts, or 2,000 crews
+  exist and its own has been deserted longest.
+- "DELIVERED" comes at once, and "in the book" once it's saved. If the disk fails, saving is tried
+  again every 5 seconds. The book holds a million deliveries, and says so when it's full.
+- The server takes 1,000 connections. It slows a player to 10 lines a second, skips a line over 400
+  bytes (or hangs up, if no name has been given), and hangs up after 30 minutes of silence or 256 KB
+  of unread news.
