@@ -19,7 +19,7 @@
 ## Other rules
 - A name is 1 to 12 letters or digits, in any case, and is free again when its player hangs up.
 - A run lasts as long as its shortest push or pull, up to 20 beats, and ends at the first beat that
-  doesn't move the piano. Each such beat counts toward the score, unless the piano couldn't be lifted.
+  doesn't move the piano. That beat counts toward the score too, unless it couldn't be lifted.
 - Any change of grips, and any rest, drops the calls that were waiting.
 - A call waits 30 seconds for the other carriers. Whoever missed it just follows, and can be
   dismissed, until they next act.

@@ -51,8 +51,9 @@ beats. They're saved in the data folder, and pianos that are on their way aren't
   with more. Giving each carrier their own share to tire by is only tested.
 - A piano is only off the ground while it has a carrier in each half, and each has some breath and
   bears 120 kg at most.
-- When a carrier lets go or leaves their crew, the piano doesn't move, and it stays up exactly when
-  the others can hold it. That a dropped connection leaves its crew is only tested.
+- When a carrier lets go, the piano doesn't move, and it stays up exactly when the others can hold
+  it. Someone who leaves their crew no longer has hold, and the piano doesn't move then either. That
+  a dropped connection leaves its crew is only tested.
 - A beat puts a piano on the track only by putting all of it aboard, and only if it's told that the
   tram is in. The timetable that tells it is only tested.
 
