@@ -123,9 +123,27 @@ fn first_touches(shape: Shape, pose: Pose, motion: Motion) -> List<Touch> {
 // The squares that the carrier at this grip walks through, ending with the one that they stop on.
 pub fn walk(shape: Shape, pose: Pose, motion: Motion, grip: Grip) -> List<Cell> {
   spot = shape.spot(grip)
-  var cells = frames(shape, pose, motion).map(frame => frame.cell_at(spot).plus(pose.center))
+  points = frames(shape, pose, motion).map(frame => frame.point_at(spot))
+  var cells: List<Cell> = [cell_under(points[0])]
+  for index in 1..points.size {
+    if corner_cut(points[index - 1], points[index]) is some(cell) { cells.push(cell) }
+    cells.push(cell_under(points[index]))
+  }
+
   cells.dedup()
-  cells
+  cells.map(cell => cell.plus(pose.center))
+}
+
+// A carrier has no margin, so on the way from one frame to the next they can cut the corner of a
+// square that neither frame has them in.
+fn corner_cut(from: (F64, F64), to: (F64, F64)) -> Cell? {
+  start = cell_under(from)
+  end = cell_under(to)
+  if start.x == end.x or start.y == end.y { return none }
+  x_crossed_at = (F64(max(start.x, end.x)) - from.0) / (to.0 - from.0)
+  y_crossed_at = (F64(max(start.y, end.y)) - from.1) / (to.1 - from.1)
+  if (x_crossed_at - y_crossed_at).abs() < 1e-9 { return none }  // straight through the corner
+  if x_crossed_at < y_crossed_at { Cell { ..start, x: end.x } } else { Cell { ..start, y: end.y } }
 }
 
 // ## Frames
@@ -166,10 +184,9 @@ fn Frame.point_at(self, spot: Spot) -> (F64, F64) {
   (@x + spot.along * @cos - spot.across * @sin, @y + spot.along * @sin + spot.across * @cos)
 }
 
-fn Frame.cell_at(self, spot: Spot) -> Cell {
-  (x, y) = @point_at(spot)
-  Cell { x: whole(x), y: whole(y) }
-}
+fn Frame.cell_at(self, spot: Spot) -> Cell { cell_under(@point_at(spot)) }
+
+fn cell_under(point: (F64, F64)) -> Cell { Cell { x: whole(point.0), y: whole(point.1) } }
 
 // Where the middle of a square is, as seen from the piano.
 fn Frame.spot_of(self, cell: Cell) -> Spot {

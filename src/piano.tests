@@ -72,6 +72,21 @@ test "a sweep has every square that the true piano crosses, even between frames"
   }
 }
 
+test "a walk has every square that the true carrier crosses, even between frames" {
+  set_time_limit(120s)
+  shape = each(Shape.all)
+  pose = Pose { center: origin, heading: each(Direction.all) }
+  for motion in all_motions() {
+    model = Model(shape, pose, motion)
+    for grip in Grip.all {
+      walked = walk(shape, pose, motion, grip)
+      for instant in 0..=1009 {
+        expect walked.has(model.cell(shape.spot(grip), F64(instant) / 1009.0))
+      }
+    }
+  }
+}
+
 test "no corner travels twice the margin between frames, so the grown frames leave no gap" {
   shape = each(Shape.all)
   pose = Pose { center: origin, heading: each(Direction.all) }

@@ -32,6 +32,15 @@ test "a move is refused if it would cut a corner, though the piano would fit whe
   expect scene.snag(:slide(:ne), []) is some(Snag { obstacle: :fixture(:gatepost), .. })
 }
 
+test "a carrier can't clip the corner of a wall, however briefly" {
+  expect scene_at(:baker, 17, 16, :e).snag(:swing(:front_right, :anticlockwise), [:left])
+    == Snag { part: :carrier(:left), obstacle: :fixture(:wall), cell: Cell { x: 16, y: 14 } }
+}
+
+test "a carrier can pass right by the corner of a wall" {
+  expect scene_at(:baker, 17, 8, :e).snag(:slide(:se), [:right]) is none
+}
+
 test "a neighbor in the way stops the piano, and is gone within a few beats" {
   var scene = scene_at(:baker, 11, 18, :e)
   for _ in 0..3 { scene.stroll([]) }
