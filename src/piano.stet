@@ -2,6 +2,8 @@
 //
 // A piano is a true rectangle, which rests with its center where four squares meet. It takes up
 // every square that it touches.
+part proofs/piano
+
 import math { pi }
 import ./grid { Cell, Direction, Turn }
 
@@ -57,9 +59,21 @@ pub fn Shape.spot(self, grip: Grip) -> Spot {
   }
 }
 
+// Whether a spot is on the true piano, or within 0.04 of a square of it. No point is ever that far
+// from where it is in the nearest frame.
+pub spec fn Shape.covers(self, spot: Spot) -> Bool {
+  spot.along.abs() <= @half_length + 0.04 and spot.across.abs() <= @half_width + 0.04
+}
+
 // ## At rest
 
 pub fn footprint(shape: Shape, pose: Pose) -> List<Cell> {
+  claim every spot: Spot {
+    if shape.covers(spot) {
+      result.has(resting(pose.heading).cell_at(spot).plus(pose.center))
+    }
+  }
+
   resting(pose.heading).cells(shape).map(cell => cell.plus(pose.center))
 }
 
@@ -91,11 +105,29 @@ fn Motion.eighths(self) -> Int {
 // A square that the piano moves over, and the corner that's nearest when it first gets there.
 pub data Touch { cell: Cell, corner: Corner }
 
+// Whether any point of the piano is over this square, in any frame of the move.
+pub spec fn crosses(shape: Shape, pose: Pose, motion: Motion, cell: Cell) -> Bool {
+  opaque
+  frames(shape, pose, motion) returns _ and any frame in frames(shape, pose, motion) {
+    any near: Cell {
+      frame.is_over(shape, near)
+        and cell.x == near.x + pose.center.x
+        and cell.y == near.y + pose.center.y
+    }
+  }
+}
+
 // Every square that the piano touches during the move, in the order that it reaches them. Those
 // that it comes to rest on are listed again at the end.
 pub fn sweep(shape: Shape, pose: Pose, motion: Motion) -> List<Touch> {
   claim every cell in footprint(shape, moved(shape, pose, motion)) {
     any touch in result { touch.cell == cell }
+  }
+
+  claim every cell: Cell {
+    if crosses(shape, pose, motion, cell) {
+      any touch in result { touch.cell == cell }
+    }
   }
 
   end = moved(shape, pose, motion)
@@ -108,8 +140,27 @@ fn nearest_corner(pose: Pose, cell: Cell) -> Corner {
 }
 
 fn first_touches(shape: Shape, pose: Pose, motion: Motion) -> List<Touch> {
+  claim every cell: Cell {
+    if crosses(shape, pose, motion, cell) {
+      any touch in result { touch.cell == cell }
+    }
+  }
+
   var touches = List<Touch>(), seen = Set<Cell>()
-  for frame in frames(shape, pose, motion) {
+  all = frames(shape, pose, motion)
+  for at, frame in all {
+    invariant every cell in seen {
+      any touch in touches {
+        touch.cell.x == cell.x + pose.center.x and touch.cell.y == cell.y + pose.center.y
+      }
+    }
+
+    invariant every earlier in all[..at] {
+      every cell: Cell {
+        if earlier.is_over(shape, cell) { seen.has(cell) }
+      }
+    }
+
     for cell in frame.cells(shape) {
       if seen.add(cell) {
         touches.push(Touch { cell: cell.plus(pose.center), corner: frame.corner_toward(cell) })
@@ -149,7 +200,14 @@ fn corner_cut(from: (F64, F64), to: (F64, F64)) -> Cell? {
 // ## Frames
 
 // Where the piano's center is at one instant, measured from where it began, and how it's turned.
+// The prover can't follow a sine, so it's checked as it runs that a frame doesn't stretch the
+// piano.
 data Frame { x: F64, y: F64, cos: F64, sin: F64 }
+  where x.abs() <= 10.0
+    and y.abs() <= 10.0
+    and cos.abs() <= 1.0
+    and sin.abs() <= 1.0
+    and (cos * cos + sin * sin - 1.0).abs() <= 1e-9
 
 fn turned_by(eighths: F64) -> Frame {
   angle = eighths * pi / 4.0
@@ -195,25 +253,65 @@ fn Frame.spot_of(self, cell: Cell) -> Spot {
   Spot { along: x * @cos + y * @sin, across: y * @cos - x * @sin }
 }
 
-// Two rectangles overlap unless there's a gap along one of their four axes. The loops' bounds cover
-// the squares' axes, and the test covers the piano's.
+spec fn Frame.is_over(self, shape: Shape, cell: Cell) -> Bool {
+  opaque
+  any spot: Spot {
+    shape.covers(spot) and @cell_at(spot) returns _ and @cell_at(spot) == cell
+  }
+}
+
+// Two rectangles overlap unless there's a gap along one of their four axes. The bounds cover the
+// squares' axes, and `lines_up` covers the piano's.
 fn Frame.cells(self, shape: Shape) -> List<Cell> {
+  // **The true piano.** No point of it is over a square that's left out.
+  claim every spot: Spot {
+    if shape.covers(spot) { result.has(@cell_at(spot)) }
+  } by {
+    point_is_in_reach(self, shape, spot)
+  }
+
+  claim every cell: Cell {
+    if @is_over(shape, cell) { result.has(cell) }
+  }
+
   length = shape.half_length + margin
   width = shape.half_width + margin
-  extent_x = length * @cos.abs() + width * @sin.abs()
-  extent_y = length * @sin.abs() + width * @cos.abs()
-  half_square = (@cos.abs() + @sin.abs()) / 2.0
+  (first, last) = @bounds(length, width)
   var cells = List<Cell>()
-  for y in whole(@y - extent_y)..=whole(@y + extent_y) {
-    for x in whole(@x - extent_x)..=whole(@x + extent_x) {
-      spot = @spot_of(Cell { x, y })
-      if spot.along.abs() < length + half_square and spot.across.abs() < width + half_square {
-        cells.push(Cell { x, y })
+  for y in first.y..last.y + 1 {
+    invariant every cell: Cell {
+      if first.y <= cell.y < y and first.x <= cell.x <= last.x and @lines_up(cell, length, width) {
+        cells.has(cell)
       }
+    }
+
+    for x in first.x..last.x + 1 {
+      invariant every cell: Cell {
+        if (first.y <= cell.y < y or (cell.y == y and cell.x < x))
+            and first.x <= cell.x <= last.x
+            and @lines_up(cell, length, width) {
+          cells.has(cell)
+        }
+      }
+
+      if @lines_up(Cell { x, y }, length, width) { cells.push(Cell { x, y }) }
     }
   }
 
   cells
+}
+
+// The northwest and southeast squares of a box around a rectangle of this half length and width.
+fn Frame.bounds(self, length: F64, width: F64) -> (Cell, Cell) {
+  extent_x = length * @cos.abs() + width * @sin.abs()
+  extent_y = length * @sin.abs() + width * @cos.abs()
+  (cell_under((@x - extent_x, @y - extent_y)), cell_under((@x + extent_x, @y + extent_y)))
+}
+
+fn Frame.lines_up(self, cell: Cell, length: F64, width: F64) -> Bool {
+  spot = @spot_of(cell)
+  half_square = (@cos.abs() + @sin.abs()) / 2.0
+  spot.along.abs() < length + half_square and spot.across.abs() < width + half_square
 }
 
 fn Frame.corner_toward(self, cell: Cell) -> Corner {

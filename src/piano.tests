@@ -13,14 +13,15 @@ fn all_motions() -> List<Motion> {
   motions
 }
 
-// Points all over the true piano, closest together around its edge.
-fn sample_spots(shape: Shape) -> List<Spot> {
+// Points all over the true piano, or one that's `grown` on every side. They're closest together
+// around its edge.
+fn sample_spots(shape: Shape, grown: F64 = 0.0) -> List<Spot> {
   var spots = List<Spot>()
   for i in -12..=12 {
     for j in -3..=3 {
       if i.abs() == 12 or j.abs() == 3 or j == 0 {
-        along = shape.half_length * F64(i) / 12.0
-        spots.push(Spot { along, across: shape.half_width * F64(j) / 3.0 })
+        along = (shape.half_length + grown) * F64(i) / 12.0
+        spots.push(Spot { along, across: (shape.half_width + grown) * F64(j) / 3.0 })
       }
     }
   }
@@ -72,6 +73,40 @@ test "a sweep has every square that the true piano crosses, even between frames"
   }
 }
 
+test "a sweep has no square that the true piano misses by over a fifth of a square" {
+  set_time_limit(120s)
+  shape = each(Shape.all)
+  pose = Pose { center: origin, heading: each(Direction.all) }
+  spots = sample_spots(shape) + sample_spots(shape, grown: 0.2)
+  for motion in all_motions() {
+    model = Model(shape, pose, motion)
+    var near = Set<Cell>()
+    for instant in 0..=20 {
+      for spot in spots { near.add(model.cell(spot, F64(instant) / 20.0)) }
+    }
+
+    for touch in sweep(shape, pose, motion) { expect near.has(touch.cell) }
+  }
+}
+
+test "a move is the same wherever it's made" (
+  shape: Shape,
+  heading: Direction,
+  motion: Motion,
+  grip: Grip,
+  x: i8,
+  y: i8,
+) {
+  center = Cell { x, y }
+  home = Pose { center: origin, heading }
+  away = Pose { center, heading }
+  expect moved(shape, away, motion).center == moved(shape, home, motion).center.plus(center)
+  expect sweep(shape, away, motion)
+    == sweep(shape, home, motion).map(touch => Touch { ..touch, cell: touch.cell.plus(center) })
+  expect walk(shape, away, motion, grip)
+    == walk(shape, home, motion, grip).map(cell => cell.plus(center))
+}
+
 test "a walk has every square that the true carrier crosses, even between frames" {
   set_time_limit(120s)
   shape = each(Shape.all)
@@ -87,6 +122,8 @@ test "a walk has every square that the true carrier crosses, even between frames
   }
 }
 
+// Half of this limit is within the 0.04 that `Shape.covers` allows for, so the proof about frames
+// covers the instants between them too.
 test "no corner travels twice the margin between frames, so the grown frames leave no gap" {
   shape = each(Shape.all)
   pose = Pose { center: origin, heading: each(Direction.all) }
@@ -97,7 +134,7 @@ test "no corner travels twice the margin between frames, so the grown frames lea
       for index in 1..steps.size {
         (x0, y0) = steps[index - 1].point_at(corner)
         (x1, y1) = steps[index].point_at(corner)
-        expect ((x1 - x0).powi(2) + (y1 - y0).powi(2)).sqrt() < 1.5 * margin
+        expect ((x1 - x0).powi(2) + (y1 - y0).powi(2)).sqrt() < min(1.5 * margin, 0.075)
       }
     }
   }

@@ -105,6 +105,14 @@ pub fn Scene.shift(edit self, motion: Motion, grips: [Grip], is_boarding: Bool =
     }
   }
 
+  claim if result is none {
+    every cell: Cell {
+      if piano.crosses(@order.shape, old @pose, motion, cell) {
+        is_vacant(@order, @neighbors, cell)
+      }
+    }
+  }
+
   if @snag(motion, grips, is_boarding) is some(snag) { return snag }
   @pose = piano.moved(@order.shape, @pose, motion)
   none
