@@ -23,6 +23,11 @@ pub type Haul {
   // **Holding.** A piano is only ever off the ground in hands that can hold it.
   claim if @is_lifted { can_hold(@scene, @carriers, @breaths) }
 
+  // **Carriers** stand on no wall and no neighbor. Each has one grip, and shares it with nobody.
+  claim every carrier in @carriers { @scene.has_room_at(carrier.grip) }
+  claim @carriers.all_distinct(carrier => carrier.grip)
+  claim @carriers.all_distinct(carrier => carrier.name)
+
 pub fn Haul.new(order: Order) -> Haul { Haul { scene: Scene(order) } }
 
 pub fn Haul.grip_of(self, name: Str) -> Grip? {
@@ -122,6 +127,12 @@ pub type Beat =
 // attempt follows the others.
 pub fn Haul.beat(edit self, attempts: [Attempt], is_tram_in: Bool) -> Beat {
   claim if result is not (:moved(_) | :boarded) { @scene.pose == old @scene.pose }
+
+  // **Partway.** The move that's reported is the one that was made, and nothing was in its way.
+  claim if result is :moved(motion) {
+    @scene.pose == piano.moved(@scene.order.shape, old @scene.pose, motion)
+      and (old @scene).is_clear_for(motion, (old self).grips())
+  }
 
   // **The tram.** A piano gets onto the track only by boarding, all at once, while the tram is in.
   claim if result is :boarded { is_tram_in and @scene.is_aboard() }

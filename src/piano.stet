@@ -105,14 +105,16 @@ fn Motion.eighths(self) -> Int {
 // A square that the piano moves over, and the corner that's nearest when it first gets there.
 pub data Touch { cell: Cell, corner: Corner }
 
+spec fn is_offset(cell: Cell, offset: Cell, from: Cell) -> Bool {
+  cell.x == from.x + offset.x and cell.y == from.y + offset.y
+}
+
 // Whether any point of the piano is over this square, in any frame of the move.
 pub spec fn crosses(shape: Shape, pose: Pose, motion: Motion, cell: Cell) -> Bool {
   opaque
   frames(shape, pose, motion) returns _ and any frame in frames(shape, pose, motion) {
     any near: Cell {
-      frame.is_over(shape, near)
-        and cell.x == near.x + pose.center.x
-        and cell.y == near.y + pose.center.y
+      frame.is_over(shape, near) and is_offset(cell, near, pose.center)
     }
   }
 }
@@ -150,9 +152,7 @@ fn first_touches(shape: Shape, pose: Pose, motion: Motion) -> List<Touch> {
   all = frames(shape, pose, motion)
   for at, frame in all {
     invariant every cell in seen {
-      any touch in touches {
-        touch.cell.x == cell.x + pose.center.x and touch.cell.y == cell.y + pose.center.y
-      }
+      any touch in touches { is_offset(touch.cell, cell, pose.center) }
     }
 
     invariant every earlier in all[..at] {
@@ -171,18 +171,36 @@ fn first_touches(shape: Shape, pose: Pose, motion: Motion) -> List<Touch> {
   touches
 }
 
+// Whether the carrier at this grip is on this square, in any frame of the move.
+pub spec fn treads(shape: Shape, pose: Pose, motion: Motion, grip: Grip, cell: Cell) -> Bool {
+  opaque
+  frames(shape, pose, motion) returns _ and any frame in frames(shape, pose, motion) {
+    frame.cell_at(shape.spot(grip)) returns _
+      and is_offset(cell, frame.cell_at(shape.spot(grip)), pose.center)
+  }
+}
+
 // The squares that the carrier at this grip walks through, ending with the one that they stop on.
 pub fn walk(shape: Shape, pose: Pose, motion: Motion, grip: Grip) -> List<Cell> {
+  claim result.has(stand(shape, moved(shape, pose, motion), grip))
+  claim every cell: Cell {
+    if treads(shape, pose, motion, grip, cell) { result.has(cell) }
+  }
+
   spot = shape.spot(grip)
   points = frames(shape, pose, motion).map(frame => frame.point_at(spot))
   var cells: List<Cell> = [cell_under(points[0])]
   for index in 1..points.size {
+    invariant every i in 0..index { cells.has(cell_under(points[i])) }
+
     if corner_cut(points[index - 1], points[index]) is some(cell) { cells.push(cell) }
     cells.push(cell_under(points[index]))
   }
 
-  cells.dedup()
-  cells.map(cell => cell.plus(pose.center))
+  var path = cells.map(cell => cell.plus(pose.center))
+  path.push(stand(shape, moved(shape, pose, motion), grip))
+  path.dedup()
+  path
 }
 
 // A carrier has no margin, so on the way from one frame to the next they can cut the corner of a

@@ -153,6 +153,20 @@ test "a move's sweep and walks end where the piano and its carriers come to rest
   }
 }
 
+test "a walk begins where the carrier stood, and never jumps" {
+  shape = each(Shape.all)
+  pose = Pose { center: origin, heading: each(Direction.all) }
+  for motion in all_motions() {
+    for grip in Grip.all {
+      path = walk(shape, pose, motion, grip)
+      expect path[0] == stand(shape, pose, grip)
+      for index in 1..path.size {
+        expect Direction.all.any(direction => path[index - 1].toward(direction) == path[index])
+      }
+    }
+  }
+}
+
 test "carriers stand apart from each other and from the piano" {
   shape = each(Shape.all)
   pose = Pose { center: origin, heading: each(Direction.all) }
@@ -165,11 +179,13 @@ test "carriers stand apart from each other and from the piano" {
   expect spot.along.abs() > shape.half_length + 0.5 or spot.across.abs() > shape.half_width + 0.5
 }
 
-test "the carrier that a piano swings around stays on their square" {
+test "the carrier that a piano swings around stays on their square, and it stays off that square" {
   shape = each(Shape.all)
   pose = Pose { center: origin, heading: each(Direction.all) }
   grip = each(Grip.all)
-  expect walk(shape, pose, :swing(grip, each(Turn.all)), grip) == [stand(shape, pose, grip)]
+  motion: Motion = :swing(grip, each(Turn.all))
+  expect walk(shape, pose, motion, grip) == [stand(shape, pose, grip)]
+  expect sweep(shape, pose, motion).all(touch => touch.cell != stand(shape, pose, grip))
 }
 
 test "a piano that's square to the street takes up two rows, and slides along them" {

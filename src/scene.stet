@@ -22,7 +22,27 @@ pub type Scene {
   claim every cell in piano.footprint(@order.shape, @pose) { is_vacant(@order, @neighbors, cell) }
 
 spec fn is_vacant(order: Order, neighbors: [Neighbor], cell: Cell) -> Bool {
+  opaque
   not order.street().tile(cell).is_solid and every neighbor in neighbors { neighbor.cell != cell }
+}
+
+// Whether a carrier at this grip would be on no wall and no neighbor.
+pub spec fn Scene.has_room_at(self, grip: Grip) -> Bool {
+  is_vacant(@order, @neighbors, piano.stand(@order.shape, @pose, grip))
+}
+
+// Whether this move takes neither the piano, nor a carrier at one of these grips, through a wall or
+// a neighbor.
+pub spec fn Scene.is_clear_for(self, motion: Motion, grips: [Grip]) -> Bool {
+  opaque
+  (every cell: Cell {
+    if piano.crosses(@order.shape, @pose, motion, cell) { is_vacant(@order, @neighbors, cell) }
+  })
+    and every grip in grips {
+      every cell in piano.walk(@order.shape, @pose, motion, grip) {
+        is_vacant(@order, @neighbors, cell)
+      }
+    }
 }
 
 pub fn Scene.new(order: Order) -> Scene {
@@ -53,6 +73,9 @@ pub spec fn Scene.is_off_track(self) -> Bool {
 
 // The berth can only be stepped on by a crew that's boarding the tram.
 pub fn Scene.obstacle_at(self, cell: Cell, is_boarding: Bool = false) -> Obstacle? {
+  claim (result is none)
+    == (is_vacant(@order, @neighbors, cell) and (is_boarding or @tile(cell) is not :berth))
+
   tile = @tile(cell)
   if tile.is_solid { return :fixture(tile) }
   if @neighbors.first_where(neighbor => neighbor.cell == cell) is some(neighbor) {
@@ -71,6 +94,17 @@ pub fn Scene.snag(self, motion: Motion, grips: [Grip], is_boarding: Bool = false
     }
   }
 
+  claim if result is none { @is_clear_for(motion, grips) }
+  claim if result is none {
+    every grip in grips {
+      is_vacant(
+        @order,
+        @neighbors,
+        piano.stand(@order.shape, piano.moved(@order.shape, @pose, motion), grip),
+      )
+    }
+  }
+
   for touch in piano.sweep(@order.shape, @pose, motion) {
     if @obstacle_at(touch.cell, is_boarding) is some(obstacle) {
       return Snag { part: :corner(touch.corner), obstacle, cell: touch.cell }
@@ -78,10 +112,30 @@ pub fn Scene.snag(self, motion: Motion, grips: [Grip], is_boarding: Bool = false
   }
 
   for grip in grips {
-    for cell in piano.walk(@order.shape, @pose, motion, grip) {
-      if @obstacle_at(cell, is_boarding) is some(obstacle) {
-        return Snag { part: :carrier(grip), obstacle, cell }
-      }
+    if @carrier_snag(motion, grip, is_boarding) is some(snag) { return snag }
+  }
+
+  none
+}
+
+fn Scene.carrier_snag(self, motion: Motion, grip: Grip, is_boarding: Bool) -> Snag? {
+  claim if result is none {
+    every cell in piano.walk(@order.shape, @pose, motion, grip) {
+      is_vacant(@order, @neighbors, cell)
+    }
+  }
+
+  claim if result is none {
+    is_vacant(
+      @order,
+      @neighbors,
+      piano.stand(@order.shape, piano.moved(@order.shape, @pose, motion), grip),
+    )
+  }
+
+  for cell in piano.walk(@order.shape, @pose, motion, grip) {
+    if @obstacle_at(cell, is_boarding) is some(obstacle) {
+      return Snag { part: :carrier(grip), obstacle, cell }
     }
   }
 
@@ -105,12 +159,9 @@ pub fn Scene.shift(edit self, motion: Motion, grips: [Grip], is_boarding: Bool =
     }
   }
 
+  claim if result is none { (old self).is_clear_for(motion, grips) }
   claim if result is none {
-    every cell: Cell {
-      if piano.crosses(@order.shape, old @pose, motion, cell) {
-        is_vacant(@order, @neighbors, cell)
-      }
-    }
+    every grip in grips { @has_room_at(grip) }
   }
 
   if @snag(motion, grips, is_boarding) is some(snag) { return snag }
@@ -120,6 +171,11 @@ pub fn Scene.shift(edit self, motion: Motion, grips: [Grip], is_boarding: Bool =
 
 // Lets each neighbor take a step, around the piano and the carriers at these grips.
 pub fn Scene.stroll(edit self, grips: [Grip]) {
+  // **Neighbors** never step onto a carrier.
+  claim every grip in grips {
+    if (old self).has_room_at(grip) { @has_room_at(grip) }
+  }
+
   blocked = @piano_cells() + grips.map(grip => @stand(grip))
   @neighbors = @neighbors.map(neighbor => neighbor.strolled(blocked))
 }
