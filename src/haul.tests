@@ -1,5 +1,6 @@
 import ./efforts { Effort }
 import ./grid { Direction }
+import ./scene
 
 fn manned(order: Order, grips: [Grip]) -> Haul {
   var haul = Haul(order)
@@ -129,18 +130,94 @@ fn Haul.expect_nobody_overlaps(self) {
   expect not @scene.piano_cells().any(cell => @scene.tile(cell).is_solid or people.has(cell))
 }
 
+// Returns true if the piano boards.
+fn Haul.take_step(edit self, step: Step, is_tram_in: Bool) -> Bool {
+  match step {
+    :hold(hand, grip) => _ = @take_hold(hand.name, grip)
+    :let_go(hand) => @let_go(hand.name)
+    :rest => @rest()
+    :march(direction) => for _ in 0..5 {
+      if @push(direction, is_tram_in) is :boarded { return true }
+      @expect_nobody_overlaps()
+    }
+    :strive(all) => {
+      attempts = Grip.all.map(grip => Attempt { grip, effort: all[Int(grip)] })
+      return @beat(attempts, is_tram_in) is :boarded
+    }
+  }
+
+  false
+}
+
 test "whatever a crew does, nobody ends up in a wall or the piano" (order: Order, steps: [Step]) {
   var haul = manned(order, [:front_left, :back_right, :back_left, :front_right])
   for step in steps {
-    match step {
-      :hold(hand, grip) => _ = haul.take_hold(hand.name, grip)
-      :let_go(hand) => haul.let_go(hand.name)
-      :rest => haul.rest()
-      :march(direction) => for _ in 0..5 { _ = haul.push(direction) }
-      :strive(all) =>
-        _ = haul.beat(Grip.all.map(grip => Attempt { grip, effort: all[Int(grip)] }), false)
-    }
-
+    _ = haul.take_step(step, false)
     haul.expect_nobody_overlaps()
+  }
+}
+
+// A carrier takes each of these grips that has room.
+fn crowded(take scene: Scene, grips: [Grip] = Grip.all) -> Haul {
+  var haul = Haul { scene }
+  for grip in grips {
+    _ = haul.take_hold(["ann", "bo", "cy", "di", "ed", "flo"][Int(grip)], grip)
+  }
+
+  haul
+}
+
+fn Haul.is_anyone_on_the_track(self) -> Bool {
+  cells = @scene.piano_cells() + @grips().map(grip => @scene.stand(grip))
+  cells.any(cell => @scene.tile(cell) is :berth)
+}
+
+test "from anywhere in a street, with the tram in or away, nobody ends up in a wall or the piano" (
+  order: Order,
+  seed: u64,
+  steps: [(Step, Bool)],
+) {
+  var haul =
+    crowded(scene.anywhere(order, seed), [:front_left, :front_right, :back_left, :back_right])
+  for (step, is_tram_in) in steps {
+    has_boarded = haul.take_step(step, is_tram_in)
+    haul.expect_nobody_overlaps()
+    expect haul.is_anyone_on_the_track() == has_boarded
+    if has_boarded { return }
+  }
+}
+
+test "from every place beside the track, a heave boards all of the piano or none of it" {
+  set_time_limit(120s)
+  order = each(Order.all)
+  grips = each(Grip.all[..4], Grip.all[..], [Grip.front_left, :back_right, :left][..])
+  var boardings = 0
+  for place in scene.places(order).filter(place => place.pose.center.y <= 7) {
+    for direction in [Direction.nw, :n, :ne] {
+      var early = crowded(place, grips), timely = crowded(place, grips)
+      too_soon = early.push(direction)
+      has_boarded = timely.push(direction, is_tram_in: true) is :boarded
+      expect (too_soon is :tram_away) == has_boarded
+      expect not early.is_anyone_on_the_track()
+      expect timely.is_anyone_on_the_track() == has_boarded
+      timely.expect_nobody_overlaps()
+      if has_boarded {
+        expect timely.scene.piano_cells().all(cell => timely.scene.tile(cell) is :berth)
+        boardings += 1
+      }
+    }
+  }
+
+  expect boardings > 0
+}
+
+test "neighbors keep off the carriers, the piano and each other, wherever it's set down" {
+  set_time_limit(120s)
+  for place in scene.places(each(Order.all)) {
+    var haul = crowded(place)
+    for _ in 0..14 {
+      haul.rest()
+      haul.expect_nobody_overlaps()
+    }
   }
 }

@@ -1,9 +1,45 @@
+import random
 import ./grid { Direction }
 
 const ends: List<Grip> = [:front_left, :back_right]
 
+// The piano set down there while the neighbors are indoors, or none if it doesn't fit.
+pub fn placed(order: Order, x: Int, y: Int, heading: Direction) -> Scene? {
+  start = Scene(order)
+  pose = Pose { center: Cell { x, y }, heading }
+  if piano.footprint(order.shape, pose).any(cell => start.obstacle_at(cell) is not none) {
+    return none
+  }
+
+  Scene { ..start, pose }
+}
+
 fn scene_at(order: Order, x: Int, y: Int, heading: Direction) -> Scene {
-  Scene { ..Scene(order), pose: Pose { center: Cell { x, y }, heading } }
+  placed(order, x, y, heading) else panic("the piano doesn't fit there")
+}
+
+// Everywhere in the street that the piano fits.
+pub fn places(order: Order) -> List<Scene> {
+  var scenes = List<Scene>()
+  for y in 0..order.street().depth() {
+    for x in 0..order.street().width() {
+      scenes.append(Direction.all.filter_map(heading => placed(order, x, y, heading)))
+    }
+  }
+
+  scenes
+}
+
+// One of those places, with the neighbors some way into their errands.
+pub fn anywhere(order: Order, seed: u64) -> Scene {
+  var rng = random.new(seed)
+  loop {
+    x = rng.below(order.street().width())
+    y = rng.below(order.street().depth())
+    var scene = placed(order, x, y, Direction.all[rng.below(8)]) else continue
+    for _ in 0..rng.below(24) { scene.stroll([]) }
+    return scene
+  }
 }
 
 test "a gate lets the piano through when it's lined up, and names the corner when it isn't" {
