@@ -239,7 +239,7 @@ fn Crew.run(edit self, now: Now) -> Text {
     was_lifted = @job.is_lifted
     beat = @job.beat(attempts, tram_now.is_in())
     beats.push(beat)
-    is_set_down = not @job.is_lifted and was_carried(beat, was_lifted)
+    is_set_down = not @job.is_lifted and haul.was_carried(beat, was_lifted)
     if is_set_down or beat is not :moved(_) { break }
   }
 
@@ -259,15 +259,6 @@ fn Crew.run(edit self, now: Now) -> Text {
   snag: Snag? = if last is :stuck(found) | :misses_tram(found) { found } else { none }
   lines.push(reports.situation(@job, tram_now, snag))
   lines.join("\n")
-}
-
-// Whether the crew had the piano in the air as this beat ended.
-fn was_carried(beat: Beat, was_lifted: Bool) -> Bool {
-  match beat {
-    :cannot_lift(_) | :boarded => false
-    :stalled(:no_effort) => was_lifted
-    :moved(_) | :stalled(_) | :stuck(_) | :misses_tram(_) | :tram_away | :too_steep(_) => true
-  }
 }
 
 fn Crew.deliver(edit self, now: Now) -> Text {

@@ -1,6 +1,6 @@
 // One piano on its way up the hill: who has hold of it, how tired they are, and each beat of work.
-import ./efforts { Attempt, Stall }
-import ./load { Breath }
+import ./efforts { Attempt, Effort, Stall }
+import ./load { Breath, Work }
 import ./orders { Order }
 import ./piano { Grip, Motion }
 import ./scene { Scene, Snag }
@@ -50,9 +50,23 @@ fn breath_of(breaths: Breaths, name: Str) -> Breath { breaths.get(name) else loa
 pub fn shares(scene: Scene, carriers: [Carrier]) -> List<Int> {
   claim result.size == carriers.size
   claim if carriers.size > 0 { result.sum() == scene.order.weight }
+  claim every share in result { share >= 0 }
+
+  // **Stairs.** Whoever stands lower in the street bears more.
+  claim if carriers.size <= 6 {
+    every i, upper in carriers {
+      every j, lower in carriers {
+        if scene.height_at(lower.grip) < scene.height_at(upper.grip) { result[j] >= result[i] + 2 }
+      }
+    }
+  }
 
   if carriers.is_empty() { return [] }
-  heights = carriers.map(carrier => scene.order.street().height(scene.stand(carrier.grip)))
+  heights = carriers.map(carrier => scene.height_at(carrier.grip))
+  prove 12 * (load.top_parts + scene.order.street().steps) <= scene.order.weight by {
+    cases scene.order
+  }
+
   load.shares(scene.order.weight, heights)
 }
 
@@ -123,6 +137,20 @@ pub type Beat =
   | cannot_lift(Trouble)  // This takes no time.
   | too_steep(Trouble)    // They couldn't have held it after the move, so they didn't make it.
 
+// Whether the crew had the piano in the air as this beat ended.
+pub fn was_carried(beat: Beat, was_lifted: Bool) -> Bool {
+  match beat {
+    :cannot_lift(_) | :boarded => false
+    :stalled(:no_effort) => was_lifted
+    :moved(_) | :stalled(_) | :stuck(_) | :misses_tram(_) | :tram_away | :too_steep(_) => true
+  }
+}
+
+fn work_at(grip: Grip, attempts: [Attempt]) -> Work {
+  effort: Effort = attempts.first_where(attempt => attempt.grip == grip)?.effort else :follow
+  effort.work()
+}
+
 // Plays one beat, in which the crew first lifts the piano if it has to. A carrier who has no
 // attempt follows the others.
 pub fn Haul.beat(edit self, attempts: [Attempt], is_tram_in: Bool) -> Beat {
@@ -138,6 +166,13 @@ pub fn Haul.beat(edit self, attempts: [Attempt], is_tram_in: Bool) -> Beat {
   claim if result is :boarded { is_tram_in and @scene.is_aboard() }
   claim if result is not :boarded and (old @scene).is_off_track() { @scene.is_off_track() }
 
+  // **Tiring.** Each carrier tires by their own share, where the beat leaves them standing.
+  claim @carriers == old @carriers
+  claim if was_carried(result, old @is_lifted) { has_tired(self, old @breaths, attempts) }
+
+  // So of two who do the same work, the lower one falls behind, and runs out of breath first.
+  claim if was_carried(result, old @is_lifted) { lower_tires_sooner(self, old @breaths, attempts) }
+
   grips = @grips()
   own_attempts = attempts.filter(attempt => grips.has(attempt.grip))
   outcome = efforts.combine(@scene.order.shape, @scene.pose.heading, own_attempts)
@@ -151,8 +186,32 @@ pub fn Haul.beat(edit self, attempts: [Attempt], is_tram_in: Bool) -> Beat {
     :stalls(stall) => :stalled(stall)
   }
 
-  @end_beat(own_attempts)
+  @end_beat(attempts)
   beat
+}
+
+spec fn has_tired(haul: Haul, before: Breaths, attempts: [Attempt]) -> Bool {
+  opaque
+  every i, carrier in haul.carriers {
+    haul.breath(carrier.name) == load.breath_after(
+      breath_of(before, carrier.name),
+      shares(haul.scene, haul.carriers)[i],
+      work_at(carrier.grip, attempts),
+    )
+  }
+}
+
+spec fn lower_tires_sooner(haul: Haul, before: Breaths, attempts: [Attempt]) -> Bool {
+  opaque
+  every upper in haul.carriers {
+    every lower in haul.carriers {
+      if haul.scene.height_at(lower.grip) < haul.scene.height_at(upper.grip)
+          and work_at(lower.grip, attempts) == work_at(upper.grip, attempts)
+          and breath_of(before, lower.name) <= breath_of(before, upper.name) {
+        haul.breath(lower.name) < haul.breath(upper.name) or haul.breath(lower.name) == 0
+      }
+    }
+  }
 }
 
 fn Haul.carry(edit self, motion: Motion, is_tram_in: Bool) -> Beat {
@@ -184,17 +243,32 @@ fn Haul.board(edit self, slide: Motion, is_tram_in: Bool) -> Beat {
 // The carriers tire and the neighbors walk on. If that leaves a carrier with no breath, the piano
 // is set down.
 fn Haul.end_beat(edit self, attempts: [Attempt]) {
+  claim @carriers == old @carriers
+    and @scene.pose == old @scene.pose
+    and @scene.order == old @scene.order
+  claim if old @is_lifted { has_tired(self, old @breaths, attempts) }
+  claim if old @is_lifted { lower_tires_sooner(self, old @breaths, attempts) }
+
+  proof pigeonhole_in_range(@carriers, carrier => Int(carrier.grip), 0, 6)
+  @scene.stroll(@grips())
   var breaths =
     recovered(@breaths, breath => min(breath + breath_regained_per_beat, load.full_breath))
   if @is_lifted {
-    for index, share in shares(@scene, @carriers) {
-      Carrier { name, grip } = @carriers[index]
-      effort = attempts.first_where(attempt => attempt.grip == grip)?.effort else :follow
-      breaths[name] = load.breath_after(@breath(name), share, effort.work())
+    kilos = shares(@scene, @carriers)
+    for index, carrier in @carriers {
+      invariant every i in 0..index {
+        breath_of(breaths, @carriers[i].name) == load.breath_after(
+          @breath(@carriers[i].name),
+          kilos[i],
+          work_at(@carriers[i].grip, attempts),
+        )
+      }
+
+      work = work_at(carrier.grip, attempts)
+      breaths[carrier.name] = load.breath_after(@breath(carrier.name), kilos[index], work)
     }
   }
 
-  @scene.stroll(@grips())
   @breaths = breaths
   @beats += 1
   @is_lifted = @is_lifted and trouble(@scene, @carriers, @breaths) is none

@@ -1,5 +1,5 @@
 import ./efforts { Effort }
-import ./grid { Direction }
+import ./grid { Cell, Direction }
 import ./scene
 
 fn manned(order: Order, grips: [Grip]) -> Haul {
@@ -220,4 +220,39 @@ test "neighbors keep off the carriers, the piano and each other, wherever it's s
       haul.expect_nobody_overlaps()
     }
   }
+}
+
+// This reads the plan for itself, and doesn't ask the street for heights.
+fn Haul.has_stairs_between(self, upper: Grip, lower: Grip) -> Bool {
+  for y in @scene.stand(upper).y..@scene.stand(lower).y {
+    for x in 0..@scene.order.street().width() {
+      if @scene.tile(Cell { x, y }) is :stairs { return true }
+    }
+  }
+
+  false
+}
+
+test "anywhere on any stairs, whoever is further down bears more and loses more breath" {
+  set_time_limit(120s)
+  var comparisons = 0
+  for place in scene.places(each(Order.all)) {
+    var haul = crowded(place)
+    front = haul.grips().first_where(grip => grip.is_in_front) else continue
+    attempts = haul.grips()
+      .map(grip => Attempt { grip, effort: if grip == front { :push(:n) } else { :brace } })
+    if haul.beat(attempts, false) is :cannot_lift(_) | :boarded { continue }
+
+    kilos = shares(haul.scene, haul.carriers)
+    for i, upper in haul.carriers {
+      for j, lower in haul.carriers {
+        if not haul.has_stairs_between(upper.grip, lower.grip) { continue }
+        expect kilos[j] > kilos[i]
+        if upper.grip != front { expect haul.breath(lower.name) < haul.breath(upper.name) }
+        comparisons += 1
+      }
+    }
+  }
+
+  expect comparisons > 0
 }

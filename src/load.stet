@@ -4,7 +4,7 @@ import ./orders { Kilos }
 pub const max_share = 120  // The most that one carrier can bear, in kilos.
 
 // The top carrier takes this many parts of the weight, and the others one more for each step down.
-const top_parts = 8
+pub const top_parts = 8
 
 // Splits the weight among carriers who stand at these heights.
 pub fn shares(weight: Kilos, heights: [Size]) -> List<Int> {
@@ -22,8 +22,19 @@ pub fn shares(weight: Kilos, heights: [Size]) -> List<Int> {
     }
   }
 
+  // Unless the piano is very light for its stairs, a step down is worth at least two kilos. That's
+  // enough to tell even when bracing halves it.
+  claim if every height in heights { 2 * heights.size * (top_parts + height) <= weight } {
+    every i, upper in heights {
+      every j, lower in heights {
+        if lower < upper { result[j] >= result[i] + 2 }
+      }
+    }
+  }
+
   top = heights.max() else panic("there's a carrier")
   parts = heights.map(height => top_parts + top - height)
+  prove parts.sum() <= heights.size * (top_parts + top)
   var kilos = rounded_down(weight, parts)
 
   // The few kilos that rounding leaves over go to the lowest carrier.
@@ -39,6 +50,14 @@ fn rounded_down(weight: Kilos, parts: [Int]) -> List<Int> {
   claim every i, small in parts {
     every j, large in parts {
       if small <= large { result[i] <= result[j] }
+    }
+  }
+
+  claim if 2 * parts.sum() <= weight {
+    every i, small in parts {
+      every j, large in parts {
+        if small < large { result[i] + 2 <= result[j] }
+      }
     }
   }
 

@@ -60,11 +60,14 @@ pub fn Scene.piano_cells(self) -> List<Cell> { piano.footprint(@order.shape, @po
 
 pub fn Scene.stand(self, grip: Grip) -> Cell { piano.stand(@order.shape, @pose, grip) }
 
+// How many steps up the carrier at this grip stands.
+pub fn Scene.height_at(self, grip: Grip) -> Size { @order.street().height(@stand(grip)) }
+
 pub fn Scene.is_aboard(self) -> Bool { @piano_cells().all(cell => @tile(cell) is :berth) }
 
 pub fn Scene.is_at_summit(self) -> Bool {
   street = @order.street()
-  street.height(@pose.center) == street.height(Cell { x: 0, y: 0 })
+  street.height(@pose.center) == street.steps
 }
 
 pub spec fn Scene.is_off_track(self) -> Bool {

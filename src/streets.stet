@@ -12,10 +12,13 @@ pub table Tile | symbol: u8 | title: Str          | is_solid: Bool {
   fence        | '-'        | "the tramway fence" | true
 }
 
-pub type Street { rows: List<List<Tile>> }
+// `steps` is the height of the summit.
+pub type Street { rows: List<List<Tile>>, pub readonly steps: Size }
+  claim @steps == @rows.count(row => row.has(:stairs))
 
 pub fn Street.new(plan: Str) -> Street {
-  Street { rows: plan.lines().map(line => line.bytes.map(symbol => tile_for(symbol))) }
+  rows = plan.lines().map(line => line.bytes.map(symbol => tile_for(symbol)))
+  Street { rows, steps: rows.count(row => row.has(:stairs)) }
 }
 
 fn tile_for(symbol: u8) -> Tile {
@@ -33,7 +36,19 @@ pub fn Street.tile(self, cell: Cell) -> Tile {
 }
 
 // How many steps up from the bottom of the street a square is.
-pub fn Street.height(self, cell: Cell) -> Size { @rows[cell.y..].count(row => row.has(:stairs)) }
+pub fn Street.height(self, cell: Cell) -> Size {
+  claim result <= @steps
+
+  @rows[cell.y..].count(row => row.has(:stairs))
+}
+
+// **Heights.** A square is one step above its southern neighbor if its row has stairs, and level
+// with it otherwise.
+pub proof fn north_is_uphill(street: Street, upper: Cell, lower: Cell) {
+  require 0 <= upper.y < street.depth(), lower.y == upper.y + 1
+  claim street.height(upper)
+    == street.height(lower) + if street.rows[upper.y].has(:stairs) { 1 } else { 0 }
+}
 
 pub const cobblers_lane = Street("""
   ------------------------
