@@ -59,6 +59,8 @@ pub fn Crew.join(edit self, name: Name) -> Text {
 pub fn Crew.leave(edit self, name: Name) -> Text {
   claim identical(@job.scene, old @job.scene)
   claim not @job.carriers.any(carrier => carrier.name == name)
+  claim @job.was_let_go(old @job, name)
+  claim @members == (old @members).filter(member => member != name)
 
   @members.retain(member => member != name)
   @daydreamers.swap_remove(name)
@@ -68,6 +70,23 @@ pub fn Crew.leave(edit self, name: Name) -> Text {
 // ## Actions
 
 pub fn Crew.act(edit self, name: Name, action: Action, now: Now) -> Text fails Refusal {
+  // **Leaving.** Anyone who has hold can let go, and being dismissed is the same as letting go.
+  claim if action is :let_go {
+    if (old @job).grip_of(name) is none {
+      fails
+    } else {
+      succeeds and @job.was_let_go(old @job, name)
+    }
+  }
+
+  claim if action is :dismiss(grip) {
+    if (old @job).holder(grip) is some(holder) and not (old self).is_attentive(holder) {
+      succeeds and @job.was_let_go(old @job, holder)
+    } else {
+      fails
+    }
+  }
+
   news = @perform(name, action, now)
   @daydreamers.swap_remove(name)
   news
@@ -131,6 +150,8 @@ fn Crew.hold(edit self, name: Str, grip: Grip) -> Text {
 }
 
 fn Crew.release(edit self, name: Str, headline: Str) -> Text {
+  claim @job.was_let_go(old @job, name)
+
   was_holding = @job.grip_of(name) is not none
   was_lifted = @job.is_lifted
   @job.let_go(name)

@@ -115,11 +115,17 @@ pub fn Haul.take_hold(edit self, name: Str, grip: Grip) -> GripRefusal? {
   none
 }
 
+// **Leaving.** The piano doesn't move, and stays up exactly when the others can hold it.
+pub spec fn Haul.was_let_go(self, before: Haul, name: Str) -> Bool {
+  identical(@scene, before.scene)
+    and @carriers == before.carriers.filter(carrier => carrier.name != name)
+    and @is_lifted == (before.is_lifted and can_hold(@scene, @carriers, before.breaths))
+    and identical(@breaths, before.breaths)
+    and @beats == before.beats
+}
+
 pub fn Haul.let_go(edit self, name: Str) {
-  // **Leaving.** The piano doesn't move, and stays up exactly when the others can hold it.
-  claim identical(@scene, old @scene)
-  claim @carriers == (old @carriers).filter(carrier => carrier.name != name)
-  claim @is_lifted == (old @is_lifted and can_hold(@scene, @carriers, old @breaths))
+  claim @was_let_go(old self, name)
 
   @carriers = @carriers.filter(carrier => carrier.name != name)
   @is_lifted = @is_lifted and trouble(@scene, @carriers, @breaths) is none

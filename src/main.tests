@@ -120,6 +120,52 @@ test "when a connection drops the piano is set down, and it's still there after 
   })
 }
 
+type Exit = lets_go | leaves | joins_another | quits | drops | idles | stops_reading | is_dismissed
+
+// Bo goes, and Ann stays.
+fn bo_exits(exit: Exit) {
+  match exit {
+    :lets_go => _ = send("bo", "let go")
+    :leaves => _ = send("bo", "leave")
+    :joins_another => _ = send("bo", "join rivals")
+    :quits => _ = send("bo", "quit")
+    :drops => close("bo")
+    :idles => {
+      wait(20m)
+      _ = send("ann", "tram")
+      wait(11m)
+    }
+    :stops_reading => {
+      for _ in 0..400 { _ = send("ann", "say {"x".repeat(390)}") }
+      wait(3m)
+    }
+    :is_dismissed => {
+      _ = send("ann", "push e")
+      wait(31s)
+      expect send("ann", "dismiss 3").contains("ann waves bo off the piano.")
+    }
+  }
+
+  wait(1s)
+}
+
+test "however a carrier goes, the piano stays where it is, and up only if the others can hold it" {
+  set_time_limit(120s)
+  exit = each(Exit.all)
+  has_porter = each(false, true)
+  with_server(() => {
+    enter_pair()
+    if has_porter { _ = send("ann", "hire 4") }
+    if exit is :is_dismissed { _ = both("pull 1", "push 1") } else { _ = both("pull 2", "push 2") }
+    bo_exits(exit)
+
+    _ = receive("ann")
+    view = send("ann", "look")
+    expect view.contains(if has_porter { "Beat 2: carried" } else { "Beat 2: on the ground" })
+    expect view.contains("## . . . 3[][][][]AN") and not view.contains(" bo ")
+  })
+}
+
 test "of the players who reach for one grip at once, one gets it" {
   with_server(() => {
     for index in 0..3 { enter("p{index}") }

@@ -33,6 +33,8 @@ fn depart(name: Name) {
 }
 
 pub fn handle_connection(edit connection: listener.Connection) {
+  claim after sign_in returned presence { depart(presence.name) called }
+
   var allowance = Bucket.full(pace, Clock.monotonic())
   connection.send("PIANOS TO THE SUMMIT\nEveryone on the hill has ordered a piano.\n")
   presence = sign_in(edit connection, edit allowance)

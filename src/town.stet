@@ -80,12 +80,28 @@ pub fn Town.arrive(edit self, edit tx: Tx, name: Name) -> Bool {
   true
 }
 
+// **Leaving.** The player is out of the crew that they were in, and has let go of its piano. The
+// crew itself only goes if they were the last in it, and it hadn't begun.
+spec fn Town.was_left_by(self, before: Town, name: Name) -> Bool {
+  crew_name = before.players.get(name)?.crew else return true
+  was = before.crews.get(crew_name) else return true
+  match @crews.get(crew_name) {
+    some(left) => not left.members.has(name) and left.job.was_let_go(was.job, name)
+    none => was.job.beats == 0 and every member in was.members { member == name }
+  }
+}
+
 pub fn Town.depart(edit self, edit tx: Tx, name: Name) {
+  claim @was_left_by(old self, name)
+  claim not @players.has(name)
+
   @leave_crew(edit tx, name)
   @players.remove(name)
 }
 
 fn Town.join_crew(edit self, edit tx: Tx, name: Name, crew_name: Name, now: Now) {
+  claim if succeeds { @was_left_by(old self, name) }
+
   if @players.at(name).crew == crew_name { fail Refusal { why: "You're already in that crew." } }
   if not @crews.has(crew_name) and @crews.size() >= max_crews {
     @crews.remove(@deserted.pop_front() else panic("there are more crews than players"))
@@ -103,6 +119,8 @@ fn Town.join_crew(edit self, edit tx: Tx, name: Name, crew_name: Name, now: Now)
 
 // A deserted piano stays where it was set down, for whoever joins that crew next.
 fn Town.leave_crew(edit self, edit tx: Tx, name: Name) {
+  claim @was_left_by(old self, name)
+
   crew_name = @players.at_to_edit(name).crew.take() else return
   news = @crews.at_to_edit(crew_name).leave(name)
   @tell_crew(edit tx, crew_name, news)
@@ -164,6 +182,8 @@ pub fn Town.hurry(edit self, edit tx: Tx, crew_name: Name, now: Now) {
 
 pub fn Town.obey(edit self, edit tx: Tx, name: Name, command: Command, now: Now, saved: Book)
     fails Refusal {
+  claim if succeeds and command is :leave | :join(_) { @was_left_by(old self, name) }
+
   match command {
     :help => @tell(edit tx, name, commands.help)
     :crews => @tell(edit tx, name, @crew_list())
