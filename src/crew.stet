@@ -51,6 +51,10 @@ pub fn Crew.new() -> Crew { Crew {} }
 // ## Members
 
 pub fn Crew.join(edit self, name: Name) -> Text {
+  claim fails == ((old @members).size >= max_members)
+  claim identical(self, Crew { ..old self, members: @members })
+  claim @members == if fails { old @members } else { old @members + [name] }
+
   if @members.size >= max_members { fail Refusal { why: "That crew is full." } }
   @members.push(name)
   "{name} joins the crew."
@@ -70,6 +74,9 @@ pub fn Crew.leave(edit self, name: Name) -> Text {
 // ## Actions
 
 pub fn Crew.act(edit self, name: Name, action: Action, now: Now) -> Text fails Refusal {
+  // **Refusals** change nothing.
+  claim if fails { identical(self, old self) }
+
   // **Leaving.** Anyone who has hold can let go, and being dismissed is the same as letting go.
   claim if action is :let_go {
     if (old @job).grip_of(name) is none {

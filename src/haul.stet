@@ -105,6 +105,17 @@ pub type GripRefusal = taken(by: Text) | no_room | out_of_breath
 // Someone who already has hold moves to the new grip.
 pub fn Haul.take_hold(edit self, name: Str, grip: Grip) -> GripRefusal? {
   claim identical(@scene, old @scene)
+  claim if result is none {
+    @carriers.has(Carrier { name, grip })
+  } else {
+    identical(self, old self)
+  }
+
+  // A grip is only refused for one of these reasons.
+  claim (result is none)
+    == ((old self).holder(grip) is none
+      and @scene.obstacle_at(@scene.stand(grip)) is none
+      and (old self).breath(name) > 0)
 
   if @holder(grip) is some(holder) { return :taken(holder) }
   if @scene.obstacle_at(@scene.stand(grip)) is not none { return :no_room }

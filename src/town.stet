@@ -184,6 +184,14 @@ pub fn Town.obey(edit self, edit tx: Tx, name: Name, command: Command, now: Now,
     fails Refusal {
   claim if succeeds and command is :leave | :join(_) { @was_left_by(old self, name) }
 
+  // **Refusals** change no crew and no player, and tell nobody anything.
+  claim if fails {
+    every key: Name {
+      identical(@crews.get(key), (old @crews).get(key))
+        and identical(@players.get(key), (old @players).get(key))
+    }
+  }
+
   match command {
     :help => @tell(edit tx, name, commands.help)
     :crews => @tell(edit tx, name, @crew_list())

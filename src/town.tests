@@ -41,3 +41,78 @@ test "a player who doesn't read is cut off, and their outbox stops growing" {
   outbox = state.take_outbox("ann")
   expect outbox.is_last and outbox.text.size < max_outbox_size + 100
 }
+
+// ## Any play at all
+
+type Someone = ann | bo | cy
+
+type Typed =
+  | join_red
+  | join_blue
+  | leave
+  | hold_1
+  | hold_3
+  | let_go
+  | hire_3
+  | hire_4
+  | dismiss_3
+  | porter_3_brace
+  | push_e
+  | rest
+  | order_2
+
+type Step = types(Someone, Typed) | hangs_up(Someone) | time_passes
+
+// All that there is to know about the town, in an order that doesn't depend on its tables.
+fn Town.contents(self) -> (List<(Name, Player)>, List<(Name, Crew, Bool)>) {
+  players = @players.keys().sorted().map(name => (name, copy @players.at(name)))
+  (players, @crews.keys().sorted().map(name => (name, copy @crews.at(name), @deserted.has(name))))
+}
+
+fn Town.expect_rosters_agree(self) {
+  for name in @players.keys() {
+    crews = @crews.keys_where((_, crew) => crew.members.has(name))
+    expect crews == if @players.at(name).crew is some(crew_name) { [crew_name] } else { [] }
+  }
+
+  for crew_name in @crews.keys() {
+    crew = @crews.at(crew_name)
+    expect crew.members.all(member => @players.has(member))
+    expect @deserted.has(crew_name) == crew.members.is_empty()
+    for carrier in crew.job.carriers {
+      expect carrier.name.starts_with("porter ") or crew.members.has(Name(carrier.name))
+    }
+  }
+}
+
+test "whatever is typed, a refusal changes nothing, and nobody keeps hold of a piano they've left" (
+  steps: [Step],
+) {
+  var state = town_of(["ann", "bo", "cy"]), tx = Tx.for_test()
+  for (name, grip) in [("ann", 1), ("bo", 3), ("cy", 4)] {
+    for line in ["join red", "hold {grip}"] { state.type_in(Name(name), line) }
+  }
+
+  for name in ["ann", "bo", "cy"] { state.type_in(Name(name), "push e") }
+  for step in steps {
+    match step {
+      :types(who, typed) => {
+        name = Name(who.name)
+        _ = state.arrive(edit tx, name)
+        before = state.contents()
+        state.type_in(name, typed.name.replace("_", " ")) catch _ {
+          expect state.contents() == before
+        }
+      }
+      :hangs_up(who) => if state.players.has(Name(who.name)) {
+        state.depart(edit tx, Name(who.name))
+      }
+      :time_passes => {
+        later = Now { time: Moment.epoch(), steady: Clock.monotonic() + 30s }
+        for crew_name in state.overdue_crews(later) { state.hurry(edit tx, crew_name, later) }
+      }
+    }
+
+    state.expect_rosters_agree()
+  }
+}
