@@ -1,5 +1,5 @@
 // One piano on its way up the hill: who has hold of it, how tired they are, and each beat of work.
-import ./efforts { Attempt, Effort, Stall }
+import ./efforts { Attempt, Effort, Outcome, Stall }
 import ./load { Breath, Work }
 import ./orders { Order }
 import ./piano { Grip, Motion }
@@ -190,9 +190,16 @@ pub fn Haul.beat(edit self, attempts: [Attempt], is_tram_in: Bool) -> Beat {
   // So of two who do the same work, the lower one falls behind, and runs out of breath first.
   claim if was_carried(result, old @is_lifted) { lower_tires_sooner(self, old @breaths, attempts) }
 
-  grips = @grips()
-  own_attempts = attempts.filter(attempt => grips.has(attempt.grip))
-  outcome = efforts.combine(@scene.order.shape, @scene.pose.heading, own_attempts)
+  // A crew that can lift it is only stuck if its move snags, and it's told that very snag.
+  claim if (old self).outcome_of(attempts) is :moves(motion) and (old self).trouble() is none {
+    match (old @scene).snag(motion, (old self).grips()) {
+      none => result == :moved(motion) or result is :too_steep(_)
+      some(snag) => result == :stuck(snag)
+        or (snag.obstacle is :empty_berth and result is :boarded | :tram_away | :misses_tram(_))
+    }
+  }
+
+  outcome = @outcome_of(attempts)
   if outcome is not :stalls(:no_effort) {
     if @trouble() is some(why) { return :cannot_lift(why) }
     @is_lifted = true
@@ -205,6 +212,12 @@ pub fn Haul.beat(edit self, attempts: [Attempt], is_tram_in: Bool) -> Beat {
 
   @end_beat(attempts)
   beat
+}
+
+fn Haul.outcome_of(self, attempts: [Attempt]) -> Outcome {
+  grips = @grips()
+  own_attempts = attempts.filter(attempt => grips.has(attempt.grip))
+  efforts.combine(@scene.order.shape, @scene.pose.heading, own_attempts)
 }
 
 spec fn has_tired(haul: Haul, before: Breaths, attempts: [Attempt]) -> Bool {

@@ -51,12 +51,14 @@ fn Model.new(shape: Shape, start: Pose, motion: Motion) -> Model {
   Model { pivot, from: offset(pivot.along, pivot.across, angle), to, angle, turn }
 }
 
-fn Model.cell(self, spot: Spot, done: F64) -> Cell {
+fn Model.point(self, spot: Spot, done: F64) -> (F64, F64) {
   (x, y) = offset(spot.along - @pivot.along, spot.across - @pivot.across, @angle + @turn * done)
-  Cell {
-    x: (@from.0 * (1.0 - done) + @to.0 * done + x).floor().to_int_clamped(-99, 99),
-    y: (@from.1 * (1.0 - done) + @to.1 * done + y).floor().to_int_clamped(-99, 99),
-  }
+  (@from.0 * (1.0 - done) + @to.0 * done + x, @from.1 * (1.0 - done) + @to.1 * done + y)
+}
+
+fn Model.cell(self, spot: Spot, done: F64) -> Cell {
+  (x, y) = @point(spot, done)
+  Cell { x: x.floor().to_int_clamped(-99, 99), y: y.floor().to_int_clamped(-99, 99) }
 }
 
 test "a sweep has every square that the true piano crosses, even between frames" {
@@ -203,4 +205,57 @@ test "a swing crosses squares that are clear both before and after it" {
   motion: Motion = :swing(:back_left, :clockwise)
   at_rest = footprint(:long, pose) + footprint(:long, moved(:long, pose, motion))
   expect sweep(:long, pose, motion).any(touch => not at_rest.has(touch.cell))
+}
+
+// ## The stuck corner
+
+// This goes by the words that a player is shown.
+fn spot_called(title: Str, shape: Shape) -> Spot {
+  Spot {
+    along: if title.starts_with("front") { shape.half_length } else { -shape.half_length },
+    across: if title.ends_with("left") { -shape.half_width } else { shape.half_width },
+  }
+}
+
+fn Model.distance(self, spot: Spot, done: F64, cell: Cell) -> F64 {
+  (x, y) = @point(spot, done)
+  ((F64(cell.x) + 0.5 - x).powi(2) + (F64(cell.y) + 0.5 - y).powi(2)).sqrt()
+}
+
+test "front and left are as someone facing the piano's heading would say" {
+  shape = each(Shape.all)
+  pose = Pose { center: origin, heading: each(Direction.all) }
+  model = Model(shape, pose, :slide(:e))
+  corners = Corner.all.map(corner => (corner.title, spot_called(corner.title, shape)))
+  grips = Grip.all.map(grip => (grip.title, shape.spot(grip)))
+  left = pose.heading.rotated(-2)
+  for (title, spot) in corners + grips {
+    (x, y) = model.point(spot, 0.0)
+    is_ahead = x * F64(pose.heading.dx) + y * F64(pose.heading.dy) > 0.0
+    expect (x * F64(left.dx) + y * F64(left.dy) > 0.0) == title.ends_with("left")
+    if title.contains("-") { expect is_ahead == title.starts_with("front") }
+  }
+}
+
+test "a sweep lists squares as they're reached, each with the corner that's nearest to it then" {
+  set_time_limit(120s)
+  shape = each(Shape.all)
+  pose = Pose { center: origin, heading: each(Direction.all) }
+  for motion in all_motions() {
+    model = Model(shape, pose, motion)
+    covered = frames(shape, pose, motion).map(frame => frame.cells(shape))
+    var seen = Set<Cell>(), latest = 0
+    for touch in sweep(shape, pose, motion) {
+      if not seen.add(touch.cell) { continue }  // A snag is at a square's first mention.
+      reached = covered.find_where(cells => cells.has(touch.cell)) else panic("no frame has it")
+      expect reached >= latest
+      latest = reached
+
+      done = F64(reached) / F64(frame_count)
+      named = model.distance(spot_called(touch.corner.title, shape), done, touch.cell)
+      for other in Corner.all {
+        expect named <= model.distance(spot_called(other.title, shape), done, touch.cell) + 1e-9
+      }
+    }
+  }
 }

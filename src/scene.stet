@@ -3,7 +3,7 @@
 import ./grid { Cell }
 import ./neighbors { Neighbor }
 import ./orders { Order }
-import ./piano { Corner, Grip, Motion, Pose }
+import ./piano { Corner, Grip, Motion, Pose, Touch }
 import ./streets { Tile }
 
 // What would be hit: a corner of the piano, or the carrier at a grip.
@@ -108,6 +108,17 @@ pub fn Scene.snag(self, motion: Motion, grips: [Grip], is_boarding: Bool = false
     }
   }
 
+  // **The stuck corner** is the one that the sweep gives for the first square that's blocked. A
+  // carrier is only named if the piano itself would get through.
+  claim if result is some(snag) {
+    @obstacle_at(snag.cell, is_boarding) == snag.obstacle and match snag.part {
+      :corner(corner) => @first_blocked(motion, is_boarding) == Touch { cell: snag.cell, corner }
+      :carrier(grip) => grips.has(grip)
+        and @first_blocked(motion, is_boarding) is none
+        and piano.walk(@order.shape, @pose, motion, grip).has(snag.cell)
+    }
+  }
+
   for touch in piano.sweep(@order.shape, @pose, motion) {
     if @obstacle_at(touch.cell, is_boarding) is some(obstacle) {
       return Snag { part: :corner(touch.corner), obstacle, cell: touch.cell }
@@ -121,7 +132,18 @@ pub fn Scene.snag(self, motion: Motion, grips: [Grip], is_boarding: Bool = false
   none
 }
 
+spec fn Scene.first_blocked(self, motion: Motion, is_boarding: Bool) -> Touch? {
+  piano.sweep(@order.shape, @pose, motion)
+    .first_where(touch => @obstacle_at(touch.cell, is_boarding) is not none)
+}
+
 fn Scene.carrier_snag(self, motion: Motion, grip: Grip, is_boarding: Bool) -> Snag? {
+  claim if result is some(snag) {
+    snag.part == :carrier(grip)
+      and @obstacle_at(snag.cell, is_boarding) == snag.obstacle
+      and piano.walk(@order.shape, @pose, motion, grip).has(snag.cell)
+  }
+
   claim if result is none {
     every cell in piano.walk(@order.shape, @pose, motion, grip) {
       is_vacant(@order, @neighbors, cell)
@@ -147,6 +169,7 @@ fn Scene.carrier_snag(self, motion: Motion, grip: Grip, is_boarding: Bool) -> Sn
 
 // Makes the whole move, or returns what stops it.
 pub fn Scene.shift(edit self, motion: Motion, grips: [Grip], is_boarding: Bool = false) -> Snag? {
+  claim result == (old self).snag(motion, grips, is_boarding)
   claim if result is none {
     @pose == piano.moved(@order.shape, old @pose, motion)
   } else {
