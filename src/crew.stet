@@ -94,6 +94,14 @@ pub fn Crew.act(edit self, name: Name, action: Action, now: Now) -> Text fails R
     }
   }
 
+  // **The tram.** A piano is only delivered while the timetable has the tram in.
+  claim if @finish != old @finish { tram.at(now.time).is_in() }
+
+  // **Waiting.** A player's call is played at once or gets a deadline, which is never put off.
+  claim if succeeds and action is :call(_) { @calls.is_empty() or @deadline is not none }
+  claim if @deadline is some(deadline) { deadline == (old @deadline else now.steady + 30s) }
+  claim if old @deadline is not none and @deadline is none { @calls.is_empty() }
+
   news = @perform(name, action, now)
   @daydreamers.swap_remove(name)
   news
@@ -242,6 +250,13 @@ pub fn Crew.is_overdue(self, now: Now) -> Bool {
 
 // Plays the calls without those who haven't made one in time.
 pub fn Crew.hurry(edit self, now: Now) -> Text? {
+  claim if @finish != old @finish { tram.at(now.time).is_in() }
+  claim if old @deadline is some(deadline) and deadline <= now.steady {
+    result is not none and @calls.is_empty() and @deadline is none
+  } else {
+    result is none and identical(self, old self)
+  }
+
   if not @is_overdue(now) { return none }
   late = @awaited()
   @daydreamers.extend(late)
@@ -256,6 +271,9 @@ fn Crew.awaited(self) -> List<Text> {
 
 // Plays the calls for as long as the shortest push or pull, or until something stops the piano.
 fn Crew.run(edit self, now: Now) -> Text {
+  claim if @finish != old @finish { tram.at(now.time).is_in() }
+  claim @calls.is_empty() and @deadline is none
+
   attempts = @calls.map((grip, call) => Attempt { grip, effort: call.effort })
   shoves = @calls.values().filter(call => call.effort.work() is :shoving)
   length = shoves.map(call => call.beats).min() else 1

@@ -7,6 +7,9 @@ pub const stop_seconds = 15
 pub type Tram = standing(seconds_left: Int) | away(seconds_to_go: Int)
 
 pub fn at(now: Moment) -> Tram {
+  // **The timetable.** It's in for the first 15 seconds of every 45.
+  claim result.is_in() == (now.ms().floor_mod(45_000) < 15_000)
+
   second = now.ms().floor_div(1000).floor_mod(period_seconds)
   if second < stop_seconds {
     :standing(stop_seconds - second)
