@@ -36,7 +36,8 @@ pub const database = saved_state.Database<Book>.new()
 pub Book is saved_state.Stored {
   fn rules(before: Book, after: Book, edit tx: saved_state.Tx) {
     are_kept = after.deliveries.all_old_rows(before.deliveries, _ => false)
-    tx.guard_rule("a delivery is never changed or removed", are_kept)
+    kept = tx.keeps_rule("a delivery is never changed or removed", are_kept)
+    proved require kept
   }
 }
 
@@ -48,6 +49,14 @@ pub fn save(id: Uuid, delivery: Delivery) -> Entry {
 }
 
 fn Book.enter(edit self, id: Uuid, delivery: Delivery) -> Entry {
+  claim (result is :book_full) != @deliveries.has(id)
+  claim if result is :book_full { @deliveries.size() >= max_deliveries }
+  claim if (old @deliveries).has(id) {
+    @deliveries.size() == (old @deliveries).size()
+  } else if result is not :book_full {
+    @deliveries.get(id) == delivery and @deliveries.size() == (old @deliveries).size() + 1
+  }
+
   if not @deliveries.has(id) {
     if @deliveries.size() >= max_deliveries { return :book_full }
     @deliveries.insert(id, delivery)

@@ -18,14 +18,21 @@ fn next_unsaved() -> town.Unsaved? { shared_state.read(Shared, state => state.ne
 // Returns false if a delivery couldn't be saved, and is still waiting.
 pub fn save_all() -> Bool {
   while next_unsaved() is some(unsaved) {
-    tasks.isolated(() => {
-      entry = book.save(unsaved.id, unsaved.delivery)
-      shared_state.change(Shared, (state, tx) => state.confirm_saved(edit tx, entry))
-    }) catch why {
+    tasks.isolated(() => save(unsaved)) catch why {
       Log.line("can't save a delivery: {why}")
       return false
     }
   }
 
   true
+}
+
+fn save(unsaved: town.Unsaved) {
+  // A crew is only told what the book answered, once it has.
+  claim before town.Town.confirm_saved(_, _, told) {
+    book.save(unsaved.id, unsaved.delivery) returned told
+  }
+
+  entry = book.save(unsaved.id, unsaved.delivery)
+  shared_state.change(Shared, (state, tx) => state.confirm_saved(edit tx, entry))
 }
