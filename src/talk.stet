@@ -29,10 +29,13 @@ pub const options: listener.Options = listener.Options {
 unique type Presence { name: Name } cleanup depart(name)
 
 fn depart(name: Name) {
+  claim town.Town.depart(name: name) returned _
+
   shared_state.change(Shared, (state, tx) => state.depart(edit tx, name))
 }
 
 pub fn handle_connection(edit connection: listener.Connection) {
+  // **Hanging up.** Whoever signs in departs, whether they quit or their connection fails.
   claim after sign_in returned presence { depart(presence.name) called }
 
   var allowance = Bucket.full(pace, Clock.monotonic())
