@@ -13,7 +13,6 @@ proof fn point_is_in_reach(frame: Frame, shape: Shape, spot: Spot) {
   }
 
   if shape.covers(spot) {
-    prove is_inside(spot, length, width) by { cases shape }
     point_is_in_bounds(frame, spot, length, width)
     point_lines_up(frame, spot, length, width)
   }
