@@ -6,6 +6,9 @@
   has to wait.
 - The spec has no accounts, so a name belongs to whoever is using it, and anyone may join a crew
   that has room. The names in the delivery book aren't proof of who played.
+- The spec doesn't say how large a person is. Here a neighbor fills their square, and a carrier is a
+  point that moves with the piano, over half a square from its case. So partway through a move, the
+  piano can be over part of the square that one of its own carriers is in.
 
 ## Rules that must always hold
 1. The piano never overlaps a wall or a person, even partway through a turn.
@@ -27,6 +30,8 @@
   hold the piano still.
 - A push and a pull in the same direction do the same thing.
 - The corner that's named is the one nearest to the obstacle, even if a side would touch it first.
+- A carrier is stopped by any square that their path crosses, however briefly, but can pass right by
+  its corner.
 - A step that would put over 120 kg on someone isn't taken. If someone's breath runs out, the piano
   is set down.
 - Anyone in the crew can call a rest. It takes a beat, and gives back half of a full breath, or a

@@ -42,39 +42,63 @@ There are four orders, each with its own street. `records` shows the deliveries 
 beats. They're saved in the data folder, and pianos that are on their way aren't.
 
 ## How sure each rule is
-**Proved**
-- None of the squares that a piano rests on, or that a move of it sweeps, holds a wall or a
-  neighbor. Working out those squares is only tested.
-- The shares add up to the piano's weight, none is negative, and nobody bears less than someone on a
-  higher step. Reading heights from the street is only tested.
-- Of two carriers who do the same work, one who bears more and has no more breath doesn't end a beat
-  with more. Giving each carrier their own share to tire by is only tested.
-- A piano is only off the ground while it has a carrier in each half, and each has some breath and
-  bears 120 kg at most.
-- When a carrier lets go, the piano doesn't move, and it stays up exactly when the others can hold
-  it. Someone who leaves their crew no longer has hold, and the piano doesn't move then either. That
-  a dropped connection leaves its crew is only tested.
-- A beat puts a piano on the track only by putting all of it aboard, and only if it's told that the
-  tram is in. The timetable that tells it is only tested.
+The proofs cover calls that return, and take the library's tables on trust. Reading what's typed,
+and putting the outcome into words and pictures, is only tested.
+
+**Proved, and where each proof stops**
+- **The piano.** No point of its true rectangle is over a wall or a neighbor, at rest or in any of
+  the 97 frames of a move, and nor is anything within 0.04 of a square of it. It's only tested that
+  the frames follow the move, and are close enough for that allowance to cover the gaps between them.
+- **The carriers.** None stands on a wall or a neighbor, or is on one in any frame of a move, and no
+  neighbor steps onto one. Each has one grip, and no two share it. It's only tested that they cut no
+  corner between frames, and that the grips stand clear of the piano and of each other.
+- **Shares** add up to the piano's weight, and none is negative. Whoever stands on a lower step bears
+  at least 2 kg more, and each row of stairs is one step.
+- **Tiring.** In a beat of carrying, each carrier tires by their own share. Of two who do the same
+  work, the lower one ends with less breath or none, unless they began with more.
+- **Holding.** A piano is only off the ground while it has a carrier in each half, and each has some
+  breath and bears 120 kg at most.
+- **Leaving.** When a carrier lets go, is dismissed, leaves, joins another crew or hangs up, they no
+  longer have hold, the piano doesn't move, and it stays up exactly when the others can hold it. A
+  crew and its piano only go with them if they were the last, and no beat had passed. It's only
+  tested that the town's note of a player's crew agrees with the crews' own lists.
+- **Being stuck.** A crew that can lift the piano makes the move that its efforts come to, unless
+  that snags or is too steep. The snag that's given is a real obstacle, at the first blocked square
+  of the sweep, or else in a carrier's way. Which corner goes with that square is only tested, as
+  are the snags of a heave onto the tram, and that a step that's called too steep really is.
+- **A refusal** changes no crew, piano or player.
+- **The tram** is in for the first 15 seconds of every 45, and a piano is only delivered then. A beat
+  puts a piano on the track only by putting all of it aboard.
+- **Waiting.** A player's call is played at once, or has a deadline. That's set 30 seconds ahead,
+  and later calls don't put it off. Hurrying a crew that's overdue clears its calls. That they're
+  played, and that the timekeeper does hurry it, is only tested.
+- **The book** never changes or removes a delivery, and entering one again doesn't add it twice. The
+  clerk's `save` only confirms a delivery once the book has answered.
 
 **Checked as it runs**
 - A piano doesn't start in a wall.
-- A saved delivery is never changed or removed.
+- A frame's sine and cosine don't stretch the piano. The first proof above relies on that.
+
+**Tested for every shape, heading and move**
+- A sweep has every square that the true rectangle crosses, and none that it misses by over a fifth
+  of a square. A walk has every square that its carrier crosses.
+- Squares are listed in the order that they're reached, each with the corner that's nearest to it.
+- At rest, each grip has a square of its own, off the piano. Partway through a move, a carrier's
+  spot stays half a square from the case, though the two may be over the same square.
 
 **Only tested**
-- A sweep has every square that the true rectangle crosses, for every shape, heading and move.
-- Carriers stay clear of the piano, the walls and other people.
-- A lower carrier bears strictly more.
-- How efforts combine, and that every order can be delivered.
+- Neighbors keep off the walls and each other, and carriers keep off the track until they board.
+- How efforts combine, that a piano that's lined up does board, and that every order can be delivered.
 - A delivery that's confirmed is in the book once, after a crash, a power cut or a full disk.
-- A silent player holds a crew up for 30 seconds at most, and players can act at the same time.
+- Players can act at the same time.
 - The built server plays a whole delivery, and serves 1,000 players at once.
 
 ## The code
 | In src/ | Has |
 |-|-|
 | grid, piano, streets, orders, neighbors | Shapes, places and people |
-| scene, load, efforts, tram, haul | The rules for one piano, and nearly all of the claims |
+| scene, load, efforts, tram, haul | The rules for one piano, and most of the claims |
 | crew, town | Calls, crews and outboxes. Nothing in these waits |
+| proofs/piano | The lemmas about rounding that piano's claims need |
 | commands, reports, drawing, names | What's typed, and what's shown |
 | main, talk, timekeeper, clerk, book | Connections, background tasks and the saved deliveries |
