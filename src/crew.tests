@@ -27,6 +27,25 @@ test "the piano waits for everyone's call, and goes as far as the shortest" {
   expect crew.push("bo", :e) == "bo pushes east. Waiting for ann."
 }
 
+test "calls that are just enough to turn the piano do so, whoever typed first" {
+  calls: List<(Name, Grip, Direction)> = [
+    ("ann", :front_left, :w),
+    ("bo", :front_right, :s),
+    ("cy", :back_left, :s),
+    ("di", :left, :n),
+  ]
+  var crew = Crew { job: Haul(:mayor) }
+  for (name, grip, _) in calls {
+    _ = crew.join(name)
+    _ = crew.act(name, :hold(grip), now())
+  }
+
+  // A turn here hits the wall, where a plain slide would have room.
+  var news = ""
+  for (name, _, direction) in each(calls, calls.reversed()) { news = crew.push(name, direction) }
+  expect news.contains("STUCK: the back-right corner would hit the wall.")
+}
+
 test "a run stops at the first snag, which is marked on the drawing" {
   var crew = pair()
   _ = crew.act("ann", :call(Call { effort: :follow }), now())
