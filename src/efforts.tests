@@ -44,3 +44,34 @@ test "braces in both halves hold it against any effort" (effort: Effort, heading
   ]
   expect combine(:long, heading, attempts) is :stalls(_)
 }
+
+// The digits of `code` give each grip one of the eight pushes, a brace or nothing.
+fn attempts_for(code: Int, eighths: Int) -> List<Attempt> {
+  Grip.all.filter_map(grip => {
+    match code / 10.pow(Int(grip)) % 10 {
+      8 => Attempt { grip, effort: :brace }
+      9 => none
+      digit => Attempt { grip, effort: :push(Direction.all[digit].rotated(eighths)) }
+    }
+  })
+}
+
+fn rotated(outcome: Outcome, eighths: Int) -> Outcome {
+  match outcome {
+    :moves(:slide(direction)) => :moves(:slide(direction.rotated(eighths)))
+    :moves(:veer(direction, turn)) => :moves(:veer(direction.rotated(eighths), turn))
+    :moves(:spin(_) | :swing(_, _)) | :stalls(_) => outcome
+  }
+}
+
+test "any six calls come to the same move in reverse order, and with the street turned around" {
+  set_time_limit(120s)
+  shape = each(Shape.all)
+  heading = each(Direction.e, Direction.se)
+  for code in 0..1_000_000 {
+    eighths = 2 * (code % 3 + 1)
+    expected = rotated(combine(shape, heading, attempts_for(code, 0)), eighths)
+    expect combine(shape, heading.rotated(eighths), attempts_for(code, eighths).reversed())
+      == expected
+  }
+}
