@@ -77,9 +77,9 @@ fn turn_around(pivot: Spot, heading: Direction, forces: [Force]) -> Turn? {
     (force.at.along - pivot.along) * angle.sin() - (force.at.across - pivot.across) * angle.cos()
   })
 
-  if torque >= min_torque { return :clockwise }
-  if torque <= -min_torque { return :anticlockwise }
-  none
+  // Some calls come to exactly `min_torque`, and rounding mustn't decide whether they turn it.
+  if torque.abs() < min_torque - 1e-9 { return none }
+  if torque > 0.0 { :clockwise } else { :anticlockwise }
 }
 
 // The nearest direction to the sum of the forces, if that's at least half of one carrier's.
