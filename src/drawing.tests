@@ -25,3 +25,16 @@ test "the tram is drawn only while it's in" {
   expect whole_street(Haul(:baker), true).lines()[1].contains("--================--")
   expect whole_street(Haul(:baker), false).lines()[1].contains("--::::::::::::::::--")
 }
+
+// The two characters on the square where this carrier stands.
+fn drawn_as(name: Str) -> Text {
+  var haul = Haul(:baker)
+  _ = haul.take_hold(name, :front_left)
+  cell = haul.scene.stand(:front_left)
+  whole_street(haul, false).lines()[cell.y][2 * cell.x..2 * cell.x + 2]
+}
+
+test "a carrier's name doesn't make them look like a free grip or a door" {
+  expect drawn_as("3") == "@3"
+  expect drawn_as("ddraig") == "@D"
+}
