@@ -1,4 +1,5 @@
 import ./efforts { Attempt }
+import ./orders { Order }
 
 test "a close view has the piano, its carriers, the free grips and the place where it's stuck" {
   var haul = Haul(:baker)
@@ -37,4 +38,23 @@ fn drawn_as(name: Str) -> Text {
 test "a carrier's name doesn't make them look like a free grip or a door" {
   expect drawn_as("3") == "@3"
   expect drawn_as("ddraig") == "@D"
+}
+
+test "whatever a carrier is called, their mark has their initial, and means nothing else" {
+  var others = Set.of<Text>(["o/", "!!"])
+  for order in Order.all {
+    for is_tram_in in [false, true] {
+      for line in whole_street(Haul(order), is_tram_in).lines() {
+        for at in 0..line.size by 2 { others.add(line[at..at + 2]) }
+      }
+    }
+  }
+
+  letters = "abcdefghijklmnopqrstuvwxyz0123456789".char_list().map(char => "{char}")
+  for first in letters {
+    for second in letters + [""] {
+      mark = drawn_as(first + second)
+      expect mark.contains(first.upper_ascii()) and not others.has(mark)
+    }
+  }
 }
