@@ -21,6 +21,8 @@
 
 ## Other rules
 - A name is 1 to 12 letters or digits, in any case, and is free again when its player hangs up.
+- A carrier is drawn as the start of their name. If that would look like a free grip or a door, it's
+  `@` and their first letter or digit.
 - A run lasts as long as its shortest push or pull, up to 20 beats, and ends at the first beat that
   doesn't move the piano. That beat counts toward the score too, unless it couldn't be lifted.
 - Any change of grips, and any rest, drops the calls that were waiting.

@@ -5,6 +5,7 @@ import ./piano { Grip }
 import ./streets { Tile }
 
 const rows_each_way = 6  // from the piano's center, in a close view
+const door_mark = "DD"
 
 pub const legend = """
   [] piano   AN or P3 a carrier   1 a free grip   o/ a neighbor   !! where it's stuck
@@ -62,13 +63,13 @@ fn figures(haul: Haul) -> Map<Cell, Text> {
   scene = haul.scene
   var marks = Map<Cell, Text>()
   for neighbor in scene.neighbors {
-    for door in neighbor.errand.doors() { marks[door] = "DD" }
+    for door in neighbor.errand.doors() { marks[door] = door_mark }
     if neighbor.cell is some(cell) { marks[cell] = "o/" }
   }
 
   for grip in Grip.all {
     cell = scene.stand(grip)
-    if scene.obstacle_at(cell) is none { marks[cell] = " {grip.number()}" }
+    if scene.obstacle_at(cell) is none { marks[cell] = grip_mark(grip) }
   }
 
   for carrier in haul.carriers { marks[scene.stand(carrier.grip)] = initials(carrier.name) }
@@ -78,6 +79,8 @@ fn figures(haul: Haul) -> Map<Cell, Text> {
   marks
 }
 
+fn grip_mark(grip: Grip) -> Text { " {grip.number()}" }
+
 fn initials(name: Str) -> Text {
   (first, second) = name.cut(' ')
   letters = if second is some(word) {
@@ -86,7 +89,9 @@ fn initials(name: Str) -> Text {
     copy first.first_bytes(2)
   }
 
-  letters.upper_ascii().pad_start(2)
+  mark = letters.upper_ascii().pad_start(2)
+  is_misleading = mark == door_mark or Grip.all.any(grip => mark == grip_mark(grip))
+  if is_misleading { "@{first.first_bytes(1).upper_ascii()}" } else { mark }
 }
 
 expect ["ann", "x", "porter 3"].map(name => initials(name)) == ["AN", " X", "P3"]
