@@ -49,6 +49,21 @@ test "a line that's too long is skipped, and quit closes the connection" {
   })
 }
 
+// How many of these lines are answered in the first three seconds, if they're all sent at once.
+fn answered_soon(lines: [Text]) -> Int {
+  began = checkpoint().at
+  var heard = send("ann", lines.join("\n"))
+  while checkpoint().at - began < 3000 { heard.add(receive("ann")) }
+  heard.count("\n")
+}
+
+test "lines that are too long are slowed to ten a second" {
+  with_server(() => {
+    _ = send("ann", "ann")
+    expect 85 <= answered_soon(List.filled(150, "x".repeat(401))) <= 95
+  })
+}
+
 test "a shutdown doesn't wait for an idle player" {
   with_server(() => {
     _ = send("ann", "ann")
