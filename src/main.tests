@@ -64,6 +64,23 @@ test "lines that are too long are slowed to ten a second" {
   })
 }
 
+test "every kind of line is slowed to ten a second after the first sixty" {
+  (opening, line) = each<(Text, Text)>(
+    ("ann", "tram"),
+    ("ann", "dance"),
+    ("ann", ""),
+    ("ann", "x".repeat(401)),
+    ("", "not a name"),
+    ("", ""),
+  )
+  with_server(() => {
+    began = checkpoint().at
+    var heard = send("ann", "{opening}\n{"{line}\n".repeat(150)}ann\norders")
+    while not heard.contains("Order 4:") { heard.add(receive("ann")) }
+    expect 9000 <= checkpoint().at - began <= 10_000
+  })
+}
+
 test "a shutdown doesn't wait for an idle player" {
   with_server(() => {
     _ = send("ann", "ann")
