@@ -48,6 +48,6 @@
   exist and its own has been deserted longest.
 - "DELIVERED" comes at once, and "in the book" once it's saved. If the disk fails, saving is tried
   again every 5 seconds. The book holds a million deliveries, and says so when it's full.
-- The server takes 1,000 connections. It slows a player to 10 lines a second, skips a line over 400
-  bytes (or hangs up, if no name has been given), and hangs up after 30 minutes of silence or 256 KB
-  of unread news.
+- The server takes 1,000 connections. It slows a player to 10 lines a second after a burst of 60,
+  skips a line over 400 bytes (or hangs up, if no name has been given), and hangs up after 30 minutes
+  of silence or 256 KB of unread news.

@@ -48,8 +48,7 @@ pub fn handle_connection(edit connection: listener.Connection) {
     if outbox.is_last { return }
 
     connection.mark_idle()
-    line = next_line(edit connection, name) else continue
-    keep_pace(edit connection, edit allowance)
+    line = next_line(edit connection, edit allowance, name) else continue
     if line.trim().equals_no_case_ascii("quit") { return connection.send("Goodbye.\n") }
     if not line.is_blank() { run_line(name, line) }
   }
@@ -87,18 +86,21 @@ fn sign_in(edit connection: listener.Connection, edit allowance: Bucket) -> Pres
 }
 
 // Returns none if there's news to send first, or if the line was too long.
-fn next_line(edit connection: listener.Connection, name: Name) -> Text? {
+fn next_line(edit connection: listener.Connection, edit allowance: Bucket, name: Name) -> Text? {
   line = connection.read_line_or(
     max_line_size,
     town.output_key(name),
     () => shared_state.read(Shared, state => state.has_output(name)),
   ) catch :too_long {
     connection.skip_line()
+    keep_pace(edit connection, edit allowance)
     connection.send("That line is too long.\n")
     return none
   }
 
-  (try line).utf8_lossy()
+  text = (try line).utf8_lossy()
+  keep_pace(edit connection, edit allowance)
+  text
 }
 
 fn keep_pace(edit connection: listener.Connection, edit allowance: Bucket) {
