@@ -94,6 +94,13 @@ test "nobody can swap a piano that others are moving" {
   expect crew.act("ann", :start(:mayor), now()).contains("Order 4: the mayor's concert grand")
 }
 
+test "a call that was waiting doesn't outlast its piano" {
+  var crew = pair()
+  _ = crew.push("ann", :e)
+  _ = crew.act("bo", :start(:mayor), now())
+  expect crew.hurry(after(30s)) is none and crew.job.beats == 0
+}
+
 test "a crew has room for six" {
   var crew = Crew()
   for index in 0..6 { _ = crew.join(Name("p{index}")) }

@@ -76,6 +76,20 @@ test "a carrier with no breath left sets it down, until they've rested" {
   expect haul.push(:e) is :moved(_)
 }
 
+test "a rest gives back half of a full breath, or a sixth on the stairs" {
+  (beats_up, regained) = each((0, 1200), (5, 400))
+  var haul = manned(:doctor, [:front_left, :back_right, :back_left])
+  for _ in 0..7 {
+    for direction in [Direction.e, Direction.w] { _ = haul.push(direction) }
+  }
+
+  if beats_up > 0 { expect haul.push(:nw) is :moved(_) }
+  for _ in 0..beats_up { expect haul.push(:n) is :moved(_) }
+  before = haul.breath("bo")
+  haul.rest()
+  expect haul.breath("bo") == before + regained
+}
+
 // Ann pushes the front that way, while Bo braces the back.
 fn Haul.swing(edit self, direction: Direction) -> Beat {
   front = Attempt { grip: :front_left, effort: :push(direction) }
@@ -255,4 +269,27 @@ test "anywhere on any stairs, whoever is further down bears more and loses more 
   }
 
   expect comparisons > 0
+}
+
+test "anywhere on any stairs, a step is too steep exactly if it would put over 120 kg on someone" {
+  set_time_limit(120s)
+  (order, grips) = each(
+    (Order.doctor, [Grip.front_left, :back_right][..]),
+    (Order.mayor, Grip.all[..4]),
+    (Order.mayor, [Grip.front_left, :back_left, :back_right][..]),
+  )
+  var refusals = 0
+  for place in scene.places(order) {
+    for direction in [Direction.n, Direction.s] {
+      var haul = crowded(place, grips), next = copy place
+      if haul.trouble() is not none { continue }
+      if next.shift(:slide(direction), haul.grips()) is not none { continue }
+
+      is_too_heavy = shares(next, haul.carriers).any(kilos => kilos > 120)
+      expect (haul.push(direction) is :too_steep(_)) == is_too_heavy
+      if is_too_heavy { refusals += 1 }
+    }
+  }
+
+  expect refusals > 0
 }

@@ -247,10 +247,9 @@ fn both(ann: Str, bo: Str) -> Text {
   send("bo", bo)
 }
 
-// Takes the baker's upright to the edge of the track.
-fn carry_to_the_summit() {
-  enter_pair()
-  route = [
+// Ann's and Bo's calls that take the baker's upright to the edge of the track.
+fn route_to_the_summit() -> List<(Text, Text)> {
+  [
     ("pull 12", "push 12"),
     ("pull ne", "push ne"),
     ("push n", "brace"),
@@ -264,7 +263,11 @@ fn carry_to_the_summit() {
     ("rest", "rest"),
     ("push n 4", "push n 4"),
   ]
-  for (ann, bo) in route { expect not both(ann, bo).contains("STUCK") }
+}
+
+fn carry_to_the_summit() {
+  enter_pair()
+  for (ann, bo) in route_to_the_summit() { expect not both(ann, bo).contains("STUCK") }
 }
 
 fn wait_for_news(text: Str) {
@@ -291,6 +294,28 @@ test "the tram comes and goes by its timetable, and takes a piano only while it'
   })
 }
 
+test "a crew on the stairs doesn't hear the tram's bell" {
+  with_server(() => {
+    enter_pair()
+    for (ann, bo) in route_to_the_summit()[..5] { _ = both(ann, bo) }
+    expect both("pull 3", "push 3").contains("slides 3 squares north")
+    _ = receive("ann")
+    wait(46s)
+    expect receive("ann") == ""
+  })
+}
+
+test "the tram's bell doesn't keep a silent player connected" {
+  with_server(() => {
+    carry_to_the_summit()
+    _ = send("bo", "tram")
+    wait(29m)
+    expect not receive("bo").contains("quiet too long")
+    wait(2m)
+    expect receive("bo").ends_with("You've been quiet too long. Goodbye.\n")
+  })
+}
+
 // ## The book
 
 // Leaves the piano one call from Bo away from boarding.
@@ -310,6 +335,19 @@ test "a delivery that's confirmed survives a power failure" {
     start([])
     expect records()
       .contains("1 piano delivered. The best:\n  Cobblers' Lane   38 beats  movers (ann, bo)")
+  })
+}
+
+test "a delivery that's made without a silent carrier goes into the book too" {
+  with_server(() => {
+    carry_to_the_summit()
+    wait_for_news("The tram pulls away.")
+    wait(5s)
+    _ = send("ann", "push n")
+    wait(31s)
+    news = receive("ann")
+    expect news.contains("The crew stops waiting for bo") and news.contains("is in the book")
+    expect records().contains("38 beats  movers (ann, bo)")
   })
 }
 

@@ -1,4 +1,5 @@
 import ./efforts { Attempt }
+import ./piano { Grip }
 
 fn Haul.push(edit self, direction: Direction) -> Text {
   beat = @beat([Attempt { grip: :back_right, effort: :push(direction) }], false)
@@ -36,5 +37,21 @@ test "the status gives each carrier's share and breath" {
     Beat 1: carried, facing east. The tram is due in 12 s.
       1 front-left  ann           90 kg  breath 97%
       4 back-right  bo            90 kg  breath 96%
+    """
+}
+
+test "on the stairs, the status gives each carrier their own share" {
+  var job = Haul(:doctor)
+  for (name, grip) in [("ann", Grip.front_left), ("bo", :back_right), ("cy", :back_left)] {
+    _ = job.take_hold(name, grip)
+  }
+
+  _ = job.push(:nw)
+  for _ in 0..5 { _ = job.push(:n) }
+  expect status(job, :away(12)) == """
+    Beat 6: carried, facing north. The tram is due in 12 s.
+      1 front-left  ann           56 kg  breath 84%
+      4 back-right  bo            93 kg  breath 74%
+      3 back-left   cy            91 kg  breath 79%
     """
 }
