@@ -259,6 +259,9 @@ fn Haul.carry(edit self, motion: Motion, is_tram_in: Bool) -> Beat {
 // The crew keeps going until the whole piano is aboard, so the tram can't leave with half of it.
 // The loop ends because the berth is fenced in.
 fn Haul.board(edit self, slide: Motion, is_tram_in: Bool) -> Beat {
+  // **Partway.** Each step of the heave is checked for every carrier, as well as for the piano.
+  claim before Scene.shift(_, _, checked, _) { checked == (old self).grips() }
+
   var next = copy @scene
   while not next.is_aboard() {
     if next.shift(slide, @grips(), is_boarding: true) is some(snag) { return :misses_tram(snag) }
