@@ -5,10 +5,26 @@
   boarding is one heave, which either gets the whole piano on or doesn't begin, so the tram never
   has to wait.
 - The spec has no accounts, so a name belongs to whoever is using it, and anyone may join a crew
-  that has room. The names in the delivery book aren't proof of who played.
+  that has room. The names in the delivery book aren't proof of who played. A stranger who joins can
+  spoil the score with `rest`, dismiss the porters, or send for another piano while no player has
+  hold, and can't be put out. Should a crew be able to close itself, or put someone out?
 - The spec doesn't say how large a person is. Here a neighbor fills their square, and a carrier is a
-  point that moves with the piano, over half a square from its case. So partway through a move, the
-  piano can be over part of the square that one of its own carriers is in.
+  point that moves with the piano, over half a square from its case. So partway through nearly every
+  move, the piano can be over part of the square that one of its own carriers is in. If a carrier
+  filled their square, the grips would have to be further out, and the streets wider.
+- Only a carrier's call starts the 30 seconds. So if every grip that has room is held by someone
+  who's gone quiet, as four can in Crooked Alley's first gate, a fifth player can't take hold,
+  dismiss them or start again. That lasts until they're hung up on, after 30 minutes without a line.
+  Is that soon enough for rule 7, or should any member be able to start the clock?
+- The spec doesn't say how shares are rounded. Here the kilos that are left over all go to one of the
+  lowest carriers, whoever took hold first. So two on one step can differ by 4 kg, and on Fountain
+  Square's stairs a share of 120 can become 122, which is too heavy. Should they be spread out? A step
+  down might then be worth under 2 kg.
+- Changing grips takes no beat, and a new name or another grip's porter comes with their own breath.
+  So a crew can swap in fresh hands and never rest, and beat the record of one that does. Should a
+  swap cost a beat?
+- One player can push out every deserted piano in about seven minutes, by founding and leaving 2,000
+  crews. Should there be a limit for each player or address?
 
 ## Rules that must always hold
 1. The piano never overlaps a wall or a person, even partway through a turn.
@@ -30,7 +46,10 @@
   dismissed, until they next act.
 - If several carriers brace in one half, the pivot is the lowest-numbered grip. Braces in both halves
   hold the piano still.
-- A push and a pull in the same direction do the same thing.
+- A push and a pull in the same direction do the same thing, and it doesn't matter who calls first.
+- Pushes that disagree slide it diagonally only if the weaker axis has at least half of the stronger
+  one's force. Under half of one carrier's force on an axis counts for nothing.
+- Porters never move the piano by themselves. It takes a call from a player who has hold.
 - The corner that's named is the one nearest to the obstacle, even if a side would touch it first.
 - A carrier is stopped by any square that their path crosses, however briefly, but can pass right by
   its corner.

@@ -88,9 +88,11 @@ and putting the outcome into words and pictures, is only tested.
 
 **Only tested**
 - Neighbors keep off the walls and each other, and carriers keep off the track until they board.
-- How efforts combine, that a piano that's lined up does board, and that every order can be delivered.
+- How efforts combine, and that the move is the same whoever calls first.
+- A piano that's lined up does board, and every order can be delivered.
+- No name makes a carrier look like anything else on the map, though two carriers may look alike.
 - A delivery that's confirmed is in the book once, after a crash, a power cut or a full disk.
-- Players can act at the same time.
+- Players can act at the same time, and each is slowed to 10 lines a second.
 - The built server plays a whole delivery, and serves 1,000 players at once.
 
 ## The code

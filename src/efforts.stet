@@ -82,7 +82,8 @@ fn turn_around(pivot: Spot, heading: Direction, forces: [Force]) -> Turn? {
   if torque > 0.0 { :clockwise } else { :anticlockwise }
 }
 
-// The nearest direction to the sum of the forces, if that's at least half of one carrier's.
+// It slides along each axis on which the forces add up to at least half of one carrier's, and to
+// at least half of what they do on the other. That isn't always the nearest direction to their sum.
 fn slide_of(forces: [Force]) -> Direction? {
   x = forces.sum(force => force.toward.dx * tenths_per_axis(force.toward))
   y = forces.sum(force => force.toward.dy * tenths_per_axis(force.toward))
