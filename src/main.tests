@@ -241,6 +241,41 @@ test "a crew goes on without a player who says nothing" {
   })
 }
 
+// Four players stop in Crooked Alley's first gate, which leaves no grip for Eve.
+fn stop_in_the_gate() {
+  carriers = ["ann", "bo", "cy", "di"]
+  for name in carriers { enter(name) }
+  enter("eve")
+  _ = send("ann", "order 3")
+  for index, name in carriers { _ = send(name, "hold {index + 1}") }
+  for name in carriers { _ = send(name, "push w 5") }
+  _ = receive("eve")
+  for grip in 5..=6 {
+    expect send("eve", "hold {grip}") == "There's no room to stand at that grip.\n"
+  }
+}
+
+test "a member with no grip to take gets past four silent carriers, 30 seconds after nudging" {
+  with_server(() => {
+    stop_in_the_gate()
+    nudged = "eve nudges the crew. Waiting for ann, bo, cy, di.\n"
+    expect send("eve", "nudge") == nudged
+    expect receive("di").ends_with(nudged)
+    wait(20s)
+    expect send("eve", "nudge") == nudged
+    expect send("ann", "look").ends_with("\nWaiting for ann, bo, cy, di.\n")
+    wait(8s)
+    expect receive("eve") == ""
+    wait(1s)
+    expect receive("eve").starts_with("The crew stops waiting for ann, bo, cy, di,")
+
+    view = send("eve", "look")
+    expect view.contains("Beat 5: carried") and view.count("breath 87%") == 4
+    expect send("eve", "dismiss 1") == "eve waves ann off the piano.\n"
+    expect send("eve", "order 1").starts_with("eve sends for another piano.\nOrder 1:")
+  })
+}
+
 // Sends Ann's call and then Bo's, and returns what Bo is told.
 fn both(ann: Str, bo: Str) -> Text {
   _ = send("ann", ann)
