@@ -85,9 +85,14 @@ fn Town.expect_rosters_agree(self) {
   }
 }
 
-test "whatever is typed, a refusal changes nothing, and nobody keeps hold of a piano they've left" (
-  steps: [Step],
-) {
+fn Town.let_30_seconds_pass(edit self) {
+  var tx = Tx.for_test()
+  later = Now { time: Moment.epoch(), steady: Clock.monotonic() + 30s }
+  for crew_name in @overdue_crews(later) { @hurry(edit tx, crew_name, later) }
+}
+
+// Three players who are carrying a piano take these steps, and the town is checked after each.
+fn town_after(steps: [Step]) -> Town {
   var state = town_of(["ann", "bo", "cy"]), tx = Tx.for_test()
   for (name, grip) in [("ann", 1), ("bo", 3), ("cy", 4)] {
     for line in ["join red", "hold {grip}"] { state.type_in(Name(name), line) }
@@ -107,12 +112,49 @@ test "whatever is typed, a refusal changes nothing, and nobody keeps hold of a p
       :hangs_up(who) => if state.players.has(Name(who.name)) {
         state.depart(edit tx, Name(who.name))
       }
-      :time_passes => {
-        later = Now { time: Moment.epoch(), steady: Clock.monotonic() + 30s }
-        for crew_name in state.overdue_crews(later) { state.hurry(edit tx, crew_name, later) }
-      }
+      :time_passes => state.let_30_seconds_pass()
     }
 
     state.expect_rosters_agree()
+  }
+
+  state
+}
+
+test "whatever is typed, a refusal changes nothing, and nobody keeps hold of a piano they've left" (
+  steps: [Step],
+) {
+  _ = town_after(steps)
+}
+
+// Only this player types, and they don't reach for a grip, since there may be none with room.
+fn Town.wait_out_the_others(edit self, name: Name) {
+  for line in ["nudge", "follow"] {
+    @type_in(name, line) catch _ {}
+  }
+
+  @let_30_seconds_pass()
+}
+
+test "whatever has happened, any member can get past silent carriers in 30 seconds" (
+  steps: [Step],
+  who: Someone,
+) {
+  var state = town_after(steps), tx = Tx.for_test()
+  name = Name(who.name)
+  _ = state.arrive(edit tx, name)
+  if state.players.at(name).crew is none { state.type_in(name, "join red") }
+
+  // Someone whose call is waiting isn't silent, so those calls are played first.
+  state.let_30_seconds_pass()
+  state.wait_out_the_others(name)
+
+  if each("order", "dismiss") == "order" {
+    expect state.type_in(name, "order 2") succeeds
+  } else {
+    for carrier in copy state.crews.at(state.crew_of(name)).job.carriers {
+      if carrier.name == name { continue }
+      expect state.type_in(name, "dismiss {carrier.grip.number()}") succeeds
+    }
   }
 }
