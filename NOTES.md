@@ -12,10 +12,6 @@
   point that moves with the piano, over half a square from its case. So partway through nearly every
   move, the piano can be over part of the square that one of its own carriers is in. If a carrier
   filled their square, the grips would have to be further out, and the streets wider.
-- Only a carrier's call starts the 30 seconds. So if every grip that has room is held by someone
-  who's gone quiet, as four can in Crooked Alley's first gate, a fifth player can't take hold,
-  dismiss them or start again. That lasts until they're hung up on, after 30 minutes without a line.
-  Is that soon enough for rule 7, or should any member be able to start the clock?
 - The spec doesn't say how shares are rounded. Here the kilos that are left over all go to one of the
   lowest carriers, whoever took hold first. So two on one step can differ by 4 kg, and on Fountain
   Square's stairs a share of 120 can become 122, which is too heavy. Should they be spread out? A step
@@ -33,7 +29,8 @@
 4. If someone leaves and the rest of us can't hold it, it's set down exactly where it is.
 5. The tram keeps its timetable whatever we do, and a piano only boards while it's in.
 6. A delivery that we're told is in the book stays there, and is there once.
-7. Nobody who goes quiet, or drops out, leaves the rest of the crew waiting for good.
+7. Nobody who goes quiet, or drops out, leaves the rest of the crew waiting for good. Any of us can
+   get past silent carriers in 30 seconds, whether or not a grip is free.
 
 ## Other rules
 - A name is 1 to 12 letters or digits, in any case, and is free again when its player hangs up.
@@ -41,9 +38,14 @@
   `@` and their first letter or digit.
 - A run lasts as long as its shortest push or pull, up to 20 beats, and ends at the first beat that
   doesn't move the piano. That beat counts toward the score too, unless it couldn't be lifted.
-- Any change of grips, and any rest, drops the calls that were waiting.
-- A call waits 30 seconds for the other carriers. Whoever missed it just follows, and can be
-  dismissed, until they next act.
+- Any change of grips, any rest and any new order ends a wait, and drops the calls that were waiting.
+- A call or a `nudge` waits 30 seconds for the carriers, and a later one doesn't put that off.
+  Whoever missed it just follows, and can be dismissed, until they next act. A carrier who did call
+  has missed nothing, so it takes another wait to get past them.
+- If no player has called when a nudge's time is up, no beat passes, nothing moves, nobody tires,
+  and the porters' calls are dropped.
+- `nudge` is refused from a player who has hold, and when there's no player to wait for.
+- When `dismiss` or `order` is refused because a player has hold, it says how to go on without them.
 - If several carriers brace in one half, the pivot is the lowest-numbered grip. Braces in both halves
   hold the piano still.
 - A push and a pull in the same direction do the same thing, and it doesn't matter who calls first.

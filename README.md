@@ -27,6 +27,9 @@ The piano moves a beat at a time, once everyone who has hold has made a call.
 - **Board** by lining it up side on to the tram's berth, and pushing north while the tram is in.
   That's for 15 seconds in every 45.
 
+If a carrier goes quiet, make your call, or type `nudge` if you don't have hold. After 30 seconds the
+crew stops waiting for them, and you can `dismiss` them or send for another piano.
+
 When it won't fit, you're shown where:
 
     STUCK: the back-left corner would hit the wall.
@@ -69,9 +72,13 @@ and putting the outcome into words and pictures, is only tested.
 - **A refusal** changes no crew, piano or player.
 - **The tram** is in for the first 15 seconds of every 45, and a piano is only delivered then. A beat
   puts a piano on the track only by putting all of it aboard.
-- **Waiting.** A player's call is played at once, or has a deadline. That's set 30 seconds ahead,
-  and later calls don't put it off. Hurrying a crew that's overdue clears its calls. That they're
-  played, and that the timekeeper does hurry it, is only tested.
+- **Waiting.** A player's call is played at once, or has a deadline. While another carrier is being
+  waited for, any member can set one, by a call if they have hold and otherwise by a nudge. It's set
+  30 seconds ahead, and later calls and nudges don't put it off.
+- **Silence.** Hurrying a crew that's overdue clears its calls. Each carrier who hadn't called can
+  then be dismissed, and doesn't stand in the way of a new order. If no player had called, the piano,
+  the beat and everyone's breath stay as they were. It's only tested that the calls are played
+  otherwise, that those who did call can't be dismissed, and that the timekeeper does hurry a crew.
 - **The book** never changes or removes a delivery, and entering one again doesn't add it twice. The
   clerk's `save` only confirms a delivery once the book has answered.
 

@@ -22,6 +22,7 @@ pub const help = """
     rest                set it down, and get some breath back
     hire 3, dismiss 3   put a porter at a grip, or send off a porter or a silent player
     porter 3 brace      give that porter a call, before your own, or else they follow
+    nudge               if you don't have hold, give silent players 30 seconds to call
   The town
     look, map, tram     see the piano, the whole street, or the timetable
     orders, order 2     list the pianos, or start on one
@@ -65,6 +66,7 @@ pub fn parse(line: Str) -> Command fails Refusal {
     ["dismiss", ..] => :act(:dismiss(parse_grip(words[1..])))
     ["porter", _, _, ..] => :act(:direct(parse_grip(words[1..2]), parse_call(words[2..])))
     ["porter", ..] => refuse("Give a porter's grip and their call, as in `porter 3 brace`.")
+    ["nudge"] => :act(:nudge)
     ["rest"] => :act(:rest)
     ["order", ..] => :act(:start(parse_order(words[1..])))
     else => :act(:call(parse_call(words)))

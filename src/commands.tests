@@ -3,6 +3,7 @@ expect parse("pull 3") == :act(:call(Call { effort: :pull(none), beats: 3 }))
 expect parse("  PUSH  NorthEast 20 ") == :act(:call(Call { effort: :push(:ne), beats: 20 }))
 expect parse(each("hold 2", "hold front-right", "hold front right")) == :act(:hold(:front_right))
 expect parse("porter 3 brace") == :act(:direct(:back_left, Call { effort: :brace }))
+expect parse("nudge") == :act(:nudge) and help.contains("\n  nudge ")
 expect parse("order 4") == :act(:start(:mayor))
 expect parse("join Blue") == :join("blue")
 expect parse("Say To me, Björn!") == :say("To me, Björn!")

@@ -2,7 +2,7 @@
 // has made one. Each method returns what the whole crew should be told.
 import ./drawing
 import ./efforts { Attempt, Effort }
-import ./haul { Beat, Haul }
+import ./haul { Beat, Carrier, Haul }
 import ./names { Name }
 import ./orders { Order }
 import ./piano { Grip }
@@ -12,7 +12,9 @@ import ./tram
 
 pub const max_members = 6
 pub const max_run = 20
-const patience = 30s  // How long a call waits for the other carriers.
+const patience = 30s  // How long a call or a nudge waits for the carriers.
+
+const silence_advice = "To go on without a silent player, `nudge` (or make a call, if you have hold) and wait {patience.seconds()} seconds."
 
 // The tram goes by the time of day, and patience by a clock that's never set back.
 pub data Now { time: Moment, steady: MonotonicTime }
@@ -26,6 +28,7 @@ pub type Action =
   | hold(Grip)
   | let_go
   | call(Call)
+  | nudge
   | rest
   | start(Order)
   | hire(Grip)
@@ -41,7 +44,7 @@ pub type Crew {
   pub readonly members: List<Name> = [],
   pub readonly job: Haul = Haul(Order.baker),
   calls: Map<Grip, Call> = Map(),
-  deadline: MonotonicTime? = none,  // When the calls are played, even if some are missing.
+  deadline: MonotonicTime? = none,  // When the crew stops waiting for the calls that are missing.
   daydreamers: Set<Text> = Set(),   // They missed a deadline, and aren't waited for until they act.
   finish: Finish? = none,           // A delivery that the town has yet to take for the book.
 }
@@ -94,6 +97,11 @@ pub fn Crew.act(edit self, name: Name, action: Action, now: Now) -> Text fails R
     }
   }
 
+  // A crew can start again unless another carrier is paying attention.
+  claim if action is :start(_) and fails {
+    any carrier in @job.carriers { carrier.name != name and @is_attentive(carrier.name) }
+  }
+
   // **The tram.** A piano is only delivered while the timetable has the tram in.
   claim if @finish != old @finish { tram.at(now.time).is_in() }
 
@@ -101,6 +109,23 @@ pub fn Crew.act(edit self, name: Name, action: Action, now: Now) -> Text fails R
   claim if succeeds and action is :call(_) { @calls.is_empty() or @deadline is not none }
   claim if @deadline is some(deadline) { deadline == (old @deadline else now.steady + 30s) }
   claim if old @deadline is not none and @deadline is none { @calls.is_empty() }
+
+  // **Silence.** Any member can start the wait for a silent carrier. One who has hold makes a call.
+  claim if action is :call(_)
+      and (old @job).grip_of(name) is not none
+      and any other in (old @job).carriers { other.name != name and (old self).is_awaited(other) } {
+    succeeds and @deadline is not none
+  }
+
+  // One without hold nudges, which leaves the piano and the calls as they were.
+  claim if action is :nudge {
+    if (old @job).grip_of(name) is none
+        and any carrier in (old @job).carriers { (old self).is_awaited(carrier) } {
+      succeeds and @deadline is not none and identical((@job, @calls), (old @job, old @calls))
+    } else {
+      fails
+    }
+  }
 
   news = @perform(name, action, now)
   @daydreamers.swap_remove(name)
@@ -115,6 +140,7 @@ fn Crew.perform(edit self, name: Name, action: Action, now: Now) -> Text {
       @release(name, "{name} lets go.")
     }
     :call(call) => @call(name, call, now)
+    :nudge => @nudge(name, now)
     :rest => @rest(name, now)
     :hire(grip) => "{name} hires a porter.\n{@hold(porter_name(grip), grip)}"
     :direct(grip, call) => {
@@ -126,7 +152,7 @@ fn Crew.perform(edit self, name: Name, action: Action, now: Now) -> Text {
     :dismiss(grip) => {
       holder = @job.holder(grip) else fail Refusal { why: "Nobody has that grip." }
       if @is_attentive(holder) {
-        fail Refusal { why: "{holder} has to let go for themselves." }
+        fail Refusal { why: "{holder} has to let go for themselves. {silence_advice}" }
       }
 
       @release(holder, "{name} waves {holder} off the piano.")
@@ -134,7 +160,7 @@ fn Crew.perform(edit self, name: Name, action: Action, now: Now) -> Text {
     :start(order) => {
       if @job.beats > 0
           and @job.carriers.any(carrier => carrier.name != name and @is_attentive(carrier.name)) {
-        fail Refusal { why: "The others have to let go of this piano first." }
+        fail Refusal { why: "The others have to let go of this piano first. {silence_advice}" }
       }
 
       "{name} sends for another piano.\n{@start(order, now)}"
@@ -177,7 +203,12 @@ fn Crew.release(edit self, name: Str, headline: Str) -> Text {
 fn Crew.regripped(edit self, headline: Str, was_lifted: Bool) -> Text {
   var text: Text = headline
   if was_lifted and not @job.is_lifted { text.add("\n{reports.set_down_line(@job)}") }
-  if not @calls.is_empty() { text.add("\nThe grips have changed, so call again.") }
+  if not @calls.is_empty() {
+    text.add("\nThe grips have changed, so call again.")
+  } else if @deadline is not none {
+    text.add("\nThe grips have changed, so the nudge is off.")
+  }
+
   @forget_calls()
   text
 }
@@ -221,10 +252,22 @@ fn Crew.call(edit self, name: Name, call: Call, now: Now) -> Text {
   grip = @grip_of(name)
   @calls[grip] = call
   line = @call_line(name, grip, call)
-  awaited = @awaited()
-  if awaited.is_empty() { return "{line}\n{@run(now)}" }
+  if @awaited().is_empty() { return "{line}\n{@run(now)}" }
+  "{line} {@wait_for_calls(now)}"
+}
+
+fn Crew.nudge(edit self, name: Name, now: Now) -> Text {
+  if @job.grip_of(name) is not none {
+    fail Refusal { why: "You have hold of it, so make a call instead, such as `follow`." }
+  }
+
+  if @awaited().is_empty() { fail Refusal { why: "There's no player to wait for." } }
+  "{name} nudges the crew. {@wait_for_calls(now)}"
+}
+
+fn Crew.wait_for_calls(edit self, now: Now) -> Text {
   @deadline = @deadline else now.steady + patience
-  "{line} Waiting for {awaited.join(", ")}."
+  "Waiting for {@awaited().join(", ")}."
 }
 
 fn Crew.call_line(self, name: Str, grip: Grip, call: Call) -> Text {
@@ -239,16 +282,16 @@ fn Crew.call_line(self, name: Str, grip: Grip, call: Call) -> Text {
   }
 }
 
+fn Crew.is_member(self, name: Str) -> Bool { @members.any(member => member == name) }
+
 // The crew doesn't wait for a daydreamer, or for a porter, who isn't a member.
-fn Crew.is_attentive(self, name: Str) -> Bool {
-  @members.any(member => member == name) and not @daydreamers.has(name)
-}
+fn Crew.is_attentive(self, name: Str) -> Bool { @is_member(name) and not @daydreamers.has(name) }
 
 pub fn Crew.is_overdue(self, now: Now) -> Bool {
   @deadline is some(deadline) and deadline <= now.steady
 }
 
-// Plays the calls without those who haven't made one in time.
+// Goes on without those who haven't called in time. The calls are played if any is a player's.
 pub fn Crew.hurry(edit self, now: Now) -> Text? {
   claim if @finish != old @finish { tram.at(now.time).is_in() }
   claim if old @deadline is some(deadline) and deadline <= now.steady {
@@ -257,16 +300,39 @@ pub fn Crew.hurry(edit self, now: Now) -> Text? {
     result is none and identical(self, old self)
   }
 
+  // **Silence.** Whoever has hold and hasn't called has missed a call.
+  claim if result is not none {
+    every carrier in (old @job).carriers {
+      if not (old @calls).has(carrier.grip) { not @is_attentive(carrier.name) }
+    }
+  }
+
+  // Unless a player has called, no beat passes, nothing moves and nobody tires.
+  claim if not any carrier in (old @job).carriers {
+    (old @calls).has(carrier.grip) and any member in @members { member == carrier.name }
+  } {
+    identical(@job, old @job)
+  }
+
   if not @is_overdue(now) { return none }
   late = @awaited()
   @daydreamers.extend(late)
-  "The crew stops waiting for {late.join(", ")}, who will just follow until they call again.\n{@run(now)}"
+  line = "The crew stops waiting for {late.join(", ")}, who will just follow until they call again."
+  if @has_player_called() { return "{line}\n{@run(now)}" }
+  @forget_calls()
+  "{line}\nNo player has called, so the piano stays as it is."
+}
+
+fn Crew.has_player_called(self) -> Bool {
+  @job.carriers.any(carrier => @is_member(carrier.name) and @calls.has(carrier.grip))
+}
+
+fn Crew.is_awaited(self, carrier: Carrier) -> Bool {
+  @is_attentive(carrier.name) and not @calls.has(carrier.grip)
 }
 
 fn Crew.awaited(self) -> List<Text> {
-  @job.carriers
-    .filter(carrier => @is_attentive(carrier.name) and not @calls.has(carrier.grip))
-    .map(carrier => carrier.name)
+  @job.carriers.filter(carrier => @is_awaited(carrier)).map(carrier => carrier.name)
 }
 
 // Plays the calls for as long as the shortest push or pull, or until something stops the piano.

@@ -154,6 +154,77 @@ test "a porter or a daydreamer can be sent off, but not a player who's paying at
   expect crew.act("ann", :dismiss(:back_right), now()).contains("set down safely")
 }
 
+// ## Nudges
+
+// Ann and Bo have hold, and Cy doesn't.
+fn trio() -> Crew {
+  var crew = pair()
+  _ = crew.join("cy")
+  crew
+}
+
+test "a nudge that no player answers drops the porters' calls, and takes no beat" {
+  var crew = Crew()
+  for name in ["ann", "bo"] { _ = crew.join(Name(name)) }
+  _ = crew.act("ann", :hold(:front_left), now())
+  _ = crew.act("ann", :hire(:back_left), now())
+  _ = crew.act("ann", :direct(:back_left, Call { effort: :push(:e) }), now())
+  before = copy crew.job
+  expect crew.act("ann", :nudge, now()) fails Refusal {
+    why: "You have hold of it, so make a call instead, such as `follow`.",
+  }
+
+  expect crew.act("bo", :nudge, now()) == "bo nudges the crew. Waiting for ann."
+  expect crew.hurry(after(29s)) is none
+  expect crew.hurry(after(30s)) == """
+    The crew stops waiting for ann, who will just follow until they call again.
+    No player has called, so the piano stays as it is.
+    """
+  expect crew.job == before
+  expect crew.act("bo", :nudge, now()) fails Refusal { why: "There's no player to wait for." }
+  expect crew.act("ann", :call(Call { effort: :follow }), now()).contains("Nobody pushes or pulls")
+  expect crew.job.scene.pose == before.scene.pose
+}
+
+test "a nudge doesn't put off the wait that a call began, or drop the call" {
+  var crew = trio()
+  _ = crew.push("ann", :e)
+  expect crew.act("cy", :nudge, after(20s)) == "cy nudges the crew. Waiting for bo."
+  expect crew.hurry(after(30s)) is some(news) and news.contains("slides 1 square east")
+}
+
+test "whatever ends a call's wait ends a nudge's too" {
+  var crew = trio()
+  _ = crew.act("cy", :nudge, now())
+  (name, action, news) = each<(Name, Action, Text)>(
+    ("cy", :hold(:back_right), "The grips have changed, so the nudge is off."),
+    ("cy", :hire(:back_right), "The grips have changed, so the nudge is off."),
+    ("bo", :let_go, "The grips have changed, so the nudge is off."),
+    ("bo", :rest, "bo calls a rest."),
+    ("bo", :start(:mayor), "bo sends for another piano."),
+  )
+  expect crew.act(name, action, now()).contains(news)
+  expect crew.hurry(after(30s)) is none and crew.is_attentive("ann")
+}
+
+test "carriers who all answer a nudge move at once, and miss nothing" {
+  var crew = trio()
+  _ = crew.act("cy", :nudge, now())
+  _ = crew.push("ann", :e)
+  expect crew.push("bo", :e).contains("slides 1 square east")
+  expect crew.hurry(after(30s)) is none
+}
+
+test "a player who is refused because someone has hold is told how to go on without them" {
+  var crew = trio()
+  for name in ["ann", "bo"] { _ = crew.push(Name(name), :e) }
+  action = each<Action>(:dismiss(:back_left), :start(:mayor))
+  why = crew.act(each<Name>("ann", "cy"), action, now()) catch refusal { refusal.why }
+  expect why.ends_with(
+    ". To go on without a silent player, `nudge` (or make a call, if you have hold) and wait 30 seconds."
+  )
+}
+
 // ## Whole deliveries
 
 // The fewest moves that get the piano aboard, or none if it can't be done.
@@ -247,17 +318,29 @@ test "every order can be delivered, past its neighbors and up its stairs" {
 // ## Any play at all
 
 type Player = ann | bo | cy
-type Step = come(Player) | go(Player) | act(Player, Action) | push(Player, Direction) | time_passes
+
+type Step =
+  | come(Player)
+  | go(Player)
+  | act(Player, Action)
+  | push(Player, Direction)
+  | nudge(Player)
+  | time_passes
 
 test "whatever players do, the crew never waits without a deadline or for someone who has left" (
   steps: [Step],
 ) {
-  var crew = pair()
+  var crew = trio(), is_nudged = false
   for step in steps {
-    crew.try_step(step) catch _ {}
+    {
+      crew.try_step(step)
+      if step is :nudge(who) | :act(who, :nudge) and crew.has(who) { is_nudged = true }
+    } catch _ {}
+
+    if crew.deadline is none { is_nudged = false } else { expect not crew.awaited().is_empty() }
     for name in crew.awaited() { expect crew.members.has(Name(name)) }
     has_player_call = crew.calls.any((grip, _) => crew.job.holder(grip) != porter_name(grip))
-    expect (crew.deadline is not none) == has_player_call
+    expect (crew.deadline is not none) == (has_player_call or is_nudged)
     expect crew.look(now()).contains("[]")
   }
 }
@@ -268,6 +351,10 @@ fn Crew.try_step(edit self, step: Step) {
     :go(who) if @has(who) => _ = @leave(Name(who.name))
     :act(who, action) if @has(who) => _ = @act(Name(who.name), action, now())
     :push(who, direction) if @has(who) => _ = @push(Name(who.name), direction, 5)
+    :nudge(who) if @has(who) => {
+      _ = @act(Name(who.name), :nudge, now())
+      expect @deadline is not none
+    }
     :time_passes => {
       _ = @hurry(after(30s))
       expect @deadline is none

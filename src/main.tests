@@ -241,6 +241,8 @@ test "a crew goes on without a player who says nothing" {
   })
 }
 
+fn next_news(connection: Str) -> Text { write_bytes(connection, "", 1m).bytes().utf8_lossy() }
+
 // Four players stop in Crooked Alley's first gate, which leaves no grip for Eve.
 fn stop_in_the_gate() {
   carriers = ["ann", "bo", "cy", "di"]
@@ -259,20 +261,50 @@ test "a member with no grip to take gets past four silent carriers, 30 seconds a
   with_server(() => {
     stop_in_the_gate()
     nudged = "eve nudges the crew. Waiting for ann, bo, cy, di.\n"
+    began = checkpoint().at
     expect send("eve", "nudge") == nudged
     expect receive("di").ends_with(nudged)
     wait(20s)
     expect send("eve", "nudge") == nudged
     expect send("ann", "look").ends_with("\nWaiting for ann, bo, cy, di.\n")
-    wait(8s)
-    expect receive("eve") == ""
-    wait(1s)
-    expect receive("eve").starts_with("The crew stops waiting for ann, bo, cy, di,")
+    expect next_news("eve").starts_with("The crew stops waiting for ann, bo, cy, di,")
+    expect 30_000 <= checkpoint().at - began <= 30_500
 
     view = send("eve", "look")
     expect view.contains("Beat 5: carried") and view.count("breath 87%") == 4
     expect send("eve", "dismiss 1") == "eve waves ann off the piano.\n"
     expect send("eve", "order 1").starts_with("eve sends for another piano.\nOrder 1:")
+  })
+}
+
+test "a call that answers a nudge is played when the nudge's 30 seconds are up" {
+  with_server(() => {
+    stop_in_the_gate()
+    began = checkpoint().at
+    _ = send("eve", "nudge")
+    wait(20s)
+    _ = send("ann", "push w")
+    expect receive("eve") == "ann pushes west. Waiting for bo, cy, di.\n"
+    news = next_news("eve")
+    expect 30_000 <= checkpoint().at - began <= 30_500
+    expect news.starts_with("The crew stops waiting for bo, cy, di,")
+    expect news.contains("\nThe piano slides 1 square west.\n") and news.contains("Beat 6: carried")
+    expect send("eve", "dismiss 2") == "eve waves bo off the piano.\n"
+    expect send("eve", "dismiss 1").starts_with("ann has to let go for themselves.")
+  })
+}
+
+test "nudges that race with a call make one wait, and the call is played once" {
+  with_server(() => {
+    enter_pair()
+    for name in ["cy", "di"] { enter(name) }
+    lines = [("cy", "nudge"), ("di", "nudge"), ("ann", "push e")]
+    _ = simulate(only: [], () => tasks.map(lines, ((name, line)) => send(name, line)))
+    wait(65s)
+    news = receive("bo")
+    expect news.count("nudges the crew.") == 2
+    expect news.count("The crew stops waiting") == 1 and news.contains("stops waiting for bo,")
+    expect send("bo", "look").contains("Beat 1: carried")
   })
 }
 

@@ -58,6 +58,7 @@ type Typed =
   | dismiss_3
   | porter_3_brace
   | push_e
+  | nudge
   | rest
   | order_2
 
