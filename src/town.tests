@@ -42,6 +42,45 @@ test "a player who doesn't read is cut off, and their outbox stops growing" {
   expect outbox.is_last and outbox.text.size < max_outbox_size + 100
 }
 
+// ## Shares
+
+// Returns what the player is told in answer to the last of these lines.
+fn Town.play(edit self, name: Name, lines: Str) -> Text {
+  for line in lines.split(',') {
+    _ = @take_outbox(name)
+    @type_in(name, line)
+  }
+
+  @take_outbox(name).text
+}
+
+test "a step that puts exactly 120 kg on someone is taken" {
+  var state = town_of(["ann"])
+  for lines in [
+    "join red, order 4, hold 1, hire 2, hire 3, hire 4, rest, rest, push e 10, porter 3 push w",
+    "push se, push e, porter 3 push s, push e, rest, push e 8, porter 3 push nw, push e",
+    "porter 3 push e, push se, rest, push n 7, hire 5, dismiss 2",
+  ] {
+    _ = state.play("ann", lines)
+  }
+
+  news = state.play("ann", "push n")
+  expect news.lines()[1] == "The piano slides 1 square north."
+  expect news.contains("Beat 35: carried")
+  for share in ["ann          120", "porter 5     103", "porter 3      69", "porter 4      68"] {
+    expect news.contains("{share} kg")
+  }
+}
+
+test "two carriers on one step share its leftover kilos, whoever took hold first" {
+  var state = town_of(["ann"])
+  grips = each("hold 1, hire 2, hire 3, hire 4", "hire 4, hire 3, hire 2, hold 1")
+  news = state.play("ann", "join red, order 2, {grips}, pull n 2")
+  for share in ["ann           56", "porter 2      56", "porter 3      64", "porter 4      64"] {
+    expect news.contains("{share} kg")
+  }
+}
+
 // ## Any play at all
 
 type Someone = ann | bo | cy
