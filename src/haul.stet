@@ -2,7 +2,7 @@
 import ./efforts { Attempt, Effort, Outcome, Stall }
 import ./load { Breath, Work }
 import ./orders { Order }
-import ./piano { Grip, Motion }
+import ./piano { Grip, Motion, Pose }
 import ./scene { Scene, Snag }
 
 const breath_regained_per_beat = 200  // by someone who isn't carrying
@@ -80,8 +80,18 @@ spec fn can_hold(scene: Scene, carriers: [Carrier], breaths: Breaths) -> Bool {
 // Why a crew can't hold the piano up.
 pub type Trouble = unbalanced | spent(name: Text) | overloaded(name: Text, kilos: Int)
 
+// Whether anyone's share, before any rounding, is over 120 kg with the piano in this pose.
+spec fn is_too_heavy(order: Order, pose: Pose, carriers: [Carrier]) -> Bool {
+  heights =
+    carriers.map(carrier => order.street().height(piano.stand(order.shape, pose, carrier.grip)))
+  any at in 0..carriers.size { load.is_exactly_over(order.weight, heights, at, 120) }
+}
+
 fn trouble(scene: Scene, carriers: [Carrier], breaths: Breaths) -> Trouble? {
   claim (result is none) == can_hold(scene, carriers, breaths)
+
+  // **Rounding** never overloads anyone.
+  claim if result is some(:overloaded(_, _)) { is_too_heavy(scene.order, scene.pose, carriers) }
 
   in_front = carriers.any(carrier => carrier.grip.is_in_front)
   behind = carriers.any(carrier => not carrier.grip.is_in_front)
@@ -197,6 +207,16 @@ pub fn Haul.beat(edit self, attempts: [Attempt], is_tram_in: Bool) -> Beat {
       some(snag) => result == :stuck(snag)
         or (snag.obstacle is :empty_berth and result is :boarded | :tram_away | :misses_tram(_))
     }
+  }
+
+  // **Rounding.** A step is only too steep if it would put over 120 kg on someone, unrounded.
+  claim if result is :too_steep(_) {
+    (old self).outcome_of(attempts) is :moves(motion)
+      and is_too_heavy(
+        @scene.order,
+        piano.moved(@scene.order.shape, @scene.pose, motion),
+        @carriers,
+      )
   }
 
   outcome = @outcome_of(attempts)

@@ -293,3 +293,43 @@ test "anywhere on any stairs, a step is too steep exactly if it would put over 1
 
   expect refusals > 0
 }
+
+// The rule in NOTES.md, step by step, for grips that are in order of their numbers.
+fn shares_by_hand(place: Scene, grips: [Grip]) -> Map<Grip, Int> {
+  top = grips.map(grip => place.height_at(grip)).max() else 0
+  total = grips.sum(grip => 8 + top - place.height_at(grip))
+  var kilos = Map<Grip, Int>(), inexact = List<Grip>()
+  for grip in grips {
+    scaled = place.order.weight * (8 + top - place.height_at(grip))
+    kilos[grip] = scaled / total
+    if scaled % total != 0 { inexact.push(grip) }
+  }
+
+  left_over = place.order.weight - kilos.values().sum()
+  for grip in inexact.sorted_by(grip => place.height_at(grip))[..left_over] {
+    kilos.increment(grip)
+  }
+
+  kilos
+}
+
+test "any crew on any stairs shares the weight by the rule, whoever took hold first" {
+  set_time_limit(120s)
+  var seen = Set<List<(Grip, Size)>>()
+  for place in scene.places(each(Order.all)) {
+    with_room = crowded(place).grips()
+    if not seen.add(with_room.map(grip => (grip, place.height_at(grip)))) { continue }
+    for crew in 1..64 {
+      grips = with_room.filter(grip => (crew >> Int(grip)) % 2 == 1)
+      if grips.is_empty() { continue }
+      expected = shares_by_hand(place, grips)
+      for first in 0..grips.size {
+        in_turn = grips[first..] + grips[..first]
+        for taken in [in_turn, in_turn.reversed()] {
+          carriers = taken.map(grip => Carrier { name: grip.name, grip })
+          expect shares(place, carriers) == taken.filter_map(grip => expected.get(grip))
+        }
+      }
+    }
+  }
+}

@@ -6,6 +6,21 @@ pub const max_share = 120  // The most that one carrier can bear, in kilos.
 // The top carrier takes this many parts of the weight, and the others one more for each step down.
 pub const top_parts = 8
 
+// How many parts of the weight fall on the carriers who stand at these heights.
+spec fn parts_at(heights: [Size]) -> [Int] {
+  top = heights.max() else 0
+  heights.map(height => top_parts + top - height)
+}
+
+// Whether one of those carriers' share, before any rounding, is over this many kilos.
+pub spec fn is_exactly_over(weight: Int, heights: [Size], at: Int, kilos: Int) -> Bool {
+  weight * (parts_at(heights).get(at) else 0) > kilos * parts_at(heights).sum()
+}
+
+pub spec fn is_exactly_under(weight: Int, heights: [Size], at: Int, kilos: Int) -> Bool {
+  weight * (parts_at(heights).get(at) else 0) < kilos * parts_at(heights).sum()
+}
+
 // Splits the weight among carriers who stand at these heights.
 pub fn shares(weight: Kilos, heights: [Size]) -> List<Int> {
   require not heights.is_empty()
@@ -14,6 +29,12 @@ pub fn shares(weight: Kilos, heights: [Size]) -> List<Int> {
   // **Shares** add up to the weight, and nobody's is negative.
   claim result.sum() == weight
   claim every share in result { share >= 0 }
+
+  // **Rounding** moves a share by less than a kilo, so one that's a whole number stays as it is.
+  claim every at, share in result {
+    is_exactly_over(weight, heights, at, share - 1)
+      and is_exactly_under(weight, heights, at, share + 1)
+  }
 
   // **Stairs.** Nobody bears less than someone above them.
   claim every i, upper in heights {
