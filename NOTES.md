@@ -12,10 +12,6 @@
   point that moves with the piano, over half a square from its case. So partway through nearly every
   move, the piano can be over part of the square that one of its own carriers is in. If a carrier
   filled their square, the grips would have to be further out, and the streets wider.
-- The spec doesn't say how shares are rounded. Here the kilos that are left over all go to one of the
-  lowest carriers, whoever took hold first. So two on one step can differ by 4 kg, and on Fountain
-  Square's stairs a share of 120 can become 122, which is too heavy. Should they be spread out? A step
-  down might then be worth under 2 kg.
 - Changing grips takes no beat, and a new name or another grip's porter comes with their own breath.
   So a crew can swap in fresh hands and never rest, and beat the record of one that does. Should a
   swap cost a beat?
@@ -24,13 +20,15 @@
 
 ## Rules that must always hold
 1. The piano never overlaps a wall or a person, even partway through a turn.
-2. While we carry it, our shares add up to exactly its weight.
+2. While we carry it, our shares add up to exactly its weight. Each is within 1 kg of the exact
+   share, and who took hold first makes no difference.
 3. On stairs, whoever is lower bears more and tires sooner.
 4. If someone leaves and the rest of us can't hold it, it's set down exactly where it is.
 5. The tram keeps its timetable whatever we do, and a piano only boards while it's in.
 6. A delivery that we're told is in the book stays there, and is there once.
 7. Nobody who goes quiet, or drops out, leaves the rest of the crew waiting for good. Any of us can
    get past silent carriers in 30 seconds, whether or not a grip is free.
+8. A step is too heavy only if someone's exact share would be over 120 kg.
 
 ## Other rules
 - A name is 1 to 12 letters or digits, in any case, and is free again when its player hangs up.
@@ -55,8 +53,11 @@
 - The corner that's named is the one nearest to the obstacle, even if a side would touch it first.
 - A carrier is stopped by any square that their path crosses, however briefly, but can pass right by
   its corner.
-- A step that would put over 120 kg on someone isn't taken. If someone's breath runs out, the piano
-  is set down.
+- The top carrier's exact share is 8 parts of the weight, and each step down adds one part. Shares
+  are rounded down, and the leftover kilos go, one each, to carriers whose exact share wasn't whole:
+  the lowest first, and on one step the lowest-numbered grip first. A step down is worth at least 2 kg.
+- A step that would put over 120 kg on someone, once it's rounded, isn't taken. If someone's breath
+  runs out, the piano is set down.
 - Anyone in the crew can call a rest. It takes a beat, and gives back half of a full breath, or a
   sixth on the stairs. Bracing tires you half as much as carrying, and pushing a little more.
 - Players who don't have hold stand clear. They aren't on the map, and get their breath back.

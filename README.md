@@ -57,6 +57,9 @@ and putting the outcome into words and pictures, is only tested.
   corner between frames, and that the grips stand clear of the piano and of each other.
 - **Shares** add up to the piano's weight, and none is negative. Whoever stands on a lower step bears
   at least 2 kg more, and each row of stairs is one step.
+- **Rounding** moves a share by under 1 kg. Leftover kilos go to the lowest carriers first, and on
+  one step to the lowest-numbered grip first. A step is only too steep if someone's exact share
+  would be over 120 kg.
 - **Tiring.** In a beat of carrying, each carrier tires by their own share. Of two who do the same
   work, the lower one ends with less breath or none, unless they began with more.
 - **Holding.** A piano is only off the ground while it has a carrier in each half, and each has some
@@ -68,7 +71,7 @@ and putting the outcome into words and pictures, is only tested.
 - **Being stuck.** A crew that can lift the piano makes the move that its efforts come to, unless
   that snags or is too steep. The snag that's given is a real obstacle, at the first blocked square
   of the sweep, or else in a carrier's way. Which corner goes with that square is only tested, as
-  are the snags of a heave onto the tram, and that a step that's called too steep really is.
+  are the snags of a heave onto the tram.
 - **A refusal** changes no crew, piano or player.
 - **The tram** is in for the first 15 seconds of every 45, and a piano is only delivered then. A beat
   puts a piano on the track only by putting all of it aboard.
@@ -96,6 +99,7 @@ and putting the outcome into words and pictures, is only tested.
 **Only tested**
 - Neighbors keep off the walls and each other, and carriers keep off the track until they board.
 - How efforts combine, and that the move is the same whoever calls first.
+- Shares are the same whoever took hold first, for every crew in every stance on the four streets.
 - A piano that's lined up does board, and every order can be delivered.
 - No name makes a carrier look like anything else on the map, though two carriers may look alike.
 - A delivery that's confirmed is in the book once, after a crash, a power cut or a full disk.

@@ -61,13 +61,25 @@ pub fn shares(scene: Scene, carriers: [Carrier]) -> List<Int> {
     }
   }
 
+  // **Rounding** goes by where each carrier stands and by their grip, and never overloads anyone.
+  claim load.is_rounded_fairly(
+    result,
+    scene.order.weight,
+    carriers.map(carrier => scene.height_at(carrier.grip)),
+    carriers.map(carrier => carrier.grip),
+  )
+
+  claim every share in result {
+    if share > load.max_share { is_too_heavy(scene.order, scene.pose, carriers) }
+  }
+
   if carriers.is_empty() { return [] }
   heights = carriers.map(carrier => scene.height_at(carrier.grip))
   prove 12 * (load.top_parts + scene.order.street().steps) <= scene.order.weight by {
     cases scene.order
   }
 
-  load.shares(scene.order.weight, heights)
+  load.shares(scene.order.weight, heights, carriers.map(carrier => carrier.grip))
 }
 
 spec fn can_hold(scene: Scene, carriers: [Carrier], breaths: Breaths) -> Bool {
@@ -89,8 +101,6 @@ spec fn is_too_heavy(order: Order, pose: Pose, carriers: [Carrier]) -> Bool {
 
 fn trouble(scene: Scene, carriers: [Carrier], breaths: Breaths) -> Trouble? {
   claim (result is none) == can_hold(scene, carriers, breaths)
-
-  // **Rounding** never overloads anyone.
   claim if result is some(:overloaded(_, _)) { is_too_heavy(scene.order, scene.pose, carriers) }
 
   in_front = carriers.any(carrier => carrier.grip.is_in_front)

@@ -56,7 +56,7 @@ test "on the stairs, the lower carrier bears more and tires sooner" {
   var haul = manned(:doctor, [:front_left, :back_right, :back_left])
   _ = haul.push(:nw)
   for _ in 0..5 { expect haul.push(:n) is :moved(_) }
-  expect shares(haul.scene, haul.carriers) == [56, 93, 91]
+  expect shares(haul.scene, haul.carriers) == [56, 92, 92]
   expect haul.breath("bo") < haul.breath("ann") and haul.breath("cy") < haul.breath("ann")
 }
 

@@ -51,7 +51,7 @@ test "on the stairs, the status gives each carrier their own share" {
   expect status(job, :away(12)) == """
     Beat 6: carried, facing north. The tram is due in 12 s.
       1 front-left  ann           56 kg  breath 84%
-      4 back-right  bo            93 kg  breath 74%
-      3 back-left   cy            91 kg  breath 79%
+      4 back-right  bo            92 kg  breath 74%
+      3 back-left   cy            92 kg  breath 79%
     """
 }
