@@ -60,7 +60,8 @@
   runs out, the piano is set down.
 - Anyone in the crew can call a rest. It takes a beat, and gives back half of a full breath, or a
   sixth on the stairs. Bracing tires you half as much as carrying, and pushing a little more.
-- Players who don't have hold stand clear. They aren't on the map, and get their breath back.
+- Players who don't have hold stand clear. They aren't on the map, and get a twelfth of a full
+  breath back with each beat that's played. Taking hold gives none back.
 - Neighbors take one step for each beat, and turn back from anything in their way.
 - Only a straight slide can board the tram, and only crews above the last stairs hear its bell.
 - A delivery is credited to everyone in the crew at that moment, and the next order then begins.

@@ -62,6 +62,8 @@ and putting the outcome into words and pictures, is only tested.
   would be over 120 kg.
 - **Tiring.** In a beat of carrying, each carrier tires by their own share. Of two who do the same
   work, the lower one ends with less breath or none, unless they began with more.
+- **Breath.** Taking hold gives none back. Whoever stands clear gets a twelfth of a full breath back
+  with each beat that's played, up to a full one. What a rest gives back is only tested.
 - **Holding.** A piano is only off the ground while it has a carrier in each half, and each has some
   breath and bears 120 kg at most.
 - **Leaving.** When a carrier lets go, is dismissed, leaves, joins another crew or hangs up, they no
@@ -77,7 +79,7 @@ and putting the outcome into words and pictures, is only tested.
   puts a piano on the track only by putting all of it aboard.
 - **Waiting.** A player's call is played at once, or has a deadline. While another carrier is being
   waited for, any member can set one, by a call if they have hold and otherwise by a nudge. It's set
-  30 seconds ahead, and later calls and nudges don't put it off.
+  30 seconds ahead, and later calls and nudges don't put it off. A rest drops the calls.
 - **Silence.** Hurrying a crew that's overdue clears its calls. Each carrier who hadn't called can
   then be dismissed, and doesn't stand in the way of a new order. If no player had called, the piano,
   the beat and everyone's breath stay as they were. It's only tested that the calls are played

@@ -102,6 +102,9 @@ pub fn Crew.act(edit self, name: Name, action: Action, now: Now) -> Text fails R
     any carrier in @job.carriers { carrier.name != name and @is_attentive(carrier.name) }
   }
 
+  // **A rest** drops the calls that were waiting, and ends the wait.
+  claim if action is :rest { succeeds and @calls.is_empty() and @deadline is none }
+
   // **The tram.** A piano is only delivered while the timetable has the tram in.
   claim if @finish != old @finish { tram.at(now.time).is_in() }
 

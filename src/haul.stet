@@ -131,6 +131,9 @@ pub fn Haul.take_hold(edit self, name: Str, grip: Grip) -> GripRefusal? {
     identical(self, old self)
   }
 
+  // **Breath.** Taking hold takes no beat, and gives nobody any breath back.
+  claim identical(@breaths, old @breaths) and @beats == old @beats
+
   // A grip is only refused for one of these reasons.
   claim (result is none)
     == ((old self).holder(grip) is none
@@ -210,6 +213,9 @@ pub fn Haul.beat(edit self, attempts: [Attempt], is_tram_in: Bool) -> Beat {
   // So of two who do the same work, the lower one falls behind, and runs out of breath first.
   claim if was_carried(result, old @is_lifted) { lower_tires_sooner(self, old @breaths, attempts) }
 
+  // **Breath.** Whoever stands clear gets some back with each beat.
+  claim if result is not :cannot_lift(_) { have_others_recovered(self, old @breaths) }
+
   // A crew that can lift it is only stuck if its move snags, and it's told that very snag.
   claim if (old self).outcome_of(attempts) is :moves(motion) and (old self).trouble() is none {
     match (old @scene).snag(motion, (old self).grips()) {
@@ -258,6 +264,15 @@ spec fn has_tired(haul: Haul, before: Breaths, attempts: [Attempt]) -> Bool {
       shares(haul.scene, haul.carriers)[i],
       work_at(carrier.grip, attempts),
     )
+  }
+}
+
+spec fn have_others_recovered(haul: Haul, before: Breaths) -> Bool {
+  opaque
+  every name: Text {
+    if haul.grip_of(name) is none {
+      haul.breath(name) == min(breath_of(before, name) + 200, 2400)
+    }
   }
 }
 
@@ -311,6 +326,7 @@ fn Haul.end_beat(edit self, attempts: [Attempt]) {
     and @scene.order == old @scene.order
   claim if old @is_lifted { has_tired(self, old @breaths, attempts) }
   claim if old @is_lifted { lower_tires_sooner(self, old @breaths, attempts) }
+  claim have_others_recovered(self, old @breaths)
 
   proof pigeonhole_in_range(@carriers, carrier => Int(carrier.grip), 0, 6)
   @scene.stroll(@grips())
@@ -325,6 +341,10 @@ fn Haul.end_beat(edit self, attempts: [Attempt]) {
           kilos[i],
           work_at(@carriers[i].grip, attempts),
         )
+      }
+
+      invariant every name: Text {
+        if @grip_of(name) is none { breath_of(breaths, name) == min(@breath(name) + 200, 2400) }
       }
 
       work = work_at(carrier.grip, attempts)
@@ -353,6 +373,11 @@ pub fn Haul.is_on_stairs(self) -> Bool {
 }
 
 fn recovered(breaths: Breaths, recover: fn(Breath) -> Breath) -> Breaths {
+  claim every name: Text {
+    breath_of(result, name)
+      == if breaths.get(name) is some(breath) { recover(breath) } else { load.full_breath }
+  }
+
   var after = Map<Text, Breath>()
   for name, breath in breaths {
     regained = recover(breath)

@@ -81,6 +81,43 @@ test "two carriers on one step share its leftover kilos, whoever took hold first
   }
 }
 
+// ## Breath and rests
+
+// The breath that `look` shows for this carrier, such as "87%".
+fn Town.breath_shown(edit self, name: Name) -> Text {
+  view = @play(name, "look")
+  row = view.lines().first_where(line => line.contains(" {name} ")) else panic("they have hold")
+  row.cut_last(' ').1 else panic("a row has several words")
+}
+
+test "taking hold gives no breath back" {
+  var state = town_of(["ann"])
+  _ = state.play("ann", "join red, hold 1, hire 3, pull 3")
+  expect state.breath_shown("ann") == "87%"
+  for lines in ["hold 2", "let go, hold 1"] {
+    _ = state.play("ann", lines)
+    expect state.breath_shown("ann") == "87%"
+  }
+}
+
+test "whoever stands clear gets breath back with each beat" {
+  var state = town_of(["ann", "bo"])
+  _ = state.play("ann", "join red, hold 1, hire 3, pull 4")
+  expect state.breath_shown("ann") == "82%"
+  _ = state.play("ann", "let go")
+  _ = state.play("bo", "join red, hold 1, pull 1, let go")
+  _ = state.play("ann", "hold 1")
+  expect state.breath_shown("ann") == "90%"
+}
+
+test "a rest drops the calls that were waiting" {
+  var state = town_of(["ann", "bo"])
+  _ = state.play("bo", "join red, hold 3")
+  _ = state.play("ann", "join red, hold 1, push e 3")
+  expect state.play("bo", "rest, push e 3") == "bo pushes east for 3 beats. Waiting for ann.\n"
+  expect state.crews.at("red").job.scene.pose == Order.baker.start()
+}
+
 // ## Any play at all
 
 type Someone = ann | bo | cy
