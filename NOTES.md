@@ -1,22 +1,7 @@
 # Notes
 
 ## Open questions
-- The spec doesn't say what happens to a piano that's half aboard when the tram is due out. Here
-  boarding is one heave, which either gets the whole piano on or doesn't begin, so the tram never
-  has to wait.
-- The spec has no accounts, so a name belongs to whoever is using it, and anyone may join a crew
-  that has room. The names in the delivery book aren't proof of who played. A stranger who joins can
-  spoil the score with `rest`, dismiss the porters, or send for another piano while no player has
-  hold, and can't be put out. Should a crew be able to close itself, or put someone out?
-- The spec doesn't say how large a person is. Here a neighbor fills their square, and a carrier is a
-  point that moves with the piano, over half a square from its case. So partway through nearly every
-  move, the piano can be over part of the square that one of its own carriers is in. If a carrier
-  filled their square, the grips would have to be further out, and the streets wider.
-- Changing grips takes no beat, and a new name or another grip's porter comes with their own breath.
-  So a crew can swap in fresh hands and never rest, and beat the record of one that does. Should a
-  swap cost a beat?
-- One player can push out every deserted piano in about seven minutes, by founding and leaving 2,000
-  crews. Should there be a limit for each player or address?
+None.
 
 ## Rules that must always hold
 1. The piano never overlaps a wall or a person, even partway through a turn.
@@ -57,12 +42,16 @@
   are rounded down, and the leftover kilos go, one each, to carriers whose exact share wasn't whole:
   the lowest first, and on one step the lowest-numbered grip first. A step down is worth at least 2 kg.
 - A step that would put over 120 kg on someone, once it's rounded, isn't taken. If someone's breath
-  runs out, the piano is set down.
+  runs out, the piano is set down. If several can't go on, it names the one who took hold first.
+- Changing grips, or bringing in fresh hands, takes no beat. A new name, or another grip's porter,
+  comes with their own breath.
 - Anyone in the crew can call a rest. It takes a beat, and gives back half of a full breath, or a
   sixth on the stairs. Bracing tires you half as much as carrying, and pushing a little more.
 - Players who don't have hold stand clear. They aren't on the map, and get a twelfth of a full
   breath back with each beat that's played. Taking hold gives none back.
 - Neighbors take one step for each beat, and turn back from anything in their way.
+- Boarding is one heave, which either gets the whole piano on or doesn't begin, so the tram never
+  has to wait.
 - Only a straight slide can board the tram, and only crews above the last stairs hear its bell.
 - A delivery is credited to everyone in the crew at that moment, and the next order then begins.
 - `order` abandons the present piano. Once a beat has passed, it's refused while another attentive

@@ -44,6 +44,14 @@ When it won't fit, you're shown where:
 There are four orders, each with its own street. `records` shows the deliveries that took the fewest
 beats. They're saved in the data folder, and pianos that are on their way aren't.
 
+## Limits
+- A carrier is a point, which the case never touches. Partway through a move, the piano can be over
+  part of the square that one of its own carriers is in. A neighbor fills their square.
+- There are no accounts, and anyone may join a crew that has room. The game is for people who trust
+  each other. A name belongs to whoever is using it, so the book isn't proof of who played.
+- A deserted piano may be pushed out once there are 2,000 crews, and there's no limit on how many
+  crews one player may found.
+
 ## How sure each rule is
 The proofs cover calls that return, and take the library's tables on trust. Reading what's typed,
 and putting the outcome into words and pictures, is only tested.
