@@ -136,6 +136,9 @@ pub fn Crew.act(edit self, name: Name, action: Action, now: Now) -> Text fails R
 }
 
 fn Crew.perform(edit self, name: Name, action: Action, now: Now) -> Text {
+  claim if @deadline is some(deadline) { deadline == (old @deadline else now.steady + 30s) }
+  claim if old @deadline is not none and @deadline is none { @calls.is_empty() }
+
   match action {
     :hold(grip) => @hold(name, grip)
     :let_go => {
@@ -195,6 +198,7 @@ fn Crew.hold(edit self, name: Str, grip: Grip) -> Text {
 
 fn Crew.release(edit self, name: Str, headline: Str) -> Text {
   claim @job.was_let_go(old @job, name)
+  claim @deadline == old @deadline or (@deadline is none and @calls.is_empty())
 
   was_holding = @job.grip_of(name) is not none
   was_lifted = @job.is_lifted

@@ -65,7 +65,7 @@ pub fn shares(scene: Scene, carriers: [Carrier]) -> List<Int> {
   claim load.is_rounded_fairly(
     result,
     scene.order.weight,
-    carriers.map(carrier => scene.height_at(carrier.grip)),
+    heights_in(scene.order, scene.pose, carriers),
     carriers.map(carrier => carrier.grip),
   )
 
@@ -78,6 +78,8 @@ pub fn shares(scene: Scene, carriers: [Carrier]) -> List<Int> {
   prove 12 * (load.top_parts + scene.order.street().steps) <= scene.order.weight by {
     cases scene.order
   }
+
+  prove heights == heights_in(scene.order, scene.pose, carriers)
 
   load.shares(scene.order.weight, heights, carriers.map(carrier => carrier.grip))
 }
@@ -92,10 +94,13 @@ spec fn can_hold(scene: Scene, carriers: [Carrier], breaths: Breaths) -> Bool {
 // Why a crew can't hold the piano up.
 pub type Trouble = unbalanced | spent(name: Text) | overloaded(name: Text, kilos: Int)
 
+spec fn heights_in(order: Order, pose: Pose, carriers: [Carrier]) -> [Size] {
+  carriers.map(carrier => order.street().height(piano.stand(order.shape, pose, carrier.grip)))
+}
+
 // Whether anyone's share, before any rounding, is over 120 kg with the piano in this pose.
 spec fn is_too_heavy(order: Order, pose: Pose, carriers: [Carrier]) -> Bool {
-  heights =
-    carriers.map(carrier => order.street().height(piano.stand(order.shape, pose, carrier.grip)))
+  heights = heights_in(order, pose, carriers)
   any at in 0..carriers.size { load.is_exactly_over(order.weight, heights, at, 120) }
 }
 
