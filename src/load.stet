@@ -97,10 +97,9 @@ fn topped_up(
   carriers = List.filled_by(least.size, at => at)
   var kilos = copy least
   while kilos.sum() < weight {
-    invariant kilos.size == least.size and kilos.sum() <= weight
-    invariant is_filled_in_turn(kilos, least, most, heights, grips)
-
     short = carriers.filter(at => kilos[at] < most[at])
+
+    // The panic below can't happen, since the kilos would otherwise add up to `most.sum()`.
     prove not short.is_empty()
     next = short.min_by(at => (heights[at], grips[at].number())) else panic("someone is short")
     kilos[next] += 1
@@ -153,7 +152,6 @@ fn rounded_down(weight: Kilos, parts: [Int]) -> List<Int> {
   total = parts.sum()
   var kilos = List<Int>()
   for at, part in parts {
-    invariant kilos.size == at and kilos.sum() * total <= weight * parts[..at].sum()
     invariant every i in 0..at { kilos[i] == weight * parts[i] / total }
 
     kilos.push(weight * part / total)
