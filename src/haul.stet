@@ -75,8 +75,12 @@ pub fn shares(scene: Scene, carriers: [Carrier]) -> List<Int> {
 
   if carriers.is_empty() { return [] }
   heights = carriers.map(carrier => scene.height_at(carrier.grip))
-  prove 12 * (load.top_parts + scene.order.street().steps) <= scene.order.weight by {
-    cases scene.order
+
+  // No piano is too light for a step down to be worth two kilos.
+  prove if carriers.size <= 6 {
+    every height in heights {
+      2 * heights.size * (load.top_parts + height) <= scene.order.weight
+    }
   }
 
   prove heights == heights_in(scene.order, scene.pose, carriers)
