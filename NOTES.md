@@ -40,7 +40,8 @@ None.
   its corner.
 - The top carrier's exact share is 8 parts of the weight, and each step down adds one part. Shares
   are rounded down, and the leftover kilos go, one each, to carriers whose exact share wasn't whole:
-  the lowest first, and on one step the lowest-numbered grip first. A step down is worth at least 2 kg.
+  the lowest first, and on one step the lowest-numbered grip first. A step down is worth at
+  least 2 kg.
 - A step that would put over 120 kg on someone, once it's rounded, isn't taken. If someone's breath
   runs out, the piano is set down. If several can't go on, it names the one who took hold first.
 - Changing grips, or bringing in fresh hands, takes no beat. A new name, or another grip's porter,
