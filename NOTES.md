@@ -14,6 +14,9 @@ None.
 7. Nobody who goes quiet, or drops out, leaves the rest of the crew waiting for good. Any of us can
    get past silent carriers in 30 seconds, whether or not a grip is free.
 8. A step is too heavy only if someone's exact share would be over 120 kg.
+9. From wherever we've carried any of the hundred pianos, doing as the foreman says delivers it.
+10. An order is the same street, piano and neighbors for every crew, and after every restart.
+11. A delivery that had a hint never ranks, even after a restart.
 
 ## Other rules
 - A name is 1 to 12 letters or digits, in any case, and is free again when its player hangs up.
@@ -55,6 +58,18 @@ None.
   has to wait.
 - Only a straight slide can board the tram, and only crews above the last stairs hear its bell.
 - A delivery is credited to everyone in the crew at that moment, and the next order then begins.
+  Order 1 follows order 100.
+- Each of orders 5 to 100 has its own customer, address and street, with a gate, stairs and a
+  neighbor who crosses the way. No street is a copy or a mirror image of another, and no picture is
+  over 80 characters wide or 40 lines high. At least ten orders need five carriers somewhere.
+- What the foreman advises is never stuck, too steep or too heavy to lift, and leaves nobody out of
+  breath. He only asks for other grips if the present carriers can't make his next move.
+- While the grips stay as they are and a player has hold, he goes by each carrier's own breath.
+  Otherwise anyone may end up anywhere, so at each grip he allows for its holder, its porter and
+  every member.
+- He says to wait for the tram only when it's away, and nothing else stands in the way of the heave.
+- A hint takes no beat, and changes no call, wait or missed call. Any hint marks the piano, even
+  `rest`. The mark stays with a deserted piano, and goes when the piano does.
 - `order` abandons the present piano. Once a beat has passed, it's refused while another attentive
   player has hold.
 - A deserted piano waits for whoever joins that crew next, until the server restarts, or 2,000 crews
