@@ -70,13 +70,16 @@ fn Book.best(self, order: Order) -> List<(Uuid, Delivery)> {
   @deliveries.all_by(it => it.by_beats).under(order.name).limit(best_listed).to_list()
 }
 
-pub fn Book.records(self) -> Text {
-  if @deliveries.size() == 0 { return "No pianos have been delivered yet." }
-  var text = "{@deliveries.size().with_noun("piano", "pianos")} delivered. The best:"
-  for order in Order.all {
-    for (_, delivery) in @best(order) { text.add(delivery.line()) }
-  }
+pub fn Book.ranking(self, order: Order) -> Text {
+  best = @best(order)
+  if best.is_empty() { return "Order {order.number()} has no best yet." }
+  "The best:" + best.map(((_, delivery)) => delivery.line()).join("")
+}
 
+// The count, this order's best, and the latest of any order.
+pub fn Book.records(self, order: Order) -> Text {
+  if @deliveries.size() == 0 { return "No pianos have been delivered yet." }
+  var text = "{@deliveries.size().with_noun("piano", "pianos")} delivered. {@ranking(order)}"
   text.add("\nThe latest:")
   for delivery in @deliveries.all_by(it => it.by_time).reversed().limit(latest_listed).values() {
     text.add(delivery.line())

@@ -27,14 +27,15 @@ pub const help = """
     look, map, tram     see the piano, the whole street, or the timetable
     orders, order 2     list the pianos, or start on one
     crews, join CREW    list the crews, or join or found one
-    say WORDS, records, leave, quit
+    records, records 2  see your order's best three and the latest, or another order's best
+    say WORDS, leave, quit
   """
 
 pub type Command =
   | help
   | crews
   | orders
-  | records
+  | records(Order?)
   | tram
   | join(Name)
   | leave
@@ -53,7 +54,8 @@ pub fn parse(line: Str) -> Command fails Refusal {
     ["help" | "?"] => :help
     ["crews"] => :crews
     ["orders"] => :orders
-    ["records"] => :records
+    ["records"] => :records(none)
+    ["records", ..] => :records(parse_order(words[1..]))
     ["tram"] => :tram
     ["join"] => refuse("Which crew? Try `join movers`.")
     ["join", name] => :join(names.parse_name(name) else refuse(names.name_rule))

@@ -5,6 +5,7 @@ expect parse(each("hold 2", "hold front-right", "hold front right")) == :act(:ho
 expect parse("porter 3 brace") == :act(:direct(:back_left, Call { effort: :brace }))
 expect parse("nudge") == :act(:nudge) and help.contains("\n  nudge ")
 expect parse("order 4") == :act(:start(:mayor))
+expect parse("records") == :records(none) and parse("records 4") == :records(:mayor)
 expect parse("join Blue") == :join("blue")
 expect parse("Say To me, Björn!") == :say("To me, Björn!")
 

@@ -405,6 +405,18 @@ test "a delivery that's confirmed survives a power failure" {
   })
 }
 
+test "records go by the order that's given, or else by the crew's, or else by the first" {
+  with_server(() => {
+    get_ready_to_board()
+    _ = send("bo", "push n") + receive("bo")
+    expect send("bo", "records")
+      .starts_with("1 piano delivered. Order 2 has no best yet.\nThe latest:\n  Cobblers' Lane ")
+    best = "The best:\n  Cobblers' Lane   38 beats  movers (ann, bo)  2027-03-01\n"
+    expect send("bo", "records 1") == best
+    expect send("bo", "leave\nrecords").contains("1 piano delivered. {best}The latest:")
+  })
+}
+
 test "a delivery that's made without a silent carrier goes into the book too" {
   with_server(() => {
     carry_to_the_summit()

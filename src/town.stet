@@ -195,7 +195,8 @@ pub fn Town.obey(edit self, edit tx: Tx, name: Name, command: Command, now: Now,
   match command {
     :help => @tell(edit tx, name, commands.help)
     :crews => @tell(edit tx, name, @crew_list())
-    :records => @tell(edit tx, name, saved.records())
+    :records(none) => @tell(edit tx, name, saved.records(@order_of(name)))
+    :records(some(order)) => @tell(edit tx, name, saved.ranking(order))
     :orders => @tell(edit tx, name, order_list())
     :tram => @tell(edit tx, name, reports.timetable(tram.at(now.time)))
     :join(crew_name) => @join_crew(edit tx, name, crew_name, now)
@@ -217,6 +218,12 @@ pub fn Town.obey(edit self, edit tx: Tx, name: Name, command: Command, now: Now,
 
 fn Town.crew_of(self, name: Name) -> Name {
   @players.at(name).crew else fail Refusal { why: "Join a crew first, as in `join movers`." }
+}
+
+// A player who has no crew goes by the first order.
+fn Town.order_of(self, name: Name) -> Order {
+  crew_name = @players.at(name).crew else return :baker
+  @crews.at(crew_name).job.scene.order
 }
 
 fn Town.crew_list(self) -> Text {
