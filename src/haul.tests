@@ -172,7 +172,7 @@ test "whatever a crew does, nobody ends up in a wall or the piano" (order: Order
 }
 
 // A carrier takes each of these grips that has room.
-fn crowded(take scene: Scene, grips: [Grip] = Grip.all) -> Haul {
+pub fn crowded(take scene: Scene, grips: [Grip] = Grip.all) -> Haul {
   var haul = Haul { scene }
   for grip in grips {
     _ = haul.take_hold(["ann", "bo", "cy", "di", "ed", "flo"][Int(grip)], grip)
