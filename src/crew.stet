@@ -175,7 +175,7 @@ fn Crew.perform(edit self, name: Name, action: Action, now: Now) -> Text {
 }
 
 // The space keeps a player from having the same name.
-fn porter_name(grip: Grip) -> Text { "porter {grip.number()}" }
+pub fn porter_name(grip: Grip) -> Text { "porter {grip.number()}" }
 
 fn Crew.grip_of(self, name: Name) -> Grip {
   @job.grip_of(name) else fail Refusal { why: "You don't have hold of it. Try `hold 1`." }
