@@ -11,13 +11,25 @@ const max_deliveries = 1_000_000
 const best_listed = 3  // for each order
 const latest_listed = 5
 
-pub data Delivery { order: Order, crew: Name, members: List<Name>, beats: Int, at: Moment }
+pub const helped_mark = "with the foreman's help"
+
+pub data Delivery {
+  order: Order,
+  crew: Name,
+  members: List<Name>,
+  beats: Int,
+  at: Moment,
+  is_helped: Bool = false,  // The crew had a hint, so it doesn't rank.
+}
 
 data Rankings { by_beats: store.Index<(Text, Int, Moment)>, by_time: store.Index<Moment> }
 
 Rankings is store.Indexes<Uuid, Delivery> {
   fn add_keys(edit self, _id: Uuid, delivery: Delivery) {
-    @by_beats.add((delivery.order.name, delivery.beats, delivery.at))
+    if not delivery.is_helped {
+      @by_beats.add((delivery.order.name, delivery.beats, delivery.at))
+    }
+
     @by_time.add(delivery.at)
   }
 }
@@ -50,6 +62,7 @@ pub fn save(id: Uuid, delivery: Delivery) -> Entry {
 
 fn Book.enter(edit self, id: Uuid, delivery: Delivery) -> Entry {
   claim (result is :book_full) != @deliveries.has(id)
+  claim if result is :new_record { @deliveries.get(id)?.is_helped == false }
   claim if result is :book_full { @deliveries.size() >= max_deliveries }
   claim if (old @deliveries).has(id) {
     @deliveries.size() == (old @deliveries).size()
@@ -62,11 +75,14 @@ fn Book.enter(edit self, id: Uuid, delivery: Delivery) -> Entry {
     @deliveries.insert(id, delivery)
   }
 
-  if @best(delivery.order)[0].0 == id { :new_record } else { :entered }
+  if @best(delivery.order).first()?.0 == id { :new_record } else { :entered }
 }
 
 // The fewest beats come first, and a tie goes to the earlier delivery.
 fn Book.best(self, order: Order) -> List<(Uuid, Delivery)> {
+  // **Hints.** A delivery that had one never ranks.
+  claim every (_, delivery) in result { not delivery.is_helped }
+
   @deliveries.all_by(it => it.by_beats).under(order.name).limit(best_listed).to_list()
 }
 
@@ -89,5 +105,6 @@ pub fn Book.records(self, order: Order) -> Text {
 }
 
 fn Delivery.line(self) -> Text {
-  "\n  {@order.address.pad_end(16)} {@beats} beats  {@crew} ({@members.join(", ")})  {time.date(@at)}"
+  mark = if @is_helped { "  {helped_mark}" } else { "" }
+  "\n  {@order.address.pad_end(16)} {@beats} beats  {@crew} ({@members.join(", ")})  {time.date(@at)}{mark}"
 }

@@ -40,3 +40,19 @@ test "a delivery that's entered again is still there once" {
 
   expect book.records(:baker).starts_with("1 piano delivered.")
 }
+
+test "a delivery that had a hint is counted and among the latest, but doesn't rank" {
+  var book = Book {}
+  helped = Delivery { ..delivery_of(:baker, "red", 30, 1), is_helped: true }
+  expect book.enter(id_of(1), helped) == :entered
+  expect book.records(:baker) == """
+    1 piano delivered. Order 1 has no best yet.
+    The latest:
+      Cobblers' Lane   30 beats  red (ann, bo)  1970-01-01  with the foreman's help
+    """
+
+  expect book.enter(id_of(2), delivery_of(:baker, "blue", 40, 2)) == :new_record
+  expect book.enter(id_of(3), helped) == :entered
+  expect book.ranking(:baker)
+    == "The best:\n  Cobblers' Lane   40 beats  blue (ann, bo)  1970-01-01"
+}
