@@ -23,6 +23,10 @@ pub const help = """
     hire 3, dismiss 3   put a porter at a grip, or send off a porter or a silent player
     porter 3 brace      give that porter a call, before your own, or else they follow
     nudge               if you don't have hold, give silent players 30 seconds to call
+  The foreman
+    hint                ask for the next step: each grip to hold and its call, a rest, or a wait
+                        for the tram. Leave other grips free. That piano's delivery is then
+                        marked "with the foreman's help", and can't rank or set a record.
   The town
     look, map, tram     see the piano, the whole street, or the timetable
     orders, order 2     list the pianos, or start on one
@@ -41,6 +45,7 @@ pub type Command =
   | leave
   | look
   | map
+  | hint
   | say(Text)
   | act(Action)
 
@@ -62,6 +67,7 @@ pub fn parse(line: Str) -> Command fails Refusal {
     ["leave"] => :leave
     ["look" | "l"] => :look
     ["map"] => :map
+    ["hint"] => :hint
     ["hold", ..] => :act(:hold(parse_grip(words[1..])))
     ["let", "go"] => :act(:let_go)
     ["hire", ..] => :act(:hire(parse_grip(words[1..])))

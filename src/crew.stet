@@ -1,7 +1,10 @@
 // A crew of players around one piano. It collects their calls, and moves when everyone who has hold
 // has made one. Each method returns what the whole crew should be told.
+import ./book
+import ./chart { Chart }
 import ./drawing
 import ./efforts { Attempt, Effort }
+import ./foreman
 import ./haul { Beat, Carrier, Haul }
 import ./names { Name }
 import ./orders { Order }
@@ -38,7 +41,7 @@ pub type Action =
 // An action that's refused changes nothing, and only the player who tried it is told.
 pub data Refusal { why: Text }
 
-pub data Finish { order: Order, beats: Int }
+pub data Finish { order: Order, beats: Int, is_helped: Bool }
 
 pub type Crew {
   pub readonly members: List<Name> = [],
@@ -47,6 +50,7 @@ pub type Crew {
   deadline: MonotonicTime? = none,  // When the crew stops waiting for the calls that are missing.
   daydreamers: Set<Text> = Set(),   // They missed a deadline, and aren't waited for until they act.
   finish: Finish? = none,           // A delivery that the town has yet to take for the book.
+  is_helped: Bool = false,          // The foreman has given a hint for this piano.
 }
 
 pub fn Crew.new() -> Crew { Crew {} }
@@ -235,6 +239,7 @@ fn Crew.rest(edit self, name: Name, now: Now) -> Text {
 fn Crew.start(edit self, order: Order, now: Now) -> Text {
   @forget_calls()
   @job = Haul(order)
+  @is_helped = false
   @briefing(now)
 }
 
@@ -251,6 +256,18 @@ pub fn Crew.briefing(self, now: Now) -> Text {
 pub fn Crew.look(self, now: Now) -> Text {
   situation = reports.situation(@job, tram.at(now.time))
   if @deadline is none { situation } else { "{situation}\nWaiting for {@awaited().join(", ")}." }
+}
+
+// This isn't an action, so it doesn't make up for a missed call.
+pub fn Crew.hint(edit self, way_up: Chart, now: Now) -> Text {
+  // **A hint** marks the piano, and changes nothing else.
+  claim identical(self, Crew { ..old self, is_helped: true })
+
+  is_player_holding = @job.carriers.any(carrier => @is_attentive(carrier.name))
+  advice = foreman.advise(way_up, @job, @members, is_player_holding, tram.at(now.time).is_in())
+  if @is_helped { return advice.line() }
+  @is_helped = true
+  "{advice.line()}\nThis delivery will be marked \"{book.helped_mark}\", so it can't rank or set a record."
 }
 
 // ## Moving
@@ -382,7 +399,7 @@ fn Crew.run(edit self, now: Now) -> Text {
 
 fn Crew.deliver(edit self, now: Now) -> Text {
   order = @job.scene.order
-  @finish = Finish { order, beats: @job.beats }
+  @finish = Finish { order, beats: @job.beats, is_helped: @is_helped }
   cheer = "DELIVERED: {order.customer}'s {order.instrument}, in {@job.beats} beats."
   "{cheer}\n\n{@start(order.following(), now)}"
 }

@@ -10,6 +10,7 @@ import server/listener
 import server/saved_state
 import ./book
 import ./clerk
+import ./surveyor
 import ./talk
 import ./timekeeper
 import ./town { Shared }
@@ -38,7 +39,7 @@ fn serve(address: net.Address) {
     port => Console.line("listening on {address.line_with_port(port)}"),
     connection => talk.handle_connection(edit connection),
     talk.send_goodbye,
-    background: () => _ = tasks.all(timekeeper.run, clerk.run),
+    background: () => _ = tasks.all(timekeeper.run, clerk.run, surveyor.run),
   )
 
   // The shutdown stopped the clerk, who may not have caught up.

@@ -7,6 +7,7 @@ import server/listener
 import ./book
 import ./commands
 import ./names { Name }
+import ./surveyor
 import ./timekeeper
 import ./town { Shared }
 
@@ -58,6 +59,7 @@ pub fn handle_connection(edit connection: listener.Connection) {
 fn run_line(name: Name, line: Str) {
   {
     command = commands.parse(line)
+    if command is :hint { surveyor.wait_for_chart(name) }
     now = timekeeper.now()
     saved = book.database.state()
     shared_state.change(Shared, (state, tx) => state.obey(edit tx, name, command, now, saved))

@@ -3,6 +3,7 @@ import shared_state { KeyQueue, Queue, SharedState, Table, Tx, Visitor }
 import tasks
 import uuid { Uuid }
 import ./book { Book, Delivery, Entry }
+import ./chart { Chart }
 import ./commands { Command }
 import ./crew { Crew, Finish, Now, Refusal }
 import ./names { Name }
@@ -17,6 +18,8 @@ const max_crews = 2000
 const max_crews_listed = 20
 const output_added = tasks.Notify.new()
 pub const delivery_added = tasks.Notify.new()
+pub const chart_wanted = tasks.Notify.new()
+pub const chart_filed = tasks.Notify.new()
 
 // What a player has yet to be sent. If `is_last` is set, their connection ends after that.
 pub data Outbox { text: Text = "", is_last: Bool = false }
@@ -32,6 +35,8 @@ pub type Town {
   crews: Table<Name, Crew> = Table(),
   deserted: KeyQueue<Name> = KeyQueue(),  // The crews that have no members, longest deserted first.
   unsaved: Queue<Unsaved> = Queue(),
+  charts: Table<Order, Chart> = Table(),
+  pub readonly wanted_charts: List<Order> = [],
 }
 
 fn Town.visit_tables(edit self, edit visitor: Visitor) {
@@ -39,6 +44,7 @@ fn Town.visit_tables(edit self, edit visitor: Visitor) {
   @crews.visit(edit visitor)
   @deserted.visit(edit visitor)
   @unsaved.visit(edit visitor)
+  @charts.visit(edit visitor)
 }
 
 pub fn new() -> SharedState<Town> { shared_state.new(Town {}, Town.visit_tables) }
@@ -134,9 +140,9 @@ fn Town.leave_crew(edit self, edit tx: Tx, name: Name) {
 // Tells a crew what it has just done, and passes on any delivery to the clerk.
 fn Town.publish(edit self, edit tx: Tx, crew_name: Name, news: Str, now: Now) {
   @tell_crew(edit tx, crew_name, news)
-  Finish { order, beats } = @crews.at_to_edit(crew_name).take_finish() else return
+  Finish { order, beats, is_helped } = @crews.at_to_edit(crew_name).take_finish() else return
   members = copy @crews.at(crew_name).members
-  delivery = Delivery { order, crew: crew_name, members, beats, at: now.time }
+  delivery = Delivery { order, crew: crew_name, members, beats, at: now.time, is_helped }
   @unsaved.push_back(Unsaved { id: uuid.v4(Random.bytes(16)), delivery })
   tx.wake_all(delivery_added)
 }
@@ -156,6 +162,29 @@ pub fn Town.confirm_saved(edit self, edit tx: Tx, entry: Entry) {
   for member in delivery.members {
     if @players.has(member) { @tell(edit tx, member, text) }
   }
+}
+
+// ## Charts
+
+// Returns the order whose chart this player's hint has to wait for, if any.
+pub fn Town.ask_for_chart(edit self, edit tx: Tx, name: Name) -> Order? fails Refusal {
+  order = @crews.at(@crew_of(name)).job.scene.order
+  if @has_chart(order) { return none }
+  @wanted_charts.push_unique(order)
+  tx.wake_all(chart_wanted)
+  order
+}
+
+pub fn Town.has_chart(self, order: Order) -> Bool { @charts.has(order) }
+
+// One may have been asked for again while it was being made.
+pub fn Town.take_wanted_charts(edit self) -> List<Order> {
+  replace(edit @wanted_charts, []).filter(order => not @has_chart(order))
+}
+
+pub fn Town.file_charts(edit self, edit tx: Tx, charts: [Chart]) {
+  for made in charts { @charts.put(made.order, made) }
+  tx.wake_all(chart_filed)
 }
 
 // ## The clock
@@ -207,6 +236,12 @@ pub fn Town.obey(edit self, edit tx: Tx, name: Name, command: Command, now: Now,
     }
     :look => @tell(edit tx, name, @crews.at(@crew_of(name)).look(now))
     :map => @tell(edit tx, name, @crews.at(@crew_of(name)).briefing(now))
+    :hint => {
+      crew_name = @crew_of(name)
+      way_up = @charts.get(@order_of(name)) else panic("a hint waits for its chart")
+      news = @crews.at_to_edit(crew_name).hint(way_up, now)
+      @tell_crew(edit tx, crew_name, news)
+    }
     :say(words) => @tell_crew(edit tx, @crew_of(name), "{name} says: {words}")
     :act(action) => {
       crew_name = @crew_of(name)
