@@ -18,6 +18,8 @@ fn pair() -> Crew {
   crew
 }
 
+pub fn ann_alone_with(take job: Haul) -> Crew { Crew { members: ["ann"], job } }
+
 test "the piano waits for everyone's call, and goes as far as the shortest" {
   var crew = pair()
   expect crew.push("ann", :e, 5) == "ann pushes east for 5 beats. Waiting for bo."

@@ -86,6 +86,11 @@ test "he says to wait for the tram only when the piano is lined up" {
   expect said(way_up, job, is_tram_in: true) == "1 push n, 3 push n."
 }
 
+test "he doesn't ask for a grip that's on the track" {
+  job = haul.crowded(scene.placed(:mayor, 8, 5, :e) else panic("it fits there"), [])
+  expect said(chart_of(:mayor), job, is_player_holding: false) == "2 push n, 4 push n, 6 push n."
+}
+
 // ## Why resting always lets a neighbor by
 // A neighbor who has a door at their back goes indoors sooner or later, and only one can be in the
 // way of a move.

@@ -91,6 +91,12 @@ fn teams_that_fit(
 fn teams_that_board(order: Order, start: Pose, slide: Move, without: [Teams]) -> Teams {
   street = order.street()
   var teams = Teams.max_value(), pose = start
+
+  // A carrier may walk onto the berth in a heave, but can't take hold there.
+  for grip, walk in slide.walks {
+    if street.tile(start.center.plus(walk[0])) is :berth { teams &= without[grip] }
+  }
+
   loop {
     teams &= teams_that_fit(street, pose.center, slide, without, true)
     if teams == 0 { return 0 }

@@ -8,6 +8,13 @@ fn Survey.expect_true_of(self, repertoire: Repertoire, place: Scene, wanted: [Gr
   grips = start.grips()
   team = moves.team_of(grips)
   from = @places.get(place.pose) else panic("the survey has every place")
+  if grips != wanted {
+    crowd = moves.team_of(wanted)
+    expect not @passages.any(
+      passage => passage.from == from and moves.includes(passage.teams, crowd)
+    )
+  }
+
   listed = @passages.filter(passage => passage.from == from and moves.includes(passage.teams, team))
   var made = List<(Motion, Size?)>()
   for move in repertoire.open_to(place.order.shape, place.pose.heading) {

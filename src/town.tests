@@ -1,12 +1,13 @@
-fn Town.type_in(edit self, name: Name, line: Str) {
+import random
+import ./grid { Direction }
+import ./haul
+import ./moves { Repertoire }
+import ./scene { Scene }
+import ./survey { Survey }
+
+fn Town.type_in(edit self, name: Name, line: Str, time: Moment = Moment.epoch()) {
   var tx = Tx.for_test()
-  @obey(
-    edit tx,
-    name,
-    commands.parse(line),
-    Now { time: Moment.epoch(), steady: Clock.monotonic() },
-    Book(),
-  )
+  @obey(edit tx, name, commands.parse(line), Now { time, steady: Clock.monotonic() }, Book())
 }
 
 fn town_of(players: [Str]) -> Town {
@@ -116,6 +117,154 @@ test "a rest drops the calls that were waiting" {
   _ = state.play("ann", "join red, hold 1, push e 3")
   expect state.play("bo", "rest, push e 3") == "bo pushes east for 3 beats. Waiting for ann.\n"
   expect state.crews.at("red").job.scene.pose == Order.baker.start()
+}
+
+// ## Doing as the foreman says
+
+// Ann is alone in a crew, on an order that has been charted.
+fn town_on(order: Order, repertoire: Repertoire) -> Town {
+  var state = town_of(["ann"]), tx = Tx.for_test()
+  state.file_charts(edit tx, [Chart(order, repertoire)])
+  _ = state.play("ann", "join red, order {order.number()}")
+  state
+}
+
+// Unless she already has one of these grips and they're the ones that are held, Ann takes any of
+// them and puts porters at the rest. Returns hers.
+fn Town.take_grips(edit self, grips: [Int], edit rng: random.Rng) -> Int {
+  job = copy @crews.at("red").job
+  held = job.grips().map(grip => grip.number()).sorted()
+  if held == grips and job.grip_of("ann") is some(grip) { return grip.number() }
+
+  own = grips[rng.below(grips.size)]
+  for carrier in job.carriers {
+    @type_in(
+      "ann",
+      if carrier.name == "ann" { "let go" } else { "dismiss {carrier.grip.number()}" },
+    )
+  }
+
+  for grip in grips {
+    @type_in("ann", if grip == own { "hold {grip}" } else { "hire {grip}" })
+  }
+
+  own
+}
+
+// Ann goes by the words of each hint until the piano is delivered, and nothing may go wrong on the
+// way. The tram is away until she's told to wait for it. Returns the most grips that were asked
+// for.
+fn Town.do_as_told(edit self, edit rng: random.Rng) -> Int {
+  order = @order_of("ann")
+  var time = Moment.from_ms(20_000), has_waited = false, most = 0
+  for _ in 0..500 {
+    _ = @take_outbox("ann")
+    @type_in("ann", "hint", time)
+    hint = copy @take_outbox("ann").text.lines()[0]
+    advice = hint.strip_prefix("The foreman says: ")?.strip_suffix(".") else panic("{hint}")
+    if advice == "rest" {
+      expect not has_waited
+      @type_in("ann", "rest")
+      continue
+    }
+
+    if advice == "wait for the tram" {
+      expect not has_waited
+      has_waited = true
+      time = Moment.from_ms(45_000)
+      continue
+    }
+
+    calls = advice.split_text(", ").map(part => (Int(part[0] - '0'), part[2..]))
+    grips = calls.map(((grip, _)) => grip)
+    expect grips.is_sorted()
+    most = max(most, grips.size)
+    own = @take_grips(grips, edit rng)
+    for (grip, call) in calls.sorted_by(((grip, _)) => grip == own) {
+      _ = @take_outbox("ann")
+      @type_in("ann", if grip == own { call } else { "porter {grip} {call}" }, time)
+    }
+
+    news = @take_outbox("ann").text
+    if has_waited {
+      expect news.contains("DELIVERED: {order.customer}'s")
+        and @order_of("ann") == order.following()
+      expect @unsaved.first()?.delivery.is_helped == true
+      return most
+    }
+
+    // The line after the one that says how it moved is the top of the picture.
+    lines = news.lines()
+    expect lines[1].starts_with("The piano s") and lines[2][0] is '#' | '-'
+    expect news.contains(": carried, facing") and not news.contains("breath 0%")
+  }
+
+  panic("order {order.number()} was never delivered")
+}
+
+test "a lone player who does as the foreman says delivers every order" {
+  set_time_limit(120s)
+  repertoire = Repertoire()
+  var rng = random.new(1)
+  for order in Order.all {
+    var state = town_on(order, repertoire)
+    _ = state.do_as_told(edit rng)
+  }
+}
+
+test "the foreman gets a crew past a step that was too steep" {
+  var state = town_on(:doctor, Repertoire()), rng = random.new(1)
+  news = state.play("ann", "hold 1, hire 3, pull 9")
+  expect news.contains(
+    "slides 1 square north.\nYou can't take that step: porter 3 would bear 128 kg"
+  )
+  expect state.do_as_told(edit rng) >= 3
+}
+
+// Ann changes grips and shoves the piano about at random.
+fn Town.blunder(edit self, edit rng: random.Rng) {
+  grip = 1 + rng.below(6)
+  call = match rng.below(6) {
+    0 => "brace"
+    else => "push {Direction.all[rng.below(8)].name} {1 + rng.below(8)}"
+  }
+
+  line: Text = match rng.below(12) {
+    0 => "hold {grip}"
+    1 | 2 => "hire {grip}"
+    3 => "dismiss {grip}"
+    4 => "rest"
+    5 | 6 | 7 => "porter {grip} {call}"
+    else => call
+  }
+
+  @type_in("ann", line, Moment.from_ms(20_000)) catch _ {}
+  _ = @take_outbox("ann")
+}
+
+// Anywhere that a crew could have carried the piano, with the neighbors some way into their
+// errands.
+fn somewhere_on_the_way(order: Order, repertoire: Repertoire, edit rng: random.Rng) -> Scene {
+  surveyed = Survey(order, repertoire)
+  reached = survey.turns_from(surveyed, order.start())
+  poses = surveyed.places.filter((_, place) => reached.has(place)).keys()
+  pose = poses[rng.below(poses.size)]
+  var place = scene.placed(order, pose.center.x, pose.center.y, pose.heading) else panic("it fits")
+  for _ in 0..rng.below(40) { place.stroll([]) }
+  place
+}
+
+test "from wherever a player has blundered to, doing as the foreman says delivers the piano" (
+  order: Order,
+  seed: u64,
+) {
+  set_time_limit(120s)
+  repertoire = Repertoire()
+  var state = town_on(order, repertoire), rng = random.new(seed)
+  place = somewhere_on_the_way(order, repertoire, edit rng)
+  state.crews.put("red", crew.ann_alone_with(haul.crowded(place, [])))
+  for _ in 0..rng.below(100) { state.blunder(edit rng) }
+  _ = state.do_as_told(edit rng)
 }
 
 // ## Any play at all
