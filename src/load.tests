@@ -32,7 +32,7 @@ test "on the level, any crew shares the weight evenly" {
   weight = each(Order.all).weight
   count = each(1..=6)
   expect shares_in_grip_order(weight, List.filled(count, Size(2)))
-    == List.filled(count, weight / count)
+    == List.filled_by(count, at => weight / count + if at < weight % count { 1 } else { 0 })
 }
 
 expect breath_after(1000, 90, :shoving) == 890

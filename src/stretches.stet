@@ -1,4 +1,5 @@
-// The stretches that the streets of orders 5 to 100 are laid out from. Besides a street's own symbols:
+// The stretches that the streets of orders 5 to 100 are laid out from. Besides a street's own
+// symbols:
 //   ++        where the stretch above or below joins on
 //   >> or AA  the piano's start, facing east or north. Its center is at the top, between the two.
 //   | or =    a neighbor's way, between doors in the walls at its ends
@@ -15,6 +16,179 @@ pub fn picture(name: Str) -> Str {
       ...>>.....|........
       .......G..|........
       #############......
+      """
+    "timber_yard" => """
+      ###############...++....
+      .........###.|..........
+      ..........G..|..........
+      .............|..........
+      ....>>.......|..........
+      ..........G..|..........
+      .........###.|..........
+      ###############.........
+      """
+    "cellar" => """
+      ...++...
+      ========
+      ........
+      ##G..G##
+      ........
+      ........
+      ........
+      ........
+      ...AA...
+      ........
+      ........
+      ........
+      """
+    "dogleg" => """
+      #######......G..++..
+      #######.............
+      .......G............
+      .............G......
+      ...>>........#......
+      .......G.....#######
+      """
+    "side_court" => """
+      ############..++.
+      ......G..|.......
+      .........|.......
+      .........|.......
+      ......G..|.......
+      ......######.....
+      ......###########
+      ..AA..###########
+      ......###########
+      ......###########
+      """
+    "quay" => """
+      #########.........G....++...
+      #########...................
+      .........G..................
+      ..................G.........
+      ....>>............#.........
+      .........G........#.........
+      #########.........#.........
+      ##################..........
+      """
+    "slipway" => """
+      ##############..++..
+      #############.......
+      ############........
+      ###########.........
+      ##########.......###
+      .......G........####
+      ...............#####
+      ...>>.........######
+      .......G.....#######
+      """
+    "coach_yard" => """
+      #############....++...
+      .........###..........
+      ..........G...........
+      ......................
+      ......................
+      ..........G...........
+      ...AA....###..........
+      .........####.........
+      .........#############
+      .........#############
+      """
+
+    // Landings, switchbacks, fountains, alleys and forks
+    "jog" => """
+      ...++...
+      ........
+      ========
+      ........
+      .++.....
+      """
+    "landing" => """
+      .......++.
+      ..........
+      ..........
+      ..........
+      .++.......
+      """
+    "shelf" => """
+      ......#####..++..
+      ......#####......
+      ........|........
+      ........|........
+      ..++..#####......
+      ......###########
+      """
+    "switchback" => """
+      ........#####...++...
+      ........#####........
+      ..........|..........
+      ..........|..........
+      ..........|..........
+      ........#####........
+      ...++...#####........
+      """
+    "toll_gate" => """
+      .........#....++...
+      .........#.........
+      .........G.........
+      ...................
+      ...................
+      .........G.........
+      .........#.........
+      ...++....#.........
+      """
+    "chicane" => """
+      ......G....|.#..++..
+      ...........|.#......
+      ...........|.G......
+      ......G....|........
+      ......#....|........
+      ..++..#....|.G......
+      """
+    "slant" => """
+      ######...++..
+      #####........
+      ####.......##
+      ###.......###
+      ##=======####
+      #.......#####
+      .......######
+      ..++..#######
+      """
+    "zigzag" => """
+      ..++...#####
+      ........####
+      #........###
+      ###.......##
+      ####========
+      ####........
+      ###.......##
+      #........###
+      ........####
+      ..++...#####
+      """
+    "forked_square" => """
+      ...++..............
+      ...................
+      ...................
+      ...................
+      ...................
+      ...................
+      ##G.G########....##
+      ...................
+      ...................
+      ...................
+      ...................
+      ...................
+      ...++..............
+      """
+    "slanting_stairs" => """
+      #####^^^++^^
+      ####^^^^^^^#
+      ###^^^^^^^##
+      ##^^^^^^^###
+      #^^^^^^^####
+      ^^++^^^#####
       """
 
     // Summits
@@ -42,6 +216,71 @@ pub fn picture(name: Str) -> Str {
       ..........
       ..........
       ....++....
+      """
+    "turnstile" => """
+      --------------------
+      -TTTTTTTT-----------
+      -TTTTTTTT-----------
+      -TTTTTTTT-----------
+      ..........##########
+      ..........G.|.......
+      ............|.......
+      ............|.......
+      ..........G.|.......
+      ##############..++..
+      """
+    "promenade" => """
+      -----------------------
+      -TTTTTTTTTT------------
+      -TTTTTTTTTT------------
+      -TTTTTTTTTT------------
+      ............###........
+      ............G..........
+      .......................
+      .......................
+      ............G..........
+      ##############.........
+      ##############.........
+      ##############....++...
+      """
+    "belvedere" => """
+      ------------------
+      -TTTTTTTTTT-------
+      -TTTTTTTTTT-------
+      -TTTTTTTTTT-------
+      ..................
+      ..................
+      ..................
+      .....OO...........
+      .....OO...........
+      ==================
+      ..................
+      ####.........++...
+      """
+    "parapet" => """
+      -------------------
+      -TTTTTT------------
+      -TTTTTT------------
+      -TTTTTT------------
+      ........#####......
+      ..........|........
+      ..........|........
+      #############......
+      #############..++..
+      """
+    "ramp" => """
+      -----------------
+      -TTTTTTTT--------
+      -TTTTTTTT--------
+      -TTTTTTTT--------
+      ...........######
+      ............#####
+      .............####
+      #####.........###
+      #######........##
+      ########========#
+      #########........
+      ##########...++..
       """
     else => panic("a recipe has an unknown stretch")
   }

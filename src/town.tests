@@ -195,7 +195,7 @@ fn Town.do_as_told(edit self, edit rng: random.Rng) -> Int {
 
     // The line after the one that says how it moved is the top of the picture.
     lines = news.lines()
-    expect lines[1].starts_with("The piano s") and lines[2][0] is '#' | '-'
+    expect lines[1].starts_with("The piano s") and lines[2][..2] is "##" | "--" | "DD"
     expect news.contains(": carried, facing") and not news.contains("breath 0%")
   }
 
