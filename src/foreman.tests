@@ -115,7 +115,7 @@ test "a piano and its carriers leave no gap that could shut a neighbor in" {
 test "neighbors walk along a row or a column, and no two can be in the way of one move" {
   set_time_limit(120s)
   repertoire = Repertoire()
-  for order in Order.all {
+  for order in orders.each_ten() {
     var walker = Map<Cell, Size>()
     for index, errand in order.errands() {
       expect errand.toward is :n | :e | :s | :w

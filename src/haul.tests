@@ -222,7 +222,7 @@ test "from every place beside the track, a heave boards all of the piano or none
     }
   }
 
-  expect boardings > 0
+  expect (boardings > 0) == (order.weight <= 120 * grips.size)
 }
 
 test "neighbors keep off the carriers, the piano and each other, wherever it's set down" {

@@ -7,37 +7,77 @@ import ./streets { Street }
 
 pub type Kilos = Int where 0 <= it <= 1000
 
-pub table Order | instrument: Str | customer: Str   | address: Str      | shape: Shape | weight: Kilos {
-  baker         | "upright"       | "the baker"     | "Cobblers' Lane"  | :short       | 180
-  doctor        | "pianola"       | "the doctor"    | "Laundry Steps"   | :short       | 240
-  priest        | "upright"       | "the priest"    | "Crooked Alley"   | :short       | 180
-  mayor         | "concert grand" | "the mayor"     | "Fountain Square" | :long        | 360
-  tailor        | "spinet"        | "the tailor"    | "Thimble Steps"   | :short       | 180
-  grocer        | "cottage piano" | "the grocer"    | "Apple Wynd"      | :short       | 180
-  butcher       | "upright"       | "the butcher"   | "Mutton Lane"     | :short       | 210
-  florist       | "fortepiano"    | "the florist"   | "Violet Hill"     | :long        | 200
-  cooper        | "spinet"        | "the cooper"    | "Barrel Alley"    | :short       | 190
-  barber        | "upright"       | "the barber"    | "Razor Row"       | :short       | 220
-  potter        | "spinet"        | "the potter"    | "Kiln Fork"       | :short       | 190
-  weaver        | "upright"       | "the weaver"    | "Shuttle Steps"   | :short       | 220
-  miller        | "fortepiano"    | "the miller"    | "Mill Rise"       | :long        | 200
-  glazier       | "cottage piano" | "the glazier"   | "Lantern Bend"    | :short       | 200
-  saddler       | "upright"       | "the saddler"   | "Stirrup Turn"    | :short       | 210
-  chemist       | "fortepiano"    | "the chemist"   | "Camphor Stairs"  | :long        | 180
-  printer       | "spinet"        | "the printer"   | "Inkwell Alley"   | :short       | 180
-  brewer        | "fortepiano"    | "the brewer"    | "Malt Walk"       | :long        | 200
-  dentist       | "square piano"  | "the dentist"   | "Pearl Steps"     | :long        | 210
-  hatter        | "upright"       | "the hatter"    | "Beaver Rise"     | :short       | 220
-  draper        | "fortepiano"    | "the draper"    | "Linen Lane"      | :long        | 180
-  tanner        | "cottage piano" | "the tanner"    | "Oak Bark Twist"  | :short       | 190
-  joiner        | "square piano"  | "the joiner"    | "Dovetail Stairs" | :long        | 210
-  vintner       | "cottage piano" | "the vintner"   | "Cork Wynd"       | :short       | 190
-  jeweler       | "spinet"        | "the jeweler"   | "Garnet Walk"     | :short       | 180
-  teacher       | "square piano"  | "the teacher"   | "Slate Steps"     | :long        | 210
-  notary        | "fortepiano"    | "the notary"    | "Quill Rise"      | :long        | 190
-  farrier       | "cottage piano" | "the farrier"   | "Horseshoe Lane"  | :short       | 200
-  chandler      | "fortepiano"    | "the chandler"  | "Candle Hill"     | :long        | 190
-  beekeeper     | "cottage piano" | "the beekeeper" | "Honey Wynd"      | :short       | 200
+pub table Order | instrument: Str | customer: Str       | address: Str       | shape: Shape | weight: Kilos {
+  baker         | "upright"       | "the baker"         | "Cobblers' Lane"   | :short       | 180
+  doctor        | "pianola"       | "the doctor"        | "Laundry Steps"    | :short       | 240
+  priest        | "upright"       | "the priest"        | "Crooked Alley"    | :short       | 180
+  mayor         | "concert grand" | "the mayor"         | "Fountain Square"  | :long        | 360
+  tailor        | "spinet"        | "the tailor"        | "Thimble Steps"    | :short       | 180
+  grocer        | "cottage piano" | "the grocer"        | "Apple Wynd"       | :short       | 180
+  butcher       | "upright"       | "the butcher"       | "Mutton Lane"      | :short       | 210
+  florist       | "fortepiano"    | "the florist"       | "Violet Hill"      | :long        | 200
+  cooper        | "spinet"        | "the cooper"        | "Barrel Alley"     | :short       | 190
+  barber        | "upright"       | "the barber"        | "Razor Row"        | :short       | 220
+  potter        | "spinet"        | "the potter"        | "Kiln Fork"        | :short       | 190
+  weaver        | "upright"       | "the weaver"        | "Shuttle Steps"    | :short       | 220
+  miller        | "fortepiano"    | "the miller"        | "Mill Rise"        | :long        | 200
+  glazier       | "cottage piano" | "the glazier"       | "Lantern Bend"     | :short       | 200
+  saddler       | "upright"       | "the saddler"       | "Stirrup Turn"     | :short       | 210
+  chemist       | "fortepiano"    | "the chemist"       | "Camphor Stairs"   | :long        | 180
+  printer       | "spinet"        | "the printer"       | "Inkwell Alley"    | :short       | 180
+  brewer        | "fortepiano"    | "the brewer"        | "Malt Walk"        | :long        | 200
+  dentist       | "square piano"  | "the dentist"       | "Pearl Steps"      | :long        | 210
+  hatter        | "upright"       | "the hatter"        | "Beaver Rise"      | :short       | 220
+  draper        | "fortepiano"    | "the draper"        | "Linen Lane"       | :long        | 180
+  tanner        | "cottage piano" | "the tanner"        | "Oak Bark Twist"   | :short       | 190
+  joiner        | "square piano"  | "the joiner"        | "Dovetail Stairs"  | :long        | 210
+  vintner       | "cottage piano" | "the vintner"       | "Cork Wynd"        | :short       | 190
+  jeweler       | "spinet"        | "the jeweler"       | "Garnet Walk"      | :short       | 180
+  teacher       | "square piano"  | "the teacher"       | "Slate Steps"      | :long        | 210
+  notary        | "fortepiano"    | "the notary"        | "Quill Rise"       | :long        | 190
+  farrier       | "cottage piano" | "the farrier"       | "Horseshoe Lane"   | :short       | 200
+  chandler      | "fortepiano"    | "the chandler"      | "Candle Hill"      | :long        | 190
+  beekeeper     | "cottage piano" | "the beekeeper"     | "Honey Wynd"       | :short       | 200
+  locksmith     | "pianola"       | "the locksmith"     | "Latchkey Alley"   | :short       | 280
+  clockmaker    | "baby grand"    | "the clockmaker"    | "Pendulum Cross"   | :short       | 360
+  bookbinder    | "square piano"  | "the bookbinder"    | "Vellum Court"     | :long        | 240
+  fishmonger    | "pianola"       | "the fishmonger"    | "Herring Twist"    | :short       | 260
+  innkeeper     | "pianola"       | "the innkeeper"     | "Tankard Bend"     | :short       | 260
+  midwife       | "upright"       | "the midwife"       | "Cradle Place"     | :short       | 220
+  librarian     | "upright"       | "the librarian"     | "Folio Court"      | :short       | 240
+  organist      | "square piano"  | "the organist"      | "Bellows Bend"     | :long        | 260
+  sculptor      | "spinet"        | "the sculptor"      | "Marble Fork"      | :short       | 200
+  painter       | "orchestrion"   | "the painter"       | "Ochre Wynd"       | :short       | 440
+  poet          | "parlor grand"  | "the poet"          | "Sonnet Court"     | :long        | 280
+  judge         | "parlor grand"  | "the judge"         | "Gavel Cross"      | :long        | 320
+  banker        | "square piano"  | "the banker"        | "Guinea Alley"     | :long        | 240
+  architect     | "baby grand"    | "the architect"     | "Gable Cross"      | :short       | 320
+  astronomer    | "spinet"        | "the astronomer"    | "Comet Turn"       | :short       | 200
+  botanist      | "baby grand"    | "the botanist"      | "Fern Cross"       | :short       | 340
+  surgeon       | "parlor grand"  | "the surgeon"       | "Lancet Steps"     | :long        | 320
+  optician      | "parlor grand"  | "the optician"      | "Prism Cross"      | :long        | 320
+  plumber       | "parlor grand"  | "the plumber"       | "Gutter Alley"     | :long        | 340
+  roofer        | "parlor grand"  | "the roofer"        | "Chimney Hill"     | :long        | 300
+  mason         | "upright"       | "the mason"         | "Chisel Square"    | :short       | 220
+  blacksmith    | "baby grand"    | "the blacksmith"    | "Anvil Cross"      | :short       | 360
+  goldsmith     | "pianola"       | "the goldsmith"     | "Crucible Court"   | :short       | 300
+  wheelwright   | "baby grand"    | "the wheelwright"   | "Axle Steps"       | :short       | 340
+  upholsterer   | "upright"       | "the upholsterer"   | "Velvet Alley"     | :short       | 220
+  confectioner  | "parlor grand"  | "the confectioner"  | "Toffee Cross"     | :long        | 280
+  cheesemonger  | "orchestrion"   | "the cheesemonger"  | "Rennet Turn"      | :short       | 440
+  ironmonger    | "parlor grand"  | "the ironmonger"    | "Tack Stairs"      | :long        | 280
+  milliner      | "orchestrion"   | "the milliner"      | "Ribbon Bend"      | :short       | 440
+  gardener      | "orchestrion"   | "the gardener"      | "Quince Cross"     | :short       | 440
+  ferryman      | "upright"       | "the ferryman"      | "Tiller Court"     | :short       | 240
+  postmistress  | "parlor grand"  | "the postmistress"  | "Penny Wynd"       | :long        | 300
+  stationmaster | "baby grand"    | "the stationmaster" | "Signal Square"    | :short       | 400
+  auctioneer    | "parlor grand"  | "the auctioneer"    | "Bargain Place"    | :long        | 340
+  photographer  | "baby grand"    | "the photographer"  | "Shutter Court"    | :short       | 400
+  mapmaker      | "cottage piano" | "the mapmaker"      | "Compass Wynd"     | :short       | 200
+  toymaker      | "spinet"        | "the toymaker"      | "Marionette Place" | :short       | 200
+  engraver      | "square piano"  | "the engraver"      | "Copper Wynd"      | :long        | 260
+  dyer          | "concert grand" | "the dyer"          | "Indigo Alley"     | :long        | 400
+  ropemaker     | "concert grand" | "the ropemaker"     | "Hemp Lane"        | :long        | 360
 }
 
 pub fn Order.number(self) -> Int { Int(self) + 1 }
@@ -127,4 +167,44 @@ table recipe(order: Order) -> Str {
   :farrier                               => "dogleg~ 3x3~ belvedere"
   :chandler                              => "timber_yard 4x4 ramp~"
   :beekeeper                             => "slipway 5x3~ switchback 3x3~ belvedere"
+  :locksmith                             => "dogleg 5x7 zigzag 2x2 terrace~"
+  :clockmaker                            => "side_court~ 5x5 forked_lanes~ 4x2 belvedere~"
+  :bookbinder                            => "cellar~ 3x4 market 4x2 ramp"
+  :fishmonger                            => "quay 5x6 toll_gate~ 3x7 parapet~"
+  :innkeeper                             => "cellar~ 2x3 wicket 4x4 belvedere"
+  :midwife                               => "side_court 4x5 fountain_court~ 5x4 turnstile"
+  :librarian                             => "dogleg 4x3 market~ 5x2~ hairpin~ 4x2 halt"
+  :organist                              => "cellar~ 4x3 switchback 3x5 belvedere~"
+  :sculptor                              => "timber_yard~ 4x2 forked_stairs~ 4x3 ramp"
+  :painter                               => "dogleg~ 4x3 crooked_way~ slanting_stairs~ turnstile~"
+  :poet                                  => "slipway 4x2 fountain_court~ slanting_stairs~ terrace~"
+  :judge                                 => "gatehouse 3x5~ forked_square~ 3x3 halt~"
+  :banker                                => "timber_yard~ 4x4 crooked_way 5x6~ halt~"
+  :architect                             => "slipway 3x6~ forked_stairs 3x2 parapet"
+  :astronomer                            => "coach_yard~ 4x2 shelf 4x5 promenade"
+  :botanist                              => "dogleg~ 5x3~ kinked_fork 3x3~ promenade"
+  :surgeon                               => "side_court~ 5x2~ jog~ 5x6 ramp"
+  :optician                              => "cellar 5x2 forked_lanes 3x4~ promenade"
+  :plumber                               => "timber_yard~ 4x5 crooked_way~ 4x6 terrace~"
+  :roofer                                => "cellar 3x3~ landing~ 4x7 terrace"
+  :mason                                 => "slipway 4x3 horse_trough 4x3 ramp"
+  :blacksmith                            => "dogleg 3x4 forked_square~ 4x4 belvedere~"
+  :goldsmith                             => "well_yard 4x4 crooked_way~ 4x4 parapet~"
+  :wheelwright                           => "quay~ slanting_stairs jog~ 3x3 halt~"
+  :upholsterer                           => "dogleg 2x2 slant 5x4 terrace"
+  :confectioner                          => "coach_yard 5x3 forked_square 5x2 turnstile~"
+  :cheesemonger                          => "cellar 4x3 hairpin 5x5 parapet"
+  :ironmonger                            => "coach_yard 3x7~ jog~ 4x2 terrace~"
+  :milliner                              => "gatehouse~ 5x3~ switchback~ 4x3 parapet~"
+  :gardener                              => "well_yard~ 5x2 kinked_fork 3x4 terrace~"
+  :ferryman                              => "well_yard~ 4x6 chicane 2x6 belvedere~"
+  :postmistress                          => "gatehouse~ 3x4~ slant 3x3~ turnstile"
+  :stationmaster                         => "well_yard 3x7~ zigzag 5x4~ halt"
+  :auctioneer                            => "gatehouse~ 4x7 fountain_court 5x4 promenade~"
+  :photographer                          => "well_yard~ 3x7 landing~ 5x5 ramp~"
+  :mapmaker                              => "slipway 4x3 shelf 3x5~ halt"
+  :toymaker                              => "quay 4x2 horse_trough~ 3x2 turnstile~"
+  :engraver                              => "quay 3x3 slant~ 4x4 belvedere"
+  :dyer                                  => "slipway~ 3x6~ jog 5x5 promenade~"
+  :ropemaker                             => "timber_yard 4x6 landing~ 3x7 turnstile"
 }

@@ -5,6 +5,9 @@ import ./survey { Survey }
 
 fn new_orders() -> [Order] { Order.all[4..] }
 
+// Runs a test once for each ten orders, which can then share a repertoire.
+pub fn each_ten() -> [Order] { each(Order.all.chunks(10).list()) }
+
 fn tiles_of(order: Order) -> List<List<Tile>> {
   street = order.street()
   List.filled_by(street.depth(), y => List.filled_by(street.width(), x => street.tile(Cell {
@@ -71,7 +74,7 @@ fn is_enough(surveyed: Survey, order: Order, carriers: Int) -> Bool {
 test "however it's carried, a new order takes its grade's turns, and two can carry an easy one" {
   set_time_limit(120s)
   repertoire = Repertoire()
-  for order in Order.all {
+  for order in each_ten() {
     surveyed = Survey(order, repertoire)
     turns = survey.turns_from(surveyed, order.start()).get(surveyed.aboard())
     if order.number() > 4 {

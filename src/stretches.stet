@@ -41,6 +41,15 @@ pub fn picture(name: Str) -> Str {
       ........
       ........
       """
+    "well_yard" => """
+      ################..++..
+      .......#..............
+      .......G..............
+      ............OO........
+      ...>>.......OO........
+      .......G..............
+      .......#..............
+      """
     "dogleg" => """
       #######......G..++..
       #######.............
@@ -110,6 +119,13 @@ pub fn picture(name: Str) -> Str {
       ..........
       .++.......
       """
+    "hairpin" => """
+      .....######..++.
+      .......|........
+      .......|........
+      .......|........
+      .++..######.....
+      """
     "shelf" => """
       ......#####..++..
       ......#####......
@@ -117,6 +133,14 @@ pub fn picture(name: Str) -> Str {
       ........|........
       ..++..#####......
       ......###########
+      """
+    "wicket" => """
+      ......#......++.
+      ......G.........
+      ................
+      ................
+      ......G.........
+      ..++..#.........
       """
     "switchback" => """
       ........#####...++...
@@ -145,6 +169,34 @@ pub fn picture(name: Str) -> Str {
       ......#....|........
       ..++..#....|.G......
       """
+    "fountain_court" => """
+      #.....++.....#
+      ..............
+      ..............
+      ......OO......
+      ......OO......
+      ..............
+      ==============
+      #.....++.....#
+      """
+    "horse_trough" => """
+      ......###########..++..
+      ......G.......|........
+      ..........OO..|........
+      ..............|........
+      ......G.......|........
+      ..++..#.......|..#.....
+      """
+    "market" => """
+      .........######...++....
+      ...........|............
+      ...........|..OO........
+      ........#..|..OO........
+      ........#..|............
+      ...........|............
+      ...........|............
+      ...++....######.........
+      """
     "slant" => """
       ######...++..
       #####........
@@ -154,6 +206,18 @@ pub fn picture(name: Str) -> Str {
       #.......#####
       .......######
       ..++..#######
+      """
+    "crooked_way" => """
+      ########..++.
+      #######......
+      ######.......
+      #####......##
+      ####......###
+      ###......####
+      ##......#####
+      .......######
+      ......#######
+      .++..########
       """
     "zigzag" => """
       ..++...#####
@@ -166,6 +230,46 @@ pub fn picture(name: Str) -> Str {
       #........###
       ........####
       ..++...#####
+      """
+    "forked_stairs" => """
+      .++.............
+      ................
+      ................
+      ................
+      ................
+      #^^^########^^^#
+      ##^#########^^^#
+      #^^^########^^^#
+      ................
+      ................
+      ................
+      ................
+      .++.............
+      """
+    "forked_lanes" => """
+      ......G....G..++..
+      ..................
+      ......G....G......
+      ......######......
+      ......######......
+      .........|........
+      .........|........
+      ..++.....|........
+      """
+    "kinked_fork" => """
+      ...++..........
+      ...............
+      ...............
+      ...............
+      ...............
+      #..########...#
+      #.....#####...#
+      ####..#####...#
+      ...............
+      ...............
+      ...............
+      ===============
+      ...++..........
       """
     "forked_square" => """
       ...++..............

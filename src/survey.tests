@@ -34,7 +34,7 @@ test "a survey has just the moves that a crew can really make" {
   set_time_limit(120s)
   repertoire = Repertoire()
   var rng = random.new(1)
-  for order in Order.all {
+  for order in orders.each_ten() {
     survey = Survey(order, repertoire)
     places = scene.places(order)
     expect places.size == survey.places.size

@@ -206,7 +206,7 @@ test "a lone player who does as the foreman says delivers every order" {
   set_time_limit(120s)
   repertoire = Repertoire()
   var rng = random.new(1)
-  for order in Order.all {
+  for order in orders.each_ten() {
     var state = town_on(order, repertoire)
     _ = state.do_as_told(edit rng)
   }
