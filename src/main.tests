@@ -470,6 +470,39 @@ test "whatever fails, a delivery is in the book at most once, and a confirmed on
   })
 }
 
+// ## The orders
+
+// The picture in what a crew is told as it starts this order, without the tram, which comes and
+// goes.
+fn street_of(name: Str, order: Int) -> Text {
+  lines = send(name, "order {order}").replace("==", "::").lines().map(line => copy line)
+  expect lines[1].starts_with("Order {order}: ")
+  lines[1..lines.size - 1].join("\n")
+}
+
+test "an order is the same for every crew, and after a restart" {
+  with_server(() => {
+    enter("ann")
+    enter("cy", "rivals")
+    expect street_of("ann", 100).contains("[]")
+    street = street_of("ann", 57)
+    expect street_of("cy", 57) == street
+    send_sigterm()
+    start([])
+    enter("di")
+    expect street_of("di", 57) == street
+  })
+}
+
+test "a number that isn't an order's is refused, with the range" {
+  with_server(() => {
+    enter("ann")
+    for line in ["order 0", "order 101", "records 0"] {
+      expect send("ann", line) == "The orders are numbered 1 to 100. Type `orders` to list them.\n"
+    }
+  })
+}
+
 // ## The foreman
 
 const marked =

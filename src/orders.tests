@@ -1,5 +1,9 @@
+import codec
+import sha256
 import ./grid { Direction }
 import ./moves { Repertoire }
+import ./piano { Grip }
+import ./scene { Scene }
 import ./streets { Tile }
 import ./survey { Survey }
 
@@ -59,6 +63,11 @@ test "a new street fits the screen, and has a gate, stairs, a neighbor across th
   expect 180 <= order.weight <= 480
 }
 
+test "there's room at every grip of a new order, where its piano starts" {
+  start = Scene(each(new_orders()))
+  expect Grip.all.all(grip => start.obstacle_at(start.stand(grip)) is none)
+}
+
 table least_turns(grade: Grade) -> Int {
   :easy     => 2
   :tricky   => 4
@@ -83,4 +92,47 @@ test "however it's carried, a new order takes its grade's turns, and two can car
 
     if order.grade() is :easy { expect is_enough(surveyed, order, 2) }
   }
+}
+
+test "at least ten orders need five carriers, and both lengths and the extreme weights are used" {
+  set_time_limit(120s)
+  repertoire = Repertoire()
+  heavy = Order.all.filter(order => order.weight > 400)
+  expect heavy.count(order => not is_enough(Survey(order, repertoire), order, 4)) >= 10
+  expect Shape.all.all(shape => new_orders().any(order => order.shape == shape))
+  expect [180, 480].all(weight => new_orders().any(order => order.weight == weight))
+}
+
+test "with one branch of a fork closed, someone on foot gets by but the piano doesn't" {
+  (order, door, toward, length) = each(
+    (Order.potter, Cell { x: 12, y: 20 }, Direction.e, 4),
+    (Order.clockmaker, Cell { x: 11, y: 19 }, Direction.s, 3),
+    (Order.architect, Cell { x: 28, y: 16 }, Direction.e, 3),
+    (Order.botanist, Cell { x: 27, y: 20 }, Direction.e, 3),
+  )
+  closed = squares_of(Errand { name: "a barrier", door, toward, length })
+  expect can_walk_up(order, closed)
+
+  var surveyed = Survey(order, Repertoire())
+  is_closed = surveyed.places.map((pose, _) => {
+    piano.footprint(order.shape, pose).any(cell => closed.has(cell))
+  })
+
+  surveyed.passages.retain(passage => not is_closed[passage.from])
+  expect not is_enough(surveyed, order, 6)
+}
+
+test "there are a hundred orders, and the first follows the last" {
+  expect Order.all.size == 100
+  expect Order.mayor.following().number() == 5 and Order.all[99].following() == :baker
+}
+
+// The records in the book only compare while their orders stay as they are.
+test "no order's street, piano or neighbors have changed" {
+  all = Order.all.map(order => {
+    "{order.name} {order.shape} {order.weight} {order.start()} {order.errands()} {tiles_of(order)}"
+  })
+
+  expect codec.hex(sha256.sha256(all.join("\n")))
+    == "55614756a518d2d83e2b44435f68e1cc978f5ac00cff2a36efb3495a1c5f0fb6"
 }

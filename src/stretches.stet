@@ -69,6 +69,7 @@ pub fn picture(name: Str) -> Str {
       ..AA..###########
       ......###########
       ......###########
+      ......###########
       """
     "quay" => """
       #########.........G....++...
