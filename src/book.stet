@@ -86,6 +86,8 @@ fn Book.best(self, order: Order) -> List<(Uuid, Delivery)> {
   @deliveries.all_by(it => it.by_beats).under(order.name).limit(best_listed).to_list()
 }
 
+pub fn Book.record_beats(self, order: Order) -> Int? { @best(order).first()?.1.beats }
+
 pub fn Book.ranking(self, order: Order) -> Text {
   best = @best(order)
   if best.is_empty() { return "Order {order.number()} has no best yet." }

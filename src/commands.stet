@@ -29,7 +29,9 @@ pub const help = """
                         marked "with the foreman's help", and can't rank or set a record.
   The town
     look, map, tram     see the piano, the whole street, or the timetable
-    orders, order 2     list the pianos, or start on one
+    orders, orders 40   list ten of the 100 orders, with their grades (easy, tricky or fiendish)
+                        and records: the ten that yours is in, or the ten that 40 is in
+    order 2             start on that order
     crews, join CREW    list the crews, or join or found one
     records, records 2  see your order's best three and the latest, or another order's best
     say WORDS, leave, quit
@@ -38,7 +40,7 @@ pub const help = """
 pub type Command =
   | help
   | crews
-  | orders
+  | orders(Order?)
   | records(Order?)
   | tram
   | join(Name)
@@ -58,7 +60,8 @@ pub fn parse(line: Str) -> Command fails Refusal {
   match words {
     ["help" | "?"] => :help
     ["crews"] => :crews
-    ["orders"] => :orders
+    ["orders"] => :orders(none)
+    ["orders", ..] => :orders(parse_order(words[1..]))
     ["records"] => :records(none)
     ["records", ..] => :records(parse_order(words[1..]))
     ["tram"] => :tram

@@ -497,7 +497,7 @@ test "an order is the same for every crew, and after a restart" {
 test "a number that isn't an order's is refused, with the range" {
   with_server(() => {
     enter("ann")
-    for line in ["order 0", "order 101", "records 0"] {
+    for line in ["order 0", "order 101", "orders 101", "records 0"] {
       expect send("ann", line) == "The orders are numbered 1 to 100. Type `orders` to list them.\n"
     }
   })
@@ -596,11 +596,14 @@ test "the next piano starts unmarked, and a quicker delivery with a hint takes n
     expect deliver_with_a_porter("ann", extra_rests: 2).contains("and it's a new record!")
     best = "The best:\n  Cobblers' Lane   40 beats  movers (ann)  2027-03-01\n"
     expect send("ann", "records 1") == best
+    listing = send("ann", "orders")
+    expect listing.lines()[0].ends_with("up Cobblers' Lane (easy, record 40 beats).")
+    expect listing.count("record") == 1
 
     expect send("ann", "order 1\nhint").contains(marked)
     news = deliver_with_a_porter("ann")
     expect news.contains("in 38 beats") and news.ends_with("is in the book.\n")
-    expect send("ann", "records 1") == best
+    expect send("ann", "records 1") == best and send("ann", "orders") == listing
     expect send("ann", "hint").contains(marked)
   })
 }

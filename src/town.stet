@@ -16,6 +16,7 @@ const max_outbox_size = 256 << 10  // A player who falls further behind than thi
 // This is more than the server has players, so there's always a deserted crew to make room.
 const max_crews = 2000
 const max_crews_listed = 20
+const orders_per_page = 10
 const output_added = tasks.Notify.new()
 pub const delivery_added = tasks.Notify.new()
 pub const chart_wanted = tasks.Notify.new()
@@ -226,7 +227,7 @@ pub fn Town.obey(edit self, edit tx: Tx, name: Name, command: Command, now: Now,
     :crews => @tell(edit tx, name, @crew_list())
     :records(none) => @tell(edit tx, name, saved.records(@order_of(name)))
     :records(some(order)) => @tell(edit tx, name, saved.ranking(order))
-    :orders => @tell(edit tx, name, order_list())
+    :orders(order) => @tell(edit tx, name, order_list(order else @order_of(name), saved))
     :tram => @tell(edit tx, name, reports.timetable(tram.at(now.time)))
     :join(crew_name) => @join_crew(edit tx, name, crew_name, now)
     :leave => {
@@ -274,6 +275,18 @@ fn Town.crew_list(self) -> Text {
   text
 }
 
-fn order_list() -> Text {
-  Order.all.map(order => "Order {order.number()}: {reports.order_summary(order)}.").join("\n")
+// The page that has this order.
+fn order_list(order: Order, saved: Book) -> Text {
+  first = Int(order) / orders_per_page * orders_per_page
+  page = Order.all[first..first + orders_per_page]
+  var text = ""
+  for listed in page {
+    record = if saved.record_beats(listed) is some(beats) { ", record {beats} beats" } else { "" }
+    text.add(
+      "Order {listed.number()}: {reports.order_summary(listed)} ({listed.grade().name}{record}).\n"
+    )
+  }
+
+  next = page[page.size - 1].following().number()
+  "{text}There are {Order.all.size} in all. To see more, give a number, as in `orders {next}`."
 }

@@ -119,6 +119,35 @@ test "a rest drops the calls that were waiting" {
   expect state.crews.at("red").job.scene.pose == Order.baker.start()
 }
 
+// ## The list of orders
+
+// The number and grade of each order that's listed.
+fn Town.listed(edit self, lines: Str) -> Text {
+  orders_listed = @play("ann", lines).lines().filter_map(line => {
+    number = (try line.strip_prefix("Order ")).cut(':').0
+    "{number} {try line.cut_last('(').1?.strip_suffix(").")}"
+  })
+
+  orders_listed.join(", ")
+}
+
+fn graded(first: Int, last: Int, grade: Str) -> Text {
+  List.filled_by(last - first + 1, at => "{first + at} {grade}").join(", ")
+}
+
+test "orders lists the ten that have the given order, or the crew's, or the first" {
+  var state = town_of(["ann"])
+  first_ten = "1 easy, {graded(2, 4, "tricky")}, {graded(5, 10, "easy")}"
+  expect state.listed("orders") == first_ten
+  expect state.listed("join red, orders") == first_ten
+  expect state.listed("orders 30") == graded(21, 30, "easy")
+  expect state.listed("orders 40") == graded(31, 40, "tricky")
+  expect state.listed("orders 61") == graded(61, 70, "tricky")
+  expect state.listed("order 71, orders") == graded(71, 80, "fiendish")
+  expect state.play("ann", "orders").ends_with("as in `orders 81`.\n")
+  expect state.play("ann", "orders 100").ends_with("as in `orders 1`.\n")
+}
+
 // ## Doing as the foreman says
 
 // Ann is alone in a crew, on an order that has been charted.
