@@ -4,15 +4,17 @@ import os
 import resource
 import socket
 import subprocess
+import tarfile
 import time
 
 PORT = int(os.environ["PORT"])
 MAX_PLAYERS = 1000
 
 
-def start_server():
+def start_server(data="data"):
     server = subprocess.Popen(
-        [os.environ["PROGRAM"], "--listen", f"127.0.0.1:{PORT}"], stdout=subprocess.PIPE
+        [os.environ["PROGRAM"], "--listen", f"127.0.0.1:{PORT}", "--data", data],
+        stdout=subprocess.PIPE,
     )
     assert server.stdout.readline().startswith(b"listening on")
     return server
@@ -90,6 +92,32 @@ def fill_the_town():
     return players
 
 
+def ask_the_foreman(players):
+    """They all want a hint at once, on every street, and none of those has been charted."""
+    for index, player in enumerate(players):
+        player.send(f"order {index % 100 + 1}")
+    for player in players:
+        player.wait_for("Beat 0:")
+
+    began = time.monotonic()
+    for player in players:
+        player.send("hint")
+    for player in players:
+        player.wait_for("The foreman says: ")
+    print(f"{len(players)} hints were given in {time.monotonic() - began:.1f} s")
+
+
+def read_the_old_book():
+    """The program saved these two deliveries when it had four orders, and no foreman."""
+    baker = "  Cobblers' Lane   26 beats  movers (ann)  2027-01-07\n"
+    mayor = "  Fountain Square  56 beats  rivals (bo)  2027-01-07\n"
+    reader = Player("reader")
+    reader.send("records\nrecords 1\nrecords 4")
+    reader.wait_for("2 pianos delivered. The best:")
+    expected = [baker, "The latest:\n", mayor, baker, "The best:\n", baker, "The best:\n", mayor]
+    assert [reader.lines.readline() for _ in expected] == expected
+
+
 _, most_files = resource.getrlimit(resource.RLIMIT_NOFILE)
 resource.setrlimit(resource.RLIMIT_NOFILE, (min(most_files, 4096), most_files))
 
@@ -104,9 +132,15 @@ try:
     players[0].send("records")
     players[0].wait_for("1 piano delivered.")
     assert "movers (ann, bo)" in players[0].wait_for("Cobblers' Lane")
+    ask_the_foreman(players)
 
     server.terminate()
     players[0].wait_for("The server is shutting down.")
     assert server.wait(10) == 0
+
+    with tarfile.open(os.path.join(os.path.dirname(__file__), "old-book.tar.gz")) as book:
+        book.extractall("old-book")
+    server = start_server("old-book")
+    read_the_old_book()
 finally:
     server.kill()
