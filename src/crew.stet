@@ -72,6 +72,7 @@ pub fn Crew.leave(edit self, name: Name) -> Text {
   claim not @job.carriers.any(carrier => carrier.name == name)
   claim @job.was_let_go(old @job, name)
   claim @members == (old @members).filter(member => member != name)
+  claim @is_helped == old @is_helped
 
   @members.retain(member => member != name)
   @daydreamers.swap_remove(name)
@@ -112,6 +113,9 @@ pub fn Crew.act(edit self, name: Name, action: Action, now: Now) -> Text fails R
   // **The tram.** A piano is only delivered while the timetable has the tram in.
   claim if @finish != old @finish { tram.at(now.time).is_in() }
 
+  // **Hints.** Only a new order clears the mark, unless a delivery takes it along.
+  claim if succeeds and action is :start(_) { not @is_helped } else { @has_kept_mark(old self) }
+
   // **Waiting.** A player's call is played at once or gets a deadline, which is never put off.
   claim if succeeds and action is :call(_) { @calls.is_empty() or @deadline is not none }
   claim if @deadline is some(deadline) { deadline == (old @deadline else now.steady + 30s) }
@@ -137,6 +141,12 @@ pub fn Crew.act(edit self, name: Name, action: Action, now: Now) -> Text fails R
   news = @perform(name, action, now)
   @daydreamers.swap_remove(name)
   news
+}
+
+// The piano is marked as it was, or else it was delivered with that mark and the next has none.
+spec fn Crew.has_kept_mark(self, before: Crew) -> Bool {
+  (@finish == before.finish and @is_helped == before.is_helped)
+    or (@finish?.is_helped == before.is_helped and not @is_helped)
 }
 
 fn Crew.perform(edit self, name: Name, action: Action, now: Now) -> Text {
@@ -318,6 +328,7 @@ pub fn Crew.is_overdue(self, now: Now) -> Bool {
 // Goes on without those who haven't called in time. The calls are played if any is a player's.
 pub fn Crew.hurry(edit self, now: Now) -> Text? {
   claim if @finish != old @finish { tram.at(now.time).is_in() }
+  claim @has_kept_mark(old self)
   claim if old @deadline is some(deadline) and deadline <= now.steady {
     result is not none and @calls.is_empty() and @deadline is none
   } else {
@@ -363,6 +374,7 @@ fn Crew.awaited(self) -> List<Text> {
 fn Crew.run(edit self, now: Now) -> Text {
   claim if @finish != old @finish { tram.at(now.time).is_in() }
   claim @calls.is_empty() and @deadline is none
+  claim @has_kept_mark(old self)
 
   attempts = @calls.map((grip, call) => Attempt { grip, effort: call.effort })
   shoves = @calls.values().filter(call => call.effort.work() is :shoving)

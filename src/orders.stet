@@ -125,6 +125,9 @@ table grade_of(number: Int) -> Grade {
 pub fn Order.grade(self) -> Grade { grade_of(@number()) }
 
 pub fn Order.street(self) -> read Street {
+  // No piano is too light for its stairs. With six carriers, a step down is still worth two kilos.
+  claim 12 * (8 + result.steps) <= @weight
+
   match self {
     :baker => streets.cobblers_lane
     :doctor => streets.laundry_steps
