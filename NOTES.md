@@ -67,9 +67,13 @@ None.
 - While the grips stay as they are and a player has hold, he goes by each carrier's own breath.
   Otherwise anyone may end up anywhere, so at each grip he allows for its holder, its porter and
   every member.
-- He says to wait for the tram only when it's away, and nothing else stands in the way of the heave.
+- He says to wait for the tram only when the piano is lined up and the tram is away. If the heave
+  also needs a rest, he says that first.
 - A hint takes no beat, and changes no call, wait or missed call. Any hint marks the piano, even
-  `rest`. The mark stays with a deserted piano, and goes when the piano does.
+  `rest`. The mark stays with a deserted piano. If the last member leaves before the first beat, the
+  crew goes with its piano, so whoever joins next has a new one, unmarked.
+- The first hint on a street waits while it's charted. If that fails, the hint is refused after 30
+  seconds, and marks nothing.
 - `order` abandons the present piano. Once a beat has passed, it's refused while another attentive
   player has hold.
 - A deserted piano waits for whoever joins that crew next, until the server restarts, or 2,000 crews

@@ -41,8 +41,33 @@ When it won't fit, you're shown where:
     ## . . . . . . . .|| . . . . . .P3[][] 6 .######
     ## . . . . . . . . . . . .o/ . . . 4 . . .######
 
-There are four orders, each with its own street. `records` shows the deliveries that took the fewest
-beats. They're saved in the data folder, and pianos that are on their way aren't.
+## The orders
+There are a hundred, each with its own street. `order 57` starts one, and a delivery begins the next.
+
+| Grade | Orders | Turns of 45 degrees, at least (from order 5 on) |
+|-|-|-|
+| easy | 1, and 5 to 30 | 2, and two carriers are enough |
+| tricky | 2 to 4, and 31 to 70 | 4 |
+| fiendish | 71 to 100 | 8 |
+
+`orders 40` lists the ten that include 40, with their grades and records. `records 40` shows the three
+deliveries of that order that took the fewest beats. Without a number, both go by your crew's order,
+or by order 1, and `records` adds the count of all deliveries and the latest five. Deliveries are
+saved in the data folder, and pianos that are on their way aren't.
+
+## The foreman
+Any member can type `hint`, and the whole crew is told the next step:
+
+    The foreman says: 1 brace, 3 push n.
+    The foreman says: rest.
+    The foreman says: wait for the tram.
+
+The first lists every grip that's to be held, each with its call. Leave the others free. He says
+`rest` for breath, or to let a neighbor by. He knows a way up from anywhere, but not always the
+quickest.
+
+A hint takes no beat. That piano's delivery is marked "with the foreman's help", and is in the book,
+the count and the latest, but is never among the best. The next piano starts unmarked.
 
 ## Limits
 - A carrier is a point, which the case never touches. Partway through a move, the piano can be over
@@ -94,10 +119,28 @@ and putting the outcome into words and pictures, is only tested.
   otherwise, that those who did call can't be dismissed, and that the timekeeper does hurry a crew.
 - **The book** never changes or removes a delivery, and entering one again doesn't add it twice. The
   clerk's `save` only confirms a delivery once the book has answered.
+- **A hint** marks the piano, and changes nothing else about its crew. The mark stays, whoever joins
+  or leaves, until the crew starts another order or finishes this one, and then the finish has it. A
+  marked delivery is never among an order's best, and never a new record. It's only tested that the
+  mark gets from the crew's finish into the book, and is there after a restart.
+- **The foreman** never says to wait for the tram while it's in. The rest of his advice isn't proved.
 
 **Checked as it runs**
 - A piano doesn't start in a wall.
 - A frame's sine and cosine don't stretch the piano. The first proof above relies on that.
+- The foreman tries each move on a copy of the piano before he advises it, so it isn't stuck, too
+  steep or too heavy, and leaves everyone some breath.
+
+**Tested for each of the hundred orders**
+- From every place that its piano can be carried to, and with any grips, the foreman's steps lead
+  onto the tram, and change the grips only if those can't make the move. That goes by a survey of
+  the street, which is compared with real beats at 200 places on each.
+- A piano and its carriers can't shut a neighbor in, and no two neighbors can block one move, so
+  resting always clears the way.
+- A lone player who does as he says delivers it. That's also tried from random places, after random
+  play.
+- Its size, gate, stairs, neighbors, turns and carriers are what its grade calls for, its street is
+  no other's copy or mirror image, and it hasn't changed.
 
 **Tested for every shape, heading and move**
 - A sweep has every square that the true rectangle crosses, and none that it misses by over a fifth
@@ -109,19 +152,23 @@ and putting the outcome into words and pictures, is only tested.
 **Only tested**
 - Neighbors keep off the walls and each other, and carriers keep off the track until they board.
 - How efforts combine, and that the move is the same whoever calls first.
-- Shares are the same whoever took hold first, for every crew in every stance on the four streets.
+- Shares are the same whoever took hold first, for every crew in every stance on every street.
 - A piano that's lined up does board, and every order can be delivered.
 - No name makes a carrier look like anything else on the map, though two carriers may look alike.
 - A delivery that's confirmed is in the book once, after a crash, a power cut or a full disk.
 - Players can act at the same time, and each is slowed to 10 lines a second.
-- The built server plays a whole delivery, and serves 1,000 players at once.
+- The built server plays a whole delivery, serves 1,000 players at once, gives them all a hint, and
+  opens a book that was saved when there were four orders. The time that hints take is printed, and
+  not checked.
 
 ## The code
 | In src/ | Has |
 |-|-|
 | grid, piano, streets, orders, neighbors | Shapes, places and people |
+| stretches, layouts | The pieces of the streets from order 5 on, and how a recipe joins them |
 | scene, load, efforts, tram, haul | The rules for one piano, and most of the claims |
+| moves, survey, chart, foreman | Every move, where each fits, the way up, and the next hint |
 | crew, town | Calls, crews and outboxes. Nothing in these waits |
 | proofs/piano | The lemmas about rounding that piano's claims need |
 | commands, reports, drawing, names | What's typed, and what's shown |
-| main, talk, timekeeper, clerk, book | Connections, background tasks and the saved deliveries |
+| main, talk, timekeeper, clerk, surveyor, book | Connections, background tasks and the saved deliveries |
