@@ -42,7 +42,8 @@ When it won't fit, you're shown where:
     ## . . . . . . . . . . . .o/ . . . 4 . . .######
 
 ## The orders
-There are a hundred, each with its own street. `order 57` starts one, and a delivery begins the next.
+There are a hundred, each with its own street. `order 57` starts one, and a delivery begins the
+next.
 
 | Grade | Orders | Turns of 45 degrees, at least (from order 5 on) |
 |-|-|-|
@@ -50,10 +51,10 @@ There are a hundred, each with its own street. `order 57` starts one, and a deli
 | tricky | 2 to 4, and 31 to 70 | 4 |
 | fiendish | 71 to 100 | 8 |
 
-`orders 40` lists the ten that include 40, with their grades and records. `records 40` shows the three
-deliveries of that order that took the fewest beats. Without a number, both go by your crew's order,
-or by order 1, and `records` adds the count of all deliveries and the latest five. Deliveries are
-saved in the data folder, and pianos that are on their way aren't.
+`orders 40` lists the ten that include 40, with their grades and records. `records 40` shows the
+three deliveries of that order that took the fewest beats. Without a number, both go by your crew's
+order, or by order 1, and `records` adds the count of all deliveries and the latest five. Deliveries
+are saved in the data folder, and pianos that are on their way aren't.
 
 ## The foreman
 Any member can type `hint`, and the whole crew is told the next step:
@@ -123,7 +124,8 @@ and putting the outcome into words and pictures, is only tested.
   or leaves, until the crew starts another order or finishes this one, and then the finish has it. A
   marked delivery is never among an order's best, and never a new record. It's only tested that the
   mark gets from the crew's finish into the book, and is there after a restart.
-- **The foreman** never says to wait for the tram while it's in. The rest of his advice isn't proved.
+- **The foreman** never says to wait for the tram while it's in. The rest of his advice isn't
+  proved.
 
 **Checked as it runs**
 - A piano doesn't start in a wall.
@@ -139,8 +141,8 @@ and putting the outcome into words and pictures, is only tested.
   resting always clears the way.
 - A lone player who does as he says delivers it. That's also tried from random places, after random
   play.
-- Its size, gate, stairs, neighbors, turns and carriers are what its grade calls for, its street is
-  no other's copy or mirror image, and it hasn't changed.
+- It hasn't changed, and its street is no other's copy or mirror image. From order 5 on, it fits the
+  screen, has a gate, stairs and a neighbor across the way, and takes its grade's turns.
 
 **Tested for every shape, heading and move**
 - A sweep has every square that the true rectangle crosses, and none that it misses by over a fifth
