@@ -1,7 +1,8 @@
 # Notes
 
 ## Open questions
-None.
+- Should a neighbor who is between the two places stop a `back`? It takes no beat, so it's built as
+  putting the piano straight back, with no partway. Only the place that it returns to needs room.
 
 ## Rules that must always hold
 1. The piano never overlaps a wall or a person, even partway through a turn.
@@ -17,6 +18,8 @@ None.
 9. From wherever we've carried any of the hundred pianos, doing as the foreman says delivers it.
 10. An order is the same street, piano and neighbors for every crew, and after every restart.
 11. A delivery that had a hint never ranks, even after a restart.
+12. Taking a move back never lowers our beats, and never gives anyone breath.
+13. A `back` that's refused changes nothing.
 
 ## Other rules
 - A name is 1 to 12 letters or digits, in any case, and is free again when its player hangs up.
@@ -24,7 +27,12 @@ None.
   `@` and their first letter or digit.
 - A run lasts as long as its shortest push or pull, up to 20 beats, and ends at the first beat that
   doesn't move the piano. That beat counts toward the score too, unless it couldn't be lifted.
-- Any change of grips, any rest and any new order ends a wait, and drops the calls that were waiting.
+- Any change of grips, any rest, any `back` and any new order ends a wait, and drops the calls that
+  were waiting.
+- `back` is refused if the piano or a carrier would be on a neighbor, or a carrier would be in a wall
+  or on the track. Rule 1 comes first. The move can still be taken back once there's room.
+- `back` needs no lifting, so it works for a crew that's too few or too tired to carry the piano.
+- A run that comes full circle is still a move. The last move stays with a deserted piano.
 - A call or a `nudge` waits 30 seconds for the carriers, and a later one doesn't put that off.
   Whoever missed it just follows, and can be dismissed, until they next act. A carrier who did call
   has missed nothing, so it takes another wait to get past them.
