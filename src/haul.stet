@@ -377,6 +377,13 @@ pub fn Haul.rest(edit self) {
   @beats += 1
 }
 
+// Sets the piano down in this pose, which takes no beat, or returns what's in the way there.
+pub fn Haul.set_down_at(edit self, pose: Pose) -> Snag? {
+  if @scene.put_at(pose, @grips()) is some(snag) { return snag }
+  @is_lifted = false
+  none
+}
+
 pub fn Haul.is_on_stairs(self) -> Bool {
   @scene.piano_cells().any(cell => @scene.tile(cell) is :stairs)
 }

@@ -90,6 +90,15 @@ test "a rest gives back half of a full breath, or a sixth on the stairs" {
   expect haul.breath("bo") == before + regained
 }
 
+test "setting it down somewhere else changes no beat, breath, grip or neighbor" {
+  var haul = manned(:baker, [:front_left, :back_right])
+  for _ in 0..3 { _ = haul.push(:e) }
+  before = copy haul
+  expect haul.set_down_at(Order.baker.start()) is none
+  expect haul.scene.pose == Order.baker.start() and haul.scene.neighbors == before.scene.neighbors
+  expect haul == Haul { ..before, scene: haul.scene, is_lifted: false }
+}
+
 // Ann pushes the front that way, while Bo braces the back.
 fn Haul.swing(edit self, direction: Direction) -> Beat {
   front = Attempt { grip: :front_left, effort: :push(direction) }

@@ -137,7 +137,7 @@ pub fn sweep(shape: Shape, pose: Pose, motion: Motion) -> List<Touch> {
   first_touches(shape, pose, motion) + at_rest
 }
 
-fn nearest_corner(pose: Pose, cell: Cell) -> Corner {
+pub fn nearest_corner(pose: Pose, cell: Cell) -> Corner {
   resting(pose.heading).corner_toward(cell.minus(pose.center))
 }
 

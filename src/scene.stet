@@ -195,6 +195,23 @@ pub fn Scene.shift(edit self, motion: Motion, grips: [Grip], is_boarding: Bool =
   none
 }
 
+// Puts the piano straight into this pose, or returns what's in the way there.
+pub fn Scene.put_at(edit self, pose: Pose, grips: [Grip]) -> Snag? {
+  for cell in piano.footprint(@order.shape, pose) {
+    if @obstacle_at(cell) is some(obstacle) {
+      return Snag { part: :corner(piano.nearest_corner(pose, cell)), obstacle, cell }
+    }
+  }
+
+  for grip in grips {
+    cell = piano.stand(@order.shape, pose, grip)
+    if @obstacle_at(cell) is some(obstacle) { return Snag { part: :carrier(grip), obstacle, cell } }
+  }
+
+  @pose = pose
+  none
+}
+
 // Lets each neighbor take a step, around the piano and the carriers at these grips.
 pub fn Scene.stroll(edit self, grips: [Grip]) {
   // **Neighbors** never step onto a carrier.

@@ -92,6 +92,26 @@ test "a neighbor in the way stops the piano, and is gone within a few beats" {
   expect scene.shift(:slide(:e), []) is none
 }
 
+test "a piano isn't put where it or a carrier would be on a neighbor, a gatepost or the track" {
+  var scene = Scene(:baker)
+  for _ in 0..3 { scene.stroll([]) }
+  before = copy scene
+  (x, y, part, obstacle) = each<(Int, Int, Part, Obstacle)>(
+    (12, 18, :corner(:front_right), :neighbor("the postman")),
+    (11, 18, :carrier(:front_right), :neighbor("the postman")),
+    (9, 18, :carrier(:left), :fixture(:gatepost)),
+    (14, 5, :carrier(:left), :empty_berth),
+  )
+  pose = Pose { center: Cell { x, y }, heading: :e }
+  snag = scene.put_at(pose, [:front_right, :left]) else panic("there's no room")
+  expect snag.part == part and snag.obstacle == obstacle
+  expect scene == before
+
+  // With nobody at those grips, only the piano needs room.
+  expect (scene.put_at(pose, [:back_left]) is none) == (part is :carrier(_))
+  expect (scene.pose == pose) == (part is :carrier(_))
+}
+
 test "a neighbor turns back from the piano, or from a carrier" {
   var scene = scene_at(:baker, each(11, 13), 18, :e)
   var rows = Set<Int>()
