@@ -27,6 +27,12 @@ The piano moves a beat at a time, once everyone who has hold has made a call.
 - **Board** by lining it up side on to the tram's berth, and pushing north while the tram is in.
   That's for 15 seconds in every 45.
 
+After a wrong move, any player who has hold can type `back`. The piano is set down where it stood
+before its last move, with everyone at the grip that they have now. A whole run is one move, and
+only the last can be taken back, once. It's refused if a neighbor is in that place, or a carrier
+would have no room to stand. It drops the calls that were waiting, and takes no beat, but the beats
+and breath that were spent stay spent. The delivery can still rank.
+
 If a carrier goes quiet, make your call, or type `nudge` if you don't have hold. After 30 seconds the
 crew stops waiting for them, and you can `dismiss` them or send for another piano.
 

@@ -20,6 +20,7 @@ pub const help = """
   Hands
     hold 1, let go      take hold at a numbered grip, or stand clear
     rest                set it down, and get some breath back
+    back                take the last move back, once, and set it down there. This takes no beat
     hire 3, dismiss 3   put a porter at a grip, or send off a porter or a silent player
     porter 3 brace      give that porter a call, before your own, or else they follow
     nudge               if you don't have hold, give silent players 30 seconds to call
@@ -79,6 +80,7 @@ pub fn parse(line: Str) -> Command fails Refusal {
     ["porter", ..] => refuse("Give a porter's grip and their call, as in `porter 3 brace`.")
     ["nudge"] => :act(:nudge)
     ["rest"] => :act(:rest)
+    ["back"] => :act(:back)
     ["order", ..] => :act(:start(parse_order(words[1..])))
     else => :act(:call(parse_call(words)))
   }

@@ -4,6 +4,7 @@ expect parse("  PUSH  NorthEast 20 ") == :act(:call(Call { effort: :push(:ne), b
 expect parse(each("hold 2", "hold front-right", "hold front right")) == :act(:hold(:front_right))
 expect parse("porter 3 brace") == :act(:direct(:back_left, Call { effort: :brace }))
 expect parse("nudge") == :act(:nudge) and help.contains("\n  nudge ")
+expect parse("back") == :act(:back) and help.contains("\n  back ")
 expect parse("hint") == :hint and help.contains("\n  hint ")
 expect parse("order 4") == :act(:start(:mayor))
 expect parse("records") == :records(none) and parse("records 4") == :records(:mayor)

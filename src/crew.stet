@@ -8,7 +8,7 @@ import ./foreman
 import ./haul { Beat, Carrier, Haul }
 import ./names { Name }
 import ./orders { Order }
-import ./piano { Grip }
+import ./piano { Grip, Pose }
 import ./reports
 import ./scene { Snag }
 import ./tram
@@ -33,6 +33,7 @@ pub type Action =
   | call(Call)
   | nudge
   | rest
+  | back
   | start(Order)
   | hire(Grip)
   | direct(Grip, Call)  // the porter there
@@ -51,6 +52,7 @@ pub type Crew {
   daydreamers: Set<Text> = Set(),   // They missed a deadline, and aren't waited for until they act.
   finish: Finish? = none,           // A delivery that the town has yet to take for the book.
   is_helped: Bool = false,          // The foreman has given a hint for this piano.
+  moved_from: Pose? = none,         // Where the last move began, until that's taken back.
 }
 
 pub fn Crew.new() -> Crew { Crew {} }
@@ -162,6 +164,7 @@ fn Crew.perform(edit self, name: Name, action: Action, now: Now) -> Text {
     :call(call) => @call(name, call, now)
     :nudge => @nudge(name, now)
     :rest => @rest(name, now)
+    :back => @take_back(name, now)
     :hire(grip) => "{name} hires a porter.\n{@hold(porter_name(grip), grip)}"
     :direct(grip, call) => {
       porter = porter_name(grip)
@@ -246,10 +249,23 @@ fn Crew.rest(edit self, name: Name, now: Now) -> Text {
   "{name} calls a rest. You get some breath back{quality}.\n{reports.situation(@job, tram.at(now.time))}"
 }
 
+fn Crew.take_back(edit self, name: Name, now: Now) -> Text {
+  _ = @grip_of(name)
+  pose = @moved_from else fail Refusal { why: "There's no move to take back." }
+  if @job.set_down_at(pose) is some(snag) {
+    fail Refusal { why: reports.no_way_back_line(@job, snag) }
+  }
+
+  @moved_from = none
+  @forget_calls()
+  "{name} takes the last move back.\n{reports.situation(@job, tram.at(now.time))}"
+}
+
 fn Crew.start(edit self, order: Order, now: Now) -> Text {
   @forget_calls()
   @job = Haul(order)
   @is_helped = false
+  @moved_from = none
   @briefing(now)
 }
 
@@ -382,11 +398,13 @@ fn Crew.run(edit self, now: Now) -> Text {
   @forget_calls()
 
   tram_now = tram.at(now.time)
+  began_at = @job.scene.pose
   var beats = List<Beat>(), is_set_down = false
   for _ in 0..length {
     was_lifted = @job.is_lifted
     beat = @job.beat(attempts, tram_now.is_in())
     beats.push(beat)
+    if beat is :moved(_) { @moved_from = began_at }
     is_set_down = not @job.is_lifted and haul.was_carried(beat, was_lifted)
     if is_set_down or beat is not :moved(_) { break }
   }

@@ -73,6 +73,11 @@ pub fn set_down_line(job: Haul) -> Text {
   "The piano is set down safely where it is: {trouble_words(why)}."
 }
 
+pub fn no_way_back_line(job: Haul, snag: Snag) -> Text {
+  advice = if snag.obstacle is :neighbor(_) { "Rest to let them by" } else { "Try other grips" }
+  "You can't take the move back: {snag_words(job, snag)}. {advice}."
+}
+
 fn trouble_words(trouble: Trouble) -> Text {
   match trouble {
     :unbalanced => "it needs a carrier in front (grip 1, 2 or 5) and one behind (3, 4 or 6)"

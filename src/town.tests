@@ -1,7 +1,8 @@
 import random
-import ./grid { Direction }
+import ./grid { Cell, Direction }
 import ./haul
 import ./moves { Repertoire }
+import ./piano { Pose }
 import ./scene { Scene }
 import ./survey { Survey }
 
@@ -117,6 +118,112 @@ test "a rest drops the calls that were waiting" {
   _ = state.play("ann", "join red, hold 1, push e 3")
   expect state.play("bo", "rest, push e 3") == "bo pushes east for 3 beats. Waiting for ann.\n"
   expect state.crews.at("red").job.scene.pose == Order.baker.start()
+}
+
+// ## Taking a move back
+
+const no_move = "There's no move to take back."
+
+fn Town.pose(self) -> Pose { @crews.at("red").job.scene.pose }
+
+// Why this player's `back` is refused, which has to change nothing and tell nobody.
+fn Town.refusal_of_back(edit self, name: Name) -> Text {
+  before = @contents()
+  @type_in(name, "back") catch refusal {
+    expect @contents() == before
+    return refusal.why
+  }
+
+  panic("the move was taken back")
+}
+
+test "a whole run is taken back, once, and its beats and breath stay spent" {
+  var state = town_of(["ann"])
+  carried = state.play("ann", "join red, hold 1, hire 3, push e 3")
+  neighbors = copy state.crews.at("red").job.scene.neighbors
+  news = state.play("ann", "back")
+  expect news == "ann takes the last move back.\n{state.play("ann", "look")}"
+  expect state.pose() == Order.baker.start()
+  expect state.crews.at("red").job.scene.neighbors == neighbors
+  expect carried.contains("Beat 3: carried")
+    and news.contains("Beat 3: on the ground, facing east.")
+  for view in [carried, news] {
+    rows = view.lines().last_items(2)
+    expect rows[0].contains(" ann ") and rows[0].ends_with("breath 87%")
+    expect rows[1].contains(" porter 3 ") and rows[1].ends_with("breath 89%")
+  }
+
+  expect state.refusal_of_back("ann") == no_move
+  expect state.play("ann", "push e, back").contains("Beat 4: on the ground")
+  expect state.pose() == Order.baker.start()
+}
+
+test "a swing is taken back, and the move before it isn't" {
+  var state = town_of(["ann"])
+  expect state.play("ann", "join red, order 12, hold 1, hire 3, porter 3 push e, push e")
+    .contains("slides 1 square east")
+  expect state.play("ann", "porter 3 brace, push e").contains("facing northeast")
+  expect state.play("ann", "back").contains("Beat 2: on the ground, facing north.")
+  expect state.pose() == Pose { center: Order.weaver.start().center.toward(:e), heading: :n }
+  expect state.refusal_of_back("ann") == no_move
+}
+
+test "being stuck, resting and changing grips aren't moves" {
+  var state = town_of(["ann"])
+  expect state.play("ann", "join red, hold 1, hire 3, push e 2, porter 3 push n, push n")
+    .contains("STUCK")
+  expect state.play("ann", "rest, dismiss 3, hire 4, back").contains("Beat 4: on the ground")
+  expect state.pose() == Order.baker.start()
+  job = state.crews.at("red").job
+  expect job.grips() == [:front_left, :back_right]
+  expect job.holder(:front_left) == "ann" and job.holder(:back_right) == "porter 4"
+}
+
+test "a run that was cut short is taken back" {
+  var state = town_of(["ann"])
+  expect state.play("ann", "join red, order 2, hold 1, hire 3, pull 9")
+    .contains("slides 1 square north.\nYou can't take that step: porter 3 would bear 128 kg")
+  expect state.play("ann", "back").contains("Beat 2: on the ground")
+  expect state.pose() == Order.doctor.start()
+}
+
+test "there's nothing to take back without a crew, or on a new piano" {
+  var state = town_of(["ann"])
+  expect state.refusal_of_back("ann") == "Join a crew first, as in `join movers`."
+  for lines in ["join red, hold 1", "hire 3, push e 2, order 1, hold 1"] {
+    _ = state.play("ann", lines)
+    expect state.refusal_of_back("ann") == no_move
+  }
+}
+
+test "a move isn't taken back onto a neighbor, until they've gone by" {
+  (first, part) = each(
+    (6, "ann, at the front-left corner, would walk into"),
+    (7, "the front-left corner would hit"),
+  )
+  var state = town_of(["ann"])
+  _ = state.play("ann", "join red, hold 1, hire 3, push e {first}")
+  stood = state.pose()
+  _ = state.play("ann", "push w 3")
+  while state.crews.at("red").job.scene.neighbors[0].cell != Cell { x: 13, y: 17 } {
+    _ = state.play("ann", "rest")
+  }
+
+  expect state.refusal_of_back("ann")
+    == "You can't take the move back: {part} the postman. Rest to let them by."
+  _ = state.play("ann", "rest, rest, back")
+  expect state.pose() == stood
+}
+
+test "a move isn't taken back while a grip that's held has no room there" {
+  var state = town_of(["ann"])
+  _ = state.play("ann", "join red, hold 1, hire 3, push e 4")
+  in_the_gate = state.pose()
+  _ = state.play("ann", "push w 4, hire 5")
+  expect state.refusal_of_back("ann")
+    == "You can't take the move back: porter 5, at the left side, would walk into a gatepost. Try other grips."
+  _ = state.play("ann", "dismiss 5, back")
+  expect state.pose() == in_the_gate
 }
 
 // ## The list of orders
