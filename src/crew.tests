@@ -227,6 +227,43 @@ test "a player who is refused because someone has hold is told how to go on with
   )
 }
 
+// ## Taking a move back
+
+test "a carrier who missed a call can take back the move that was made without them" {
+  var crew = pair()
+  _ = crew.push("ann", :e, 3)
+  _ = crew.hurry(after(30s))
+  expect crew.act("bo", :back, now()).starts_with("bo takes the last move back.")
+  expect crew.job.scene.pose == Order.baker.start()
+  expect crew.push("ann", :e).ends_with("Waiting for bo.")
+}
+
+test "taking a move back ends a nudge's wait, and drops the porters' calls" {
+  var crew = trio()
+  for name in ["ann", "bo"] { _ = crew.push(Name(name), :e) }
+  _ = crew.act("ann", :hire(:back_right), now())
+  _ = crew.act("ann", :direct(:back_right, Call { effort: :brace }), now())
+  _ = crew.act("cy", :nudge, now())
+  _ = crew.act("ann", :back, now())
+  expect crew.hurry(after(30s)) is none
+  _ = crew.push("ann", :e)
+  expect crew.push("bo", :e).contains("slides 1 square east")
+}
+
+test "a run that comes full circle is the last move" {
+  place = scene.placed(:butcher, 16, 10, :e) else panic("it fits there")
+  var crew = ann_alone_with(haul.crowded(place, []))
+  for action in [Action.hold(:back_right), :hire(:left), :direct(:left, Call { effort: :brace })] {
+    _ = crew.act("ann", action, now())
+  }
+
+  expect crew.act("ann", :call(Call { effort: :push(none), beats: 8 }), now())
+    .contains("swings 360 degrees")
+  expect crew.job.scene.pose == place.pose
+  expect crew.act("ann", :back, now()).contains("Beat 8: on the ground")
+  expect crew.job.scene.pose == place.pose
+}
+
 // ## Whole deliveries
 
 // The fewest moves that get the piano aboard, or none if it can't be done.

@@ -499,6 +499,17 @@ test "a carrier takes a move back for the whole crew, and that ends a wait" {
   })
 }
 
+test "of the carriers who take a move back at once, one does" {
+  with_server(() => {
+    enter_pair()
+    for _ in 0..2 { _ = both("push e", "push e") }
+    replies = simulate(only: [], () => tasks.map(["ann", "bo"], name => send(name, "back")))
+    expect replies.all(reply => reply.count("takes the last move back.") == 1)
+    expect replies.count(reply => reply.contains("There's no move to take back.")) == 1
+    expect send("ann", "look").contains("\n## . .BO[][][][]AN")
+  })
+}
+
 test "a delivery ranks though a move was taken back, and the next piano has none to take back" {
   with_server(() => {
     enter("ann")

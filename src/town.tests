@@ -1,6 +1,6 @@
 import random
 import ./grid { Cell, Direction }
-import ./haul
+import ./haul { Haul }
 import ./moves { Repertoire }
 import ./piano { Pose }
 import ./scene { Scene }
@@ -226,6 +226,33 @@ test "a move isn't taken back while a grip that's held has no room there" {
   expect state.pose() == in_the_gate
 }
 
+test "a neighbor who is between the two places doesn't stop it" {
+  var state = town_of(["ann"])
+  _ = state.play("ann", "join red, hold 1, hire 3, push e 12")
+  while state.crews.at("red").job.scene.neighbors[0].cell != Cell { x: 13, y: 17 } {
+    _ = state.play("ann", "rest")
+  }
+
+  _ = state.play("ann", "back")
+  expect state.pose() == Order.baker.start()
+}
+
+test "a carrier who is alone and out of breath can take a move back, and stays out of breath" {
+  var state = town_of(["ann"])
+  _ = state.play("ann", "join red, hold 1, hire 3, push e 12")
+  stood = state.pose()
+  expect state.play("ann", "push w 12").contains("ann is out of breath")
+  _ = state.play("ann", "dismiss 3, back")
+  expect state.pose() == stood and state.breath_shown("ann") == "0%"
+}
+
+test "the last move stays with a deserted piano" {
+  var state = town_of(["ann", "bo"])
+  _ = state.play("ann", "join red, hold 1, hire 3, push e 2, leave")
+  _ = state.play("bo", "join red, hold 2, back")
+  expect state.pose() == Order.baker.start()
+}
+
 // ## The list of orders
 
 // The number and grade of each order that's listed.
@@ -357,25 +384,29 @@ test "the foreman gets a crew past a step that was too steep" {
   expect state.do_as_told(edit rng) >= 3
 }
 
-// Ann changes grips and shoves the piano about at random.
-fn Town.blunder(edit self, edit rng: random.Rng) {
+// Ann changes grips, shoves the piano about and takes moves back, at random.
+fn random_line(edit rng: random.Rng) -> Text {
   grip = 1 + rng.below(6)
   call = match rng.below(6) {
     0 => "brace"
     else => "push {Direction.all[rng.below(8)].name} {1 + rng.below(8)}"
   }
 
-  line: Text = match rng.below(12) {
+  match rng.below(13) {
     0 => "hold {grip}"
     1 | 2 => "hire {grip}"
     3 => "dismiss {grip}"
     4 => "rest"
     5 | 6 | 7 => "porter {grip} {call}"
+    8 => "back"
     else => call
   }
+}
 
+// The tram is away. Returns what her crew is told.
+fn Town.blunder(edit self, line: Str) -> Text {
   @type_in("ann", line, Moment.from_ms(20_000)) catch _ {}
-  _ = @take_outbox("ann")
+  @take_outbox("ann").text
 }
 
 // Anywhere that a crew could have carried the piano, with the neighbors some way into their
@@ -399,11 +430,48 @@ test "from wherever a player has blundered to, doing as the foreman says deliver
   var state = town_on(order, repertoire), rng = random.new(seed)
   place = somewhere_on_the_way(order, repertoire, edit rng)
   state.crews.put("red", crew.ann_alone_with(haul.crowded(place, [])))
-  for _ in 0..rng.below(100) { state.blunder(edit rng) }
+  for _ in 0..rng.below(100) { _ = state.blunder(random_line(edit rng)) }
   _ = state.do_as_told(edit rng)
 }
 
 // ## Any play at all
+
+// Whether the piano and its carriers could stand in this pose, going by the plan itself.
+fn has_room(job: Haul, pose: Pose) -> Bool {
+  shape = job.scene.order.shape
+  cells = piano.footprint(shape, pose) + job.grips().map(grip => piano.stand(shape, pose, grip))
+  cells.all(cell => job.scene.tile(cell) is :paving | :stairs)
+    and not job.scene.neighbors.any(neighbor => neighbor.cell is some(cell) and cells.has(cell))
+}
+
+test "after any play, `back` undoes the last move that the crew was told of, if there's room" (
+  order: Order,
+  seed: u64,
+) {
+  var state = town_of(["ann"]), rng = random.new(seed)
+  _ = state.play("ann", "join red")
+  state.crews.put("red", crew.ann_alone_with(haul.crowded(scene.anywhere(order, seed), [])))
+  var stood: Pose? = none
+  for _ in 0..200 {
+    before = copy state.crews.at("red").job
+    line = random_line(edit rng)
+    if line != "back" {
+      told = state.blunder(line)
+      if ["slides", "spins", "swings"].any(verb => told.contains("The piano {verb}")) {
+        stood = before.scene.pose
+      }
+    } else if stood is some(pose) and before.grip_of("ann") is not none and has_room(before, pose) {
+      expect state.blunder(line).starts_with("ann takes the last move back.")
+      job = state.crews.at("red").job
+      expect job.scene.pose == pose and not job.is_lifted and job.beats == before.beats
+      expect job.carriers == before.carriers and job.scene.neighbors == before.scene.neighbors
+      expect job.carriers.all(carrier => job.breath(carrier.name) == before.breath(carrier.name))
+      stood = none
+    } else {
+      _ = state.refusal_of_back("ann")
+    }
+  }
+}
 
 type Someone = ann | bo | cy
 
@@ -421,6 +489,7 @@ type Typed =
   | push_e
   | nudge
   | rest
+  | back
   | order_2
 
 type Step = types(Someone, Typed) | hangs_up(Someone) | time_passes

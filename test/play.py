@@ -92,6 +92,17 @@ def fill_the_town():
     return players
 
 
+def take_the_moves_back(players):
+    """They all take their run back at once."""
+    began = time.monotonic()
+    for player in players:
+        player.send("back")
+    for player in players:
+        player.wait_for(f"{player.name} takes the last move back.")
+        player.wait_for("on the ground")
+    print(f"{len(players)} moves were taken back in {time.monotonic() - began:.1f} s")
+
+
 def ask_the_foreman(players):
     """They all want a hint at once, on every street, and none of those has been charted."""
     for index, player in enumerate(players):
@@ -132,6 +143,7 @@ try:
     players[0].send("records")
     players[0].wait_for("1 piano delivered.")
     assert "movers (ann, bo)" in players[0].wait_for("Cobblers' Lane")
+    take_the_moves_back(players)
     ask_the_foreman(players)
 
     server.terminate()
