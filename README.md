@@ -79,6 +79,8 @@ the count and the latest, but is never among the best. The next piano starts unm
 ## Limits
 - A carrier is a point, which the case never touches. Partway through a move, the piano can be over
   part of the square that one of its own carriers is in. A neighbor fills their square.
+- `back` puts the piano straight into its old place, and doesn't carry it there. So a neighbor who
+  has since stepped between the two places doesn't stop it.
 - There are no accounts, and anyone may join a crew that has room. The game is for people who trust
   each other. A name belongs to whoever is using it, so the book isn't proof of who played.
 - A deserted piano may be pushed out once there are 2,000 crews, and there's no limit on how many
@@ -114,6 +116,12 @@ and putting the outcome into words and pictures, is only tested.
   that snags or is too steep. The snag that's given is a real obstacle, at the first blocked square
   of the sweep, or else in a carrier's way. Which corner goes with that square is only tested, as
   are the snags of a heave onto the tram.
+- **Taking a move back** never changes the count of beats, or anyone's breath. It works exactly when
+  the player has hold, there's a move to take back, and neither the piano nor a carrier would be on
+  a wall, a neighbor or the track. The piano is then on the ground where that move began, the grips
+  and neighbors are as they were, no call or wait is left, and nor is a move to take back. A run
+  that leaves the piano somewhere else is the last move, and a rest or a change of grips isn't. It's
+  only tested that calls which move nothing aren't a move, and that a full circle is.
 - **A refusal** changes no crew, piano or player.
 - **The tram** is in for the first 15 seconds of every 45, and a piano is only delivered then. A beat
   puts a piano on the track only by putting all of it aboard.
@@ -165,9 +173,10 @@ and putting the outcome into words and pictures, is only tested.
 - No name makes a carrier look like anything else on the map, though two carriers may look alike.
 - A delivery that's confirmed is in the book once, after a crash, a power cut or a full disk.
 - Players can act at the same time, and each is slowed to 10 lines a second.
-- The built server plays a whole delivery, serves 1,000 players at once, gives them all a hint, and
-  opens a book that was saved when there were four orders. The time that hints take is printed, and
-  not checked.
+- A delivery still ranks after a move was taken back.
+- The built server plays a whole delivery, serves 1,000 players at once, takes all their moves back,
+  gives them all a hint, and opens a book that was saved when there were four orders. The time that
+  those take is printed, and not checked.
 
 ## The code
 | In src/ | Has |

@@ -74,7 +74,7 @@ pub fn Crew.leave(edit self, name: Name) -> Text {
   claim not @job.carriers.any(carrier => carrier.name == name)
   claim @job.was_let_go(old @job, name)
   claim @members == (old @members).filter(member => member != name)
-  claim @is_helped == old @is_helped
+  claim @is_helped == old @is_helped and @moved_from == old @moved_from
 
   @members.retain(member => member != name)
   @daydreamers.swap_remove(name)
@@ -111,6 +111,34 @@ pub fn Crew.act(edit self, name: Name, action: Action, now: Now) -> Text fails R
 
   // **A rest** drops the calls that were waiting, and ends the wait.
   claim if action is :rest { succeeds and @calls.is_empty() and @deadline is none }
+
+  // **Taking a move back** works once, for anyone who has hold, exactly when there's room.
+  claim if action is :back {
+    if old @moved_from is some(pose)
+        and (old @job).grip_of(name) is not none
+        and (old @job).scene.has_room_in(pose, (old @job).grips()) {
+      succeeds and @job.was_set_down_at(old @job, pose) and @moved_from is none
+    } else {
+      fails
+    }
+  }
+
+  claim if succeeds and action is :back { @calls.is_empty() and @deadline is none }
+
+  // It never wins back a beat or any breath.
+  claim if action is :back {
+    @job.beats == old @job.beats
+      and every anyone: Text { @job.breath(anyone) == (old @job).breath(anyone) }
+  }
+
+  // Only a call makes a move to take back, and a new piano has none.
+  claim if succeeds {
+    match action {
+      :call(_) => @has_noted_move(old self)
+      :back | :start(_) => @moved_from is none
+      else => @moved_from == old @moved_from and @job.scene.pose == old @job.scene.pose
+    }
+  }
 
   // **The tram.** A piano is only delivered while the timetable has the tram in.
   claim if @finish != old @finish { tram.at(now.time).is_in() }
@@ -149,6 +177,16 @@ pub fn Crew.act(edit self, name: Name, action: Action, now: Now) -> Text fails R
 spec fn Crew.has_kept_mark(self, before: Crew) -> Bool {
   (@finish == before.finish and @is_helped == before.is_helped)
     or (@finish?.is_helped == before.is_helped and not @is_helped)
+}
+
+// If the piano has gone anywhere, the move to take back began where it stood before. A delivery
+// leaves none.
+spec fn Crew.has_noted_move(self, before: Crew) -> Bool {
+  (@finish == before.finish and @moved_from == before.job.scene.pose)
+    or (@finish == before.finish
+      and @moved_from == before.moved_from
+      and @job.scene.pose == before.job.scene.pose)
+    or (@finish is not none and @job.beats == 0 and @moved_from is none)
 }
 
 fn Crew.perform(edit self, name: Name, action: Action, now: Now) -> Text {
@@ -344,7 +382,7 @@ pub fn Crew.is_overdue(self, now: Now) -> Bool {
 // Goes on without those who haven't called in time. The calls are played if any is a player's.
 pub fn Crew.hurry(edit self, now: Now) -> Text? {
   claim if @finish != old @finish { tram.at(now.time).is_in() }
-  claim @has_kept_mark(old self)
+  claim @has_kept_mark(old self) and @has_noted_move(old self)
   claim if old @deadline is some(deadline) and deadline <= now.steady {
     result is not none and @calls.is_empty() and @deadline is none
   } else {
@@ -390,7 +428,7 @@ fn Crew.awaited(self) -> List<Text> {
 fn Crew.run(edit self, now: Now) -> Text {
   claim if @finish != old @finish { tram.at(now.time).is_in() }
   claim @calls.is_empty() and @deadline is none
-  claim @has_kept_mark(old self)
+  claim @has_kept_mark(old self) and @has_noted_move(old self)
 
   attempts = @calls.map((grip, call) => Attempt { grip, effort: call.effort })
   shoves = @calls.values().filter(call => call.effort.work() is :shoving)

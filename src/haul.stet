@@ -377,8 +377,21 @@ pub fn Haul.rest(edit self) {
   @beats += 1
 }
 
+// The piano is on the ground in this pose, and its carriers and the neighbors are as they were.
+pub spec fn Haul.was_set_down_at(self, before: Haul, pose: Pose) -> Bool {
+  @scene.pose == pose
+    and not @is_lifted
+    and @carriers == before.carriers
+    and @scene.order == before.scene.order
+    and @scene.neighbors == before.scene.neighbors
+}
+
 // Sets the piano down in this pose, which takes no beat, or returns what's in the way there.
 pub fn Haul.set_down_at(edit self, pose: Pose) -> Snag? {
+  claim (result is none) == (old @scene).has_room_in(pose, (old self).grips())
+  claim if result is none { @was_set_down_at(old self, pose) } else { identical(self, old self) }
+  claim identical(@breaths, old @breaths) and @beats == old @beats
+
   if @scene.put_at(pose, @grips()) is some(snag) { return snag }
   @is_lifted = false
   none

@@ -195,8 +195,23 @@ pub fn Scene.shift(edit self, motion: Motion, grips: [Grip], is_boarding: Bool =
   none
 }
 
+// Whether this pose has neither the piano, nor a carrier at one of these grips, on a wall, a
+// neighbor or the track.
+pub spec fn Scene.has_room_in(self, pose: Pose, grips: [Grip]) -> Bool {
+  (every cell in piano.footprint(@order.shape, pose) { @is_free(cell) })
+    and every grip in grips { @is_free(piano.stand(@order.shape, pose, grip)) }
+}
+
+spec fn Scene.is_free(self, cell: Cell) -> Bool {
+  is_vacant(@order, @neighbors, cell) and @tile(cell) is not :berth
+}
+
 // Puts the piano straight into this pose, or returns what's in the way there.
 pub fn Scene.put_at(edit self, pose: Pose, grips: [Grip]) -> Snag? {
+  claim (result is none) == (old self).has_room_in(pose, grips)
+  claim @order == old @order and @neighbors == old @neighbors
+  claim if result is none { @pose == pose } else { identical(self, old self) }
+
   for cell in piano.footprint(@order.shape, pose) {
     if @obstacle_at(cell) is some(obstacle) {
       return Snag { part: :corner(piano.nearest_corner(pose, cell)), obstacle, cell }
