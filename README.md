@@ -87,23 +87,26 @@ the count and the latest, but is never among the best. The next piano starts unm
   crews one player may found.
 
 ## How sure each rule is
-The proofs cover calls that return, and take the library's tables on trust. Reading what's typed,
-and putting the outcome into words and pictures, is only tested.
+The proofs cover steps that run to their end, and take the library's tables on trust. What joins the
+rules together is only tested: reading what's typed, handing it to the right crew with the right
+time, playing a crew's calls for the right number of beats, and putting the outcome into words and
+pictures.
 
 **Proved, and where each proof stops**
-- **The piano.** No point of its true rectangle is over a wall or a neighbor, at rest or in any of
-  the 97 frames of a move, and nor is anything within 0.04 of a square of it. It's only tested that
-  the frames follow the move, and are close enough for that allowance to cover the gaps between them.
-- **The carriers.** None stands on a wall or a neighbor, or is on one in any frame of a move, and no
-  neighbor steps onto one. Each has one grip, and no two share it. It's only tested that they cut no
-  corner between frames, and that the grips stand clear of the piano and of each other.
+- **The piano** is never over a wall or a neighbor, at rest or in any of the 97 snapshots that are
+  taken of a move. It clears them by at least 0.04 of a square. It's only tested that the snapshots
+  follow the move, and are so close that nothing can be touched between two of them.
+- **The carriers** are never on a wall or a neighbor, at rest or in any snapshot, and no neighbor
+  steps onto one. Each has one grip, and no two share it. It's only tested that they cut no corner
+  between snapshots, and that the grips stand clear of the piano and of each other.
 - **Shares** add up to the piano's weight, and none is negative. Whoever stands on a lower step bears
   at least 2 kg more, and each row of stairs is one step.
 - **Rounding** moves a share by under 1 kg. Leftover kilos go to the lowest carriers first, and on
   one step to the lowest-numbered grip first. A step is only too steep if someone's exact share
   would be over 120 kg.
 - **Tiring.** In a beat of carrying, each carrier tires by their own share. Of two who do the same
-  work, the lower one ends with less breath or none, unless they began with more.
+  work, the lower one ends with less breath or none, unless they began with more. How much breath a
+  share costs is only tested.
 - **Breath.** Taking hold gives none back. Whoever stands clear gets a twelfth of a full breath back
   with each beat that's played, up to a full one. What a rest gives back is only tested.
 - **Holding.** A piano is only off the ground while it has a carrier in each half, and each has some
@@ -113,37 +116,39 @@ and putting the outcome into words and pictures, is only tested.
   crew and its piano only go with them if they were the last, and no beat had passed. It's only
   tested that the town's note of a player's crew agrees with the crews' own lists.
 - **Being stuck.** A crew that can lift the piano makes the move that its efforts come to, unless
-  that snags or is too steep. The snag that's given is a real obstacle, at the first blocked square
-  of the sweep, or else in a carrier's way. Which corner goes with that square is only tested, as
-  are the snags of a heave onto the tram.
+  something is in the way or the step is too steep. The obstacle that's named is really in the way,
+  of the piano or else of a carrier. It's only tested that it's the first that the piano would
+  reach, that the right corner is named, and that the right obstacle is named when boarding.
 - **Taking a move back** never changes the count of beats, or anyone's breath. It works exactly when
   the player has hold, there's a move to take back, and neither the piano nor a carrier would be on
-  a wall, a neighbor or the track. The piano is then on the ground where that move began, the grips
-  and neighbors are as they were, no call or wait is left, and nor is a move to take back. A run
-  that leaves the piano somewhere else is the last move, and a rest or a change of grips isn't. It's
-  only tested that calls which move nothing aren't a move, and that a full circle is.
+  a wall, a neighbor or the track. The piano is then on the ground where that move began, with the
+  grips and neighbors unchanged. No call or wait is left, and a second `back` is refused. A run that
+  leaves the piano somewhere else counts as a move, and a rest or a change of grips doesn't. It's
+  only tested that a full circle counts, and that calls which move nothing don't.
 - **A refusal** changes no crew, piano or player.
 - **The tram** is in for the first 15 seconds of every 45, and a piano is only delivered then. A beat
-  puts a piano on the track only by putting all of it aboard.
-- **Waiting.** A player's call is played at once, or has a deadline. While another carrier is being
-  waited for, any member can set one, by a call if they have hold and otherwise by a nudge. It's set
-  30 seconds ahead, and later calls and nudges don't put it off. A rest drops the calls.
-- **Silence.** Hurrying a crew that's overdue clears its calls. Each carrier who hadn't called can
-  then be dismissed, and doesn't stand in the way of a new order. If no player had called, the piano,
-  the beat and everyone's breath stay as they were. It's only tested that the calls are played
-  otherwise, that those who did call can't be dismissed, and that the timekeeper does hurry a crew.
-- **The book** never changes or removes a delivery, and entering one again doesn't add it twice. The
-  clerk's `save` only confirms a delivery once the book has answered.
+  puts a piano on the track only by putting all of it aboard. It's only tested that a delivery takes
+  a piano that's aboard, and has the right beats and names.
+- **Waiting.** A player's call is never left waiting without a deadline. While another carrier is
+  being waited for, any member can set one, by a call if they have hold and otherwise by a nudge.
+  It's set 30 seconds ahead, and later calls and nudges don't put it off. A rest drops the calls.
+  It's only tested that the crew waits for the right carriers, and that calls do get played.
+- **Silence.** When the crew stops waiting, no call is left. Each carrier who hadn't called can then
+  be dismissed, and doesn't stand in the way of a new order. If no player had called, the piano, the
+  beat and everyone's breath stay as they were. It's only tested that the crew does stop waiting at
+  the deadline, and that those who did call can't be dismissed.
+- **The book** never changes or removes a delivery, and entering one again doesn't add it twice. A
+  crew is only told that one is in the book once the book has said so.
 - **A hint** marks the piano, and changes nothing else about its crew. The mark stays, whoever joins
-  or leaves, until the crew starts another order or finishes this one, and then the finish has it. A
-  marked delivery is never among an order's best, and never a new record. It's only tested that the
-  mark gets from the crew's finish into the book, and is there after a restart.
+  or leaves, until the crew starts another order or delivers this one. A delivery that's marked in
+  the book is never among an order's best, and never a new record. It's only tested that the mark
+  gets into the book, and is there after a restart.
 - **The foreman** never says to wait for the tram while it's in. The rest of his advice isn't
   proved.
 
 **Checked as it runs**
 - A piano doesn't start in a wall.
-- A frame's sine and cosine don't stretch the piano. The first proof above relies on that.
+- Turning the piano for a snapshot doesn't stretch it. The first proof above relies on that.
 - The foreman tries each move on a copy of the piano before he advises it, so it isn't stuck, too
   steep or too heavy, and leaves everyone some breath.
 
