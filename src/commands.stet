@@ -81,7 +81,8 @@ pub fn parse(line: Str) -> Command fails Refusal {
     ["nudge"] => :act(:nudge)
     ["rest"] => :act(:rest)
     ["back"] => :act(:back)
-    ["order", ..] => :act(:start(parse_order(words[1..])))
+    ["order", number, "anyway"] => :act(:start(parse_order([number]), says_anyway: true))
+    ["order", ..] => :act(:start(parse_order(words[1..]), says_anyway: false))
     else => :act(:call(parse_call(words)))
   }
 }

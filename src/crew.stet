@@ -34,7 +34,7 @@ pub type Action =
   | nudge
   | rest
   | back
-  | start(Order)
+  | start(order: Order, says_anyway: Bool)
   | hire(Grip)
   | direct(Grip, Call)  // the porter there
   | dismiss(Grip)
@@ -105,7 +105,7 @@ pub fn Crew.act(edit self, name: Name, action: Action, now: Now) -> Text fails R
   }
 
   // A crew can start again unless another carrier is paying attention.
-  claim if action is :start(_) and fails {
+  claim if action is :start(_, _) and fails {
     any carrier in @job.carriers { carrier.name != name and @is_attentive(carrier.name) }
   }
 
@@ -135,7 +135,7 @@ pub fn Crew.act(edit self, name: Name, action: Action, now: Now) -> Text fails R
   claim if succeeds {
     match action {
       :call(_) => @has_noted_move(old self)
-      :back | :start(_) => @moved_from is none
+      :back | :start(_, _) => @moved_from is none
       else => @moved_from == old @moved_from and @job.scene.pose == old @job.scene.pose
     }
   }
@@ -144,7 +144,7 @@ pub fn Crew.act(edit self, name: Name, action: Action, now: Now) -> Text fails R
   claim if @finish != old @finish { tram.at(now.time).is_in() }
 
   // **Hints.** Only a new order clears the mark, unless a delivery takes it along.
-  claim if succeeds and action is :start(_) { not @is_helped } else { @has_kept_mark(old self) }
+  claim if succeeds and action is :start(_, _) { not @is_helped } else { @has_kept_mark(old self) }
 
   // **Waiting.** A player's call is played at once or gets a deadline, which is never put off.
   claim if succeeds and action is :call(_) { @calls.is_empty() or @deadline is not none }
@@ -218,7 +218,7 @@ fn Crew.perform(edit self, name: Name, action: Action, now: Now) -> Text {
 
       @release(holder, "{name} waves {holder} off the piano.")
     }
-    :start(order) => {
+    :start(order, _) => {
       if @job.beats > 0
           and @job.carriers.any(carrier => carrier.name != name and @is_attentive(carrier.name)) {
         fail Refusal { why: "The others have to let go of this piano first. {silence_advice}" }

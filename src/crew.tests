@@ -91,15 +91,16 @@ test "someone who isn't carrying can come and go without upsetting a call" {
 test "nobody can swap a piano that others are moving" {
   var crew = pair()
   for name in ["ann", "bo"] { _ = crew.push(Name(name), :e) }
-  expect crew.act("ann", :start(:mayor), now()) fails Refusal { .. }
+  expect crew.act("ann", :start(:mayor, says_anyway: false), now()) fails Refusal { .. }
   _ = crew.act("bo", :let_go, now())
-  expect crew.act("ann", :start(:mayor), now()).contains("Order 4: the mayor's concert grand")
+  expect crew.act("ann", :start(:mayor, says_anyway: false), now())
+    .contains("Order 4: the mayor's concert grand")
 }
 
 test "a call that was waiting doesn't outlast its piano" {
   var crew = pair()
   _ = crew.push("ann", :e)
-  _ = crew.act("bo", :start(:mayor), now())
+  _ = crew.act("bo", :start(:mayor, says_anyway: false), now())
   expect crew.hurry(after(30s)) is none and crew.job.beats == 0
 }
 
@@ -203,7 +204,7 @@ test "whatever ends a call's wait ends a nudge's too" {
     ("cy", :hire(:back_right), "The grips have changed, so the nudge is off."),
     ("bo", :let_go, "The grips have changed, so the nudge is off."),
     ("bo", :rest, "bo calls a rest."),
-    ("bo", :start(:mayor), "bo sends for another piano."),
+    ("bo", :start(:mayor, says_anyway: false), "bo sends for another piano."),
   )
   expect crew.act(name, action, now()).contains(news)
   expect crew.hurry(after(30s)) is none and crew.is_attentive("ann")
@@ -220,7 +221,7 @@ test "carriers who all answer a nudge move at once, and miss nothing" {
 test "a player who is refused because someone has hold is told how to go on without them" {
   var crew = trio()
   for name in ["ann", "bo"] { _ = crew.push(Name(name), :e) }
-  action = each<Action>(:dismiss(:back_left), :start(:mayor))
+  action = each<Action>(:dismiss(:back_left), :start(:mayor, says_anyway: false))
   why = crew.act(each<Name>("ann", "cy"), action, now()) catch refusal { refusal.why }
   expect why.ends_with(
     ". To go on without a silent player, `nudge` (or make a call, if you have hold) and wait 30 seconds."
