@@ -548,6 +548,27 @@ test "an order is the same for every crew, and after a restart" {
   })
 }
 
+test "a piano is kept from a plain order, whoever has let go, hung up or joined since" {
+  with_server(() => {
+    enter_pair()
+    _ = both("push e 2", "push e 2") + receive("ann")
+    for line in ["order 5", "order 5 anyway"] {
+      expect send("ann", line)
+        == "The others have to let go of this piano first. To go on without a silent player, `nudge` (or make a call, if you have hold) and wait 30 seconds.\n"
+    }
+
+    _ = send("bo", "let go") + receive("ann")
+    refusal = "That would give up this piano, at beat 2. To do it, type `order 5 anyway`. To list the orders, type `orders 5`.\n"
+    expect send("ann", "order 5") == refusal and receive("bo") == ""
+
+    for name in ["ann", "bo"] { close(name) }
+    wait(1s)
+    enter("cy")
+    expect send("cy", "order 5") == refusal
+    expect send("cy", "order 5 anyway").starts_with("cy sends for another piano.\nOrder 5: ")
+  })
+}
+
 test "a number that isn't an order's is refused, with the range" {
   with_server(() => {
     enter("ann")

@@ -56,6 +56,17 @@ fn Town.play(edit self, name: Name, lines: Str) -> Text {
   @take_outbox(name).text
 }
 
+// Why this line is refused, which has to change nothing and tell nobody.
+fn Town.refusal_of(edit self, name: Name, line: Str) -> Text {
+  before = @contents()
+  @type_in(name, line) catch refusal {
+    expect @contents() == before
+    return refusal.why
+  }
+
+  panic("`{line}` wasn't refused")
+}
+
 test "a step that puts exactly 120 kg on someone is taken" {
   var state = town_of(["ann"])
   for lines in [
@@ -126,17 +137,6 @@ const no_move = "There's no move to take back."
 
 fn Town.pose(self) -> Pose { @crews.at("red").job.scene.pose }
 
-// Why this player's `back` is refused, which has to change nothing and tell nobody.
-fn Town.refusal_of_back(edit self, name: Name) -> Text {
-  before = @contents()
-  @type_in(name, "back") catch refusal {
-    expect @contents() == before
-    return refusal.why
-  }
-
-  panic("the move was taken back")
-}
-
 test "a whole run is taken back, once, and its beats and breath stay spent" {
   var state = town_of(["ann"])
   carried = state.play("ann", "join red, hold 1, hire 3, push e 3")
@@ -153,7 +153,7 @@ test "a whole run is taken back, once, and its beats and breath stay spent" {
     expect rows[1].contains(" porter 3 ") and rows[1].ends_with("breath 89%")
   }
 
-  expect state.refusal_of_back("ann") == no_move
+  expect state.refusal_of("ann", "back") == no_move
   expect state.play("ann", "push e, back").contains("Beat 4: on the ground")
   expect state.pose() == Order.baker.start()
 }
@@ -165,7 +165,7 @@ test "a swing is taken back, and the move before it isn't" {
   expect state.play("ann", "porter 3 brace, push e").contains("facing northeast")
   expect state.play("ann", "back").contains("Beat 2: on the ground, facing north.")
   expect state.pose() == Pose { center: Order.weaver.start().center.toward(:e), heading: :n }
-  expect state.refusal_of_back("ann") == no_move
+  expect state.refusal_of("ann", "back") == no_move
 }
 
 test "being stuck, resting and changing grips aren't moves" {
@@ -189,10 +189,10 @@ test "a run that was cut short is taken back" {
 
 test "there's nothing to take back without a crew, or on a new piano" {
   var state = town_of(["ann"])
-  expect state.refusal_of_back("ann") == "Join a crew first, as in `join movers`."
+  expect state.refusal_of("ann", "back") == "Join a crew first, as in `join movers`."
   for lines in ["join red, hold 1", "hire 3, push e 2, order 1, hold 1"] {
     _ = state.play("ann", lines)
-    expect state.refusal_of_back("ann") == no_move
+    expect state.refusal_of("ann", "back") == no_move
   }
 }
 
@@ -209,7 +209,7 @@ test "a move isn't taken back onto a neighbor, until they've gone by" {
     _ = state.play("ann", "rest")
   }
 
-  expect state.refusal_of_back("ann")
+  expect state.refusal_of("ann", "back")
     == "You can't take the move back: {part} the postman. Rest to let them by."
   _ = state.play("ann", "rest, rest, back")
   expect state.pose() == stood
@@ -220,7 +220,7 @@ test "a move isn't taken back while a grip that's held has no room there" {
   _ = state.play("ann", "join red, hold 1, hire 3, push e 4")
   in_the_gate = state.pose()
   _ = state.play("ann", "push w 4, hire 5")
-  expect state.refusal_of_back("ann")
+  expect state.refusal_of("ann", "back")
     == "You can't take the move back: porter 5, at the left side, would walk into a gatepost. Try other grips."
   _ = state.play("ann", "dismiss 5, back")
   expect state.pose() == in_the_gate
@@ -251,6 +251,28 @@ test "the last move stays with a deserted piano" {
   _ = state.play("ann", "join red, hold 1, hire 3, push e 2, leave")
   _ = state.play("bo", "join red, hold 2, back")
   expect state.pose() == Order.baker.start()
+}
+
+// ## Giving up a piano
+
+test "once a beat has passed, only an order that says `anyway` gives up the piano" {
+  var state = town_of(["ann"])
+  _ = state.play("ann", "join red, hold 1, hire 3, pull 12")
+  expect state.refusal_of("ann", "order 40")
+    == "That would give up this piano, at beat 12. To do it, type `order 40 anyway`. To list the orders, type `orders 40`."
+  expect state.refusal_of("ann", "order 1")
+    == "That would give up this piano, at beat 12. To do it, type `order 1 anyway`. To list the orders, type `orders 1`."
+  rows = state.play("ann", "look").lines().last_items(3).map(row => copy row)
+  expect rows[0].starts_with("Beat 12: carried")
+  expect rows[1].ends_with("breath 45%") and rows[2].ends_with("breath 55%")
+  expect state.refusal_of("ann", "order 101 anyway")
+    .starts_with("The orders are numbered 1 to 100.")
+
+  for (line, number) in [("order 40 anyway", 40), ("order 2", 2), ("order 3 anyway", 3)] {
+    news = state.play("ann", line)
+    expect news.starts_with("ann sends for another piano.\nOrder {number}: ")
+    expect news.contains("Beat 0: on the ground")
+  }
 }
 
 // ## The list of orders
@@ -468,7 +490,7 @@ test "after any play, `back` undoes the last move that the crew was told of, if 
       expect job.carriers.all(carrier => job.breath(carrier.name) == before.breath(carrier.name))
       stood = none
     } else {
-      _ = state.refusal_of_back("ann")
+      _ = state.refusal_of("ann", "back")
     }
   }
 }
