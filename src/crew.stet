@@ -104,6 +104,9 @@ pub fn Crew.act(edit self, name: Name, action: Action, now: Now) -> Text fails R
     }
   }
 
+  // **Keeping the piano.** Once a beat has passed, only an order that says `anyway` gives it up.
+  claim if old @job.beats > 0 and action is not :start(_, true) { @has_kept_piano(old self) }
+
   // A crew can start again unless another carrier is paying attention.
   claim if action is :start(_, _) and fails {
     any carrier in @job.carriers { carrier.name != name and @is_attentive(carrier.name) }
@@ -171,6 +174,14 @@ pub fn Crew.act(edit self, name: Name, action: Action, now: Now) -> Text fails R
   news = @perform(name, action, now)
   @daydreamers.swap_remove(name)
   news
+}
+
+// The crew is on the same order with none of its beats lost, or else it has delivered that piano.
+spec fn Crew.has_kept_piano(self, before: Crew) -> Bool {
+  (@job.scene.order == before.job.scene.order and @job.beats >= before.job.beats)
+    or (@finish is some(finish)
+      and finish.order == before.job.scene.order
+      and finish.beats > before.job.beats)
 }
 
 // The piano is marked as it was, or else it was delivered with that mark and the next has none.
@@ -382,7 +393,7 @@ pub fn Crew.is_overdue(self, now: Now) -> Bool {
 // Goes on without those who haven't called in time. The calls are played if any is a player's.
 pub fn Crew.hurry(edit self, now: Now) -> Text? {
   claim if @finish != old @finish { tram.at(now.time).is_in() }
-  claim @has_kept_mark(old self) and @has_noted_move(old self)
+  claim @has_kept_piano(old self) and @has_kept_mark(old self) and @has_noted_move(old self)
   claim if old @deadline is some(deadline) and deadline <= now.steady {
     result is not none and @calls.is_empty() and @deadline is none
   } else {
@@ -428,7 +439,7 @@ fn Crew.awaited(self) -> List<Text> {
 fn Crew.run(edit self, now: Now) -> Text {
   claim if @finish != old @finish { tram.at(now.time).is_in() }
   claim @calls.is_empty() and @deadline is none
-  claim @has_kept_mark(old self) and @has_noted_move(old self)
+  claim @has_kept_piano(old self) and @has_kept_mark(old self) and @has_noted_move(old self)
 
   attempts = @calls.map((grip, call) => Attempt { grip, effort: call.effort })
   shoves = @calls.values().filter(call => call.effort.work() is :shoving)

@@ -512,7 +512,9 @@ type Typed =
   | nudge
   | rest
   | back
+  | order_1
   | order_2
+  | order_2_anyway
 
 type Step = types(Someone, Typed) | hangs_up(Someone) | time_passes
 
@@ -538,6 +540,16 @@ fn Town.expect_rosters_agree(self) {
   }
 }
 
+// No step here gets a piano as far as the tram.
+fn Town.expect_pianos_kept(self, earlier: Town) {
+  for crew_name in earlier.crews.keys_where((_, crew) => crew.job.beats > 0) {
+    was = earlier.crews.at(crew_name).job
+    expect @crews.get(crew_name) is some(crew)
+      and crew.job.scene.order == was.scene.order
+      and crew.job.beats >= was.beats
+  }
+}
+
 fn Town.let_30_seconds_pass(edit self) {
   var tx = Tx.for_test()
   later = Now { time: Moment.epoch(), steady: Clock.monotonic() + 30s }
@@ -553,6 +565,7 @@ fn town_after(steps: [Step]) -> Town {
 
   for name in ["ann", "bo", "cy"] { state.type_in(Name(name), "push e") }
   for step in steps {
+    earlier = copy state
     match step {
       :types(who, typed) => {
         name = Name(who.name)
@@ -569,12 +582,13 @@ fn town_after(steps: [Step]) -> Town {
     }
 
     state.expect_rosters_agree()
+    if step is not :types(_, :order_2_anyway) { state.expect_pianos_kept(earlier) }
   }
 
   state
 }
 
-test "whatever is typed, a refusal changes nothing, and nobody keeps hold of a piano they've left" (
+test "whatever is typed, a refusal changes nothing, no piano is lost, and leavers let go" (
   steps: [Step],
 ) {
   _ = town_after(steps)
