@@ -20,6 +20,8 @@
 11. A delivery that had a hint never ranks, even after a restart.
 12. Taking a move back never lowers our beats, and never gives anyone breath.
 13. A `back` that's refused changes nothing.
+14. Once a beat has passed, no command swaps our undelivered piano for another unless it says
+    `anyway`, and a refused `order` changes nothing.
 
 ## Other rules
 - A name is 1 to 12 letters or digits, in any case, and is free again when its player hangs up.
@@ -82,8 +84,8 @@
   crew goes with its piano, so whoever joins next has a new one, unmarked.
 - The first hint on a street waits while it's charted. If that fails, the hint is refused after 30
   seconds, and marks nothing.
-- `order` abandons the present piano. Once a beat has passed, it's refused while another attentive
-  player has hold.
+- Once a beat has passed, both forms of `order` are refused while another attentive player has hold.
+  That refusal comes before the one that asks for `anyway`.
 - A deserted piano waits for whoever joins that crew next, until the server restarts, or 2,000 crews
   exist and its own has been deserted longest.
 - "DELIVERED" comes at once, and "in the book" once it's saved. If the disk fails, saving is tried

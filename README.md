@@ -49,7 +49,8 @@ When it won't fit, you're shown where:
 
 ## The orders
 There are a hundred, each with its own street. `order 57` starts one, and a delivery begins the
-next.
+next. Once a beat has passed, a plain `order 57` is refused, even for the order that you're on. To
+give up your piano, type `order 57 anyway`. The other players have to let go of it first.
 
 | Grade | Orders | Turns of 45 degrees, at least (from order 5 on) |
 |-|-|-|
@@ -125,6 +126,10 @@ pictures.
   grips and neighbors unchanged. No call or wait is left, and a second `back` is refused. A run that
   leaves the piano somewhere else counts as a move, and a rest or a change of grips doesn't. It's
   only tested that a full circle counts, and that calls which move nothing don't.
+- **Keeping the piano.** Once a beat has passed, a crew stays on its order and loses no beats until
+  it delivers, unless an order says `anyway`. Such an order works exactly when no other player who
+  is paying attention has hold, and either kind works before the first beat. It's only tested that
+  the town keeps each crew as players come and go, and which refusal is given.
 - **A refusal** changes no crew, piano or player.
 - **The tram** is in for the first 15 seconds of every 45, and a piano is only delivered then. A beat
   puts a piano on the track only by putting all of it aboard. It's only tested that a delivery takes

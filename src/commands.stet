@@ -32,7 +32,8 @@ pub const help = """
     look, map, tram     see the piano, the whole street, or the timetable
     orders, orders 40   list ten of the 100 orders, with their grades (easy, tricky or fiendish)
                         and records: the ten that yours is in, or the ten that 40 is in
-    order 2             start on that order
+    order 2             start on that order, if no beat has passed with your piano
+    order 2 anyway      give up your piano, at any beat, and start on that order
     crews, join CREW    list the crews, or join or found one
     records, records 2  see your order's best three and the latest, or another order's best
     say WORDS, leave, quit

@@ -8,6 +8,7 @@ expect parse("back") == :act(:back) and help.contains("\n  back ")
 expect parse("hint") == :hint and help.contains("\n  hint ")
 expect parse("order 4") == :act(:start(:mayor, says_anyway: false))
 expect parse(each("order 4 anyway", " ORDER  4 Anyway ")) == :act(:start(:mayor, says_anyway: true))
+expect help.contains("\n  order 2 anyway ")
 expect parse("records") == :records(none) and parse("records 4") == :records(:mayor)
 expect parse("join Blue") == :join("blue")
 expect parse("Say To me, Björn!") == :say("To me, Björn!")

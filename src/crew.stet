@@ -107,9 +107,14 @@ pub fn Crew.act(edit self, name: Name, action: Action, now: Now) -> Text fails R
   // **Keeping the piano.** Once a beat has passed, only an order that says `anyway` gives it up.
   claim if old @job.beats > 0 and action is not :start(_, true) { @has_kept_piano(old self) }
 
-  // A crew can start again unless another carrier is paying attention.
-  claim if action is :start(_, _) and fails {
-    any carrier in @job.carriers { carrier.name != name and @is_attentive(carrier.name) }
+  // Any order works before the first beat. After that, one that says `anyway` does, unless another
+  // carrier is paying attention.
+  claim if action is :start(order, says_anyway) {
+    if old @job.beats <= 0 or (says_anyway and not (old self).is_held_by_another(name)) {
+      succeeds and @job.scene.order == order and @job.beats == 0
+    } else {
+      fails
+    }
   }
 
   // **A rest** drops the calls that were waiting, and ends the wait.
@@ -176,6 +181,10 @@ pub fn Crew.act(edit self, name: Name, action: Action, now: Now) -> Text fails R
   news
 }
 
+spec fn Crew.is_held_by_another(self, name: Name) -> Bool {
+  any carrier in @job.carriers { carrier.name != name and @is_attentive(carrier.name) }
+}
+
 // The crew is on the same order with none of its beats lost, or else it has delivered that piano.
 spec fn Crew.has_kept_piano(self, before: Crew) -> Bool {
   (@job.scene.order == before.job.scene.order and @job.beats >= before.job.beats)
@@ -229,14 +238,7 @@ fn Crew.perform(edit self, name: Name, action: Action, now: Now) -> Text {
 
       @release(holder, "{name} waves {holder} off the piano.")
     }
-    :start(order, _) => {
-      if @job.beats > 0
-          and @job.carriers.any(carrier => carrier.name != name and @is_attentive(carrier.name)) {
-        fail Refusal { why: "The others have to let go of this piano first. {silence_advice}" }
-      }
-
-      "{name} sends for another piano.\n{@start(order, now)}"
-    }
+    :start(order, says_anyway) => @send_for(name, order, says_anyway, now)
   }
 }
 
@@ -308,6 +310,18 @@ fn Crew.take_back(edit self, name: Name, now: Now) -> Text {
   @moved_from = none
   @forget_calls()
   "{name} takes the last move back.\n{reports.situation(@job, tram.at(now.time))}"
+}
+
+fn Crew.send_for(edit self, name: Name, order: Order, says_anyway: Bool, now: Now) -> Text {
+  if @job.beats > 0 {
+    if @job.carriers.any(carrier => carrier.name != name and @is_attentive(carrier.name)) {
+      fail Refusal { why: "The others have to let go of this piano first. {silence_advice}" }
+    }
+
+    if not says_anyway { fail Refusal { why: reports.giving_up_line(@job, order) } }
+  }
+
+  "{name} sends for another piano.\n{@start(order, now)}"
 }
 
 fn Crew.start(edit self, order: Order, now: Now) -> Text {
@@ -450,6 +464,8 @@ fn Crew.run(edit self, now: Now) -> Text {
   began_at = @job.scene.pose
   var beats = List<Beat>(), is_set_down = false
   for _ in 0..length {
+    invariant @job.scene.order == old @job.scene.order and @job.beats >= old @job.beats
+
     was_lifted = @job.is_lifted
     beat = @job.beat(attempts, tram_now.is_in())
     beats.push(beat)

@@ -91,9 +91,9 @@ test "someone who isn't carrying can come and go without upsetting a call" {
 test "nobody can swap a piano that others are moving" {
   var crew = pair()
   for name in ["ann", "bo"] { _ = crew.push(Name(name), :e) }
-  expect crew.act("ann", :start(:mayor, says_anyway: false), now()) fails Refusal { .. }
+  expect crew.act("ann", :start(:mayor, each(false, true)), now()) fails Refusal { .. }
   _ = crew.act("bo", :let_go, now())
-  expect crew.act("ann", :start(:mayor, says_anyway: false), now())
+  expect crew.act("ann", :start(:mayor, says_anyway: true), now())
     .contains("Order 4: the mayor's concert grand")
 }
 

@@ -204,6 +204,8 @@ fn work_at(grip: Grip, attempts: [Attempt]) -> Work {
 // attempt follows the others.
 pub fn Haul.beat(edit self, attempts: [Attempt], is_tram_in: Bool) -> Beat {
   claim if result is not (:moved(_) | :boarded) { @scene.pose == old @scene.pose }
+  claim @scene.order == old @scene.order
+  claim @beats == old @beats + if result is :cannot_lift(_) { 0 } else { 1 }
 
   // **Partway.** The move that's reported is the one that was made, and nothing was in its way.
   claim if result is :moved(motion) {

@@ -273,7 +273,7 @@ test "a member with no grip to take gets past four silent carriers, 30 seconds a
     view = send("eve", "look")
     expect view.contains("Beat 5: carried") and view.count("breath 87%") == 4
     expect send("eve", "dismiss 1") == "eve waves ann off the piano.\n"
-    expect send("eve", "order 1").starts_with("eve sends for another piano.\nOrder 1:")
+    expect send("eve", "order 1 anyway").starts_with("eve sends for another piano.\nOrder 1:")
   })
 }
 

@@ -78,6 +78,11 @@ pub fn no_way_back_line(job: Haul, snag: Snag) -> Text {
   "You can't take the move back: {snag_words(job, snag)}. {advice}."
 }
 
+pub fn giving_up_line(job: Haul, wanted: Order) -> Text {
+  number = wanted.number()
+  "That would give up this piano, at beat {job.beats}. To do it, type `order {number} anyway`. To list the orders, type `orders {number}`."
+}
+
 fn trouble_words(trouble: Trouble) -> Text {
   match trouble {
     :unbalanced => "it needs a carrier in front (grip 1, 2 or 5) and one behind (3, 4 or 6)"

@@ -190,7 +190,7 @@ test "a run that was cut short is taken back" {
 test "there's nothing to take back without a crew, or on a new piano" {
   var state = town_of(["ann"])
   expect state.refusal_of("ann", "back") == "Join a crew first, as in `join movers`."
-  for lines in ["join red, hold 1", "hire 3, push e 2, order 1, hold 1"] {
+  for lines in ["join red, hold 1", "hire 3, push e 2, order 1 anyway, hold 1"] {
     _ = state.play("ann", lines)
     expect state.refusal_of("ann", "back") == no_move
   }
@@ -617,7 +617,7 @@ test "whatever has happened, any member can get past silent carriers in 30 secon
   state.wait_out_the_others(name)
 
   if each("order", "dismiss") == "order" {
-    expect state.type_in(name, "order 2") succeeds
+    expect state.type_in(name, "order 2 anyway") succeeds
   } else {
     for carrier in copy state.crews.at(state.crew_of(name)).job.carriers {
       if carrier.name == name { continue }

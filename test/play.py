@@ -106,7 +106,7 @@ def take_the_moves_back(players):
 def ask_the_foreman(players):
     """They all want a hint at once, on every street, and none of those has been charted."""
     for index, player in enumerate(players):
-        player.send(f"order {index % 100 + 1}")
+        player.send(f"order {index % 100 + 1} anyway")
     for player in players:
         player.wait_for("Beat 0:")
 
