@@ -94,6 +94,27 @@ test "two carriers on one step share its leftover kilos, whoever took hold first
   }
 }
 
+// ## Moving
+
+const beside_a_corner =
+  "join red, order 2, hold 2, hire 3, hire 1, push nw, push n 2, push ne, hire 6"
+
+test "a side carrier isn't stopped by a wall whose corner they only pass" {
+  var state = town_of(["ann"])
+  news = state.play("ann", "{beside_a_corner}, push nw")
+  expect news.lines()[1] == "The piano slides 1 square northwest."
+  expect news.contains("Beat 5: carried")
+  for share in ["ann           49", "porter 3      74", "porter 1      49", "porter 6      68"] {
+    expect news.contains("{share} kg")
+  }
+}
+
+test "a side carrier is stopped by a wall that they would walk into" {
+  var state = town_of(["ann"])
+  expect state.play("ann", "{beside_a_corner}, push n").lines()[1]
+    == "STUCK: porter 6, at the right side, would walk into the wall."
+}
+
 // ## Breath and rests
 
 // The breath that `look` shows for this carrier, such as "87%".
