@@ -109,17 +109,29 @@ test "a move is the same wherever it's made" (
     == walk(shape, home, motion, grip).map(cell => cell.plus(center))
 }
 
-test "a walk has every square that the true carrier crosses, even between frames" {
+// To be at a square's edge or corner isn't to be in it.
+fn Model.is_well_inside(self, spot: Spot, done: F64) -> Bool {
+  (x, y) = @point(spot, done)
+  min((x - x.round()).abs(), (y - y.round()).abs()) > 1e-6
+}
+
+test "a walk has just the squares that the true carrier enters, even between frames" {
   set_time_limit(120s)
   shape = each(Shape.all)
   pose = Pose { center: origin, heading: each(Direction.all) }
   for motion in all_motions() {
     model = Model(shape, pose, motion)
     for grip in Grip.all {
+      spot = shape.spot(grip)
       walked = walk(shape, pose, motion, grip)
+      var entered = Set<Cell>()
       for instant in 0..=1009 {
-        expect walked.has(model.cell(shape.spot(grip), F64(instant) / 1009.0))
+        done = F64(instant) / 1009.0
+        expect walked.has(model.cell(spot, done))
+        if model.is_well_inside(spot, done) { entered.add(model.cell(spot, done)) }
       }
+
+      expect Set.of(walked) == entered
     }
   }
 }
