@@ -22,6 +22,7 @@
 13. A `back` that's refused changes nothing.
 14. Once a beat has passed, no command swaps our undelivered piano for another unless it says
     `anyway`, and a refused `order` changes nothing.
+15. A carrier is only stopped by a square that their path really enters.
 
 ## Other rules
 - A name is 1 to 12 letters or digits, in any case, and is free again when its player hangs up.

@@ -97,9 +97,10 @@ pictures.
 - **The piano** is never over a wall or a neighbor, at rest or in any of the 97 snapshots that are
   taken of a move. It clears them by at least 0.04 of a square. It's only tested that the snapshots
   follow the move, and are so close that nothing can be touched between two of them.
-- **The carriers** are never on a wall or a neighbor, at rest or in any snapshot, and no neighbor
-  steps onto one. Each has one grip, and no two share it. It's only tested that they cut no corner
-  between snapshots, and that the grips stand clear of the piano and of each other.
+- **The carriers** are never on a wall or a neighbor, at rest or in any snapshot, though they may
+  pass right by the corner of one. No neighbor steps onto a carrier. Each has one grip, and no two
+  share it. It's only tested that they cut no corner, that they're only stopped by a square that
+  they would enter, and that the grips stand clear of the piano and of each other.
 - **Shares** add up to the piano's weight, and none is negative. Whoever stands on a lower step bears
   at least 2 kg more, and each row of stairs is one step.
 - **Rounding** moves a share by under 1 kg. Leftover kilos go to the lowest carriers first, and on
@@ -170,7 +171,7 @@ pictures.
 
 **Tested for every shape, heading and move**
 - A sweep has every square that the true rectangle crosses, and none that it misses by over a fifth
-  of a square. A walk has every square that its carrier crosses.
+  of a square. A walk has every square that its carrier enters, and no other.
 - Squares are listed in the order that they're reached, each with the corner that's nearest to it.
 - At rest, each grip has a square of its own, off the piano. Partway through a move, a carrier's
   spot stays half a square from the case, though the two may be over the same square.

@@ -171,11 +171,13 @@ fn first_touches(shape: Shape, pose: Pose, motion: Motion) -> List<Touch> {
   touches
 }
 
-// Whether the carrier at this grip is on this square, in any frame of the move.
+// Whether the carrier at this grip is on this square, in any frame of the move. At the very corner
+// where four squares meet, they're on none of them.
 pub spec fn treads(shape: Shape, pose: Pose, motion: Motion, grip: Grip, cell: Cell) -> Bool {
   opaque
   frames(shape, pose, motion) returns _ and any frame in frames(shape, pose, motion) {
     frame.cell_at(shape.spot(grip)) returns _
+      and not is_at_corner(frame.point_at(shape.spot(grip)))
       and is_offset(cell, frame.cell_at(shape.spot(grip)), pose.center)
   }
 }
@@ -188,7 +190,9 @@ pub fn walk(shape: Shape, pose: Pose, motion: Motion, grip: Grip) -> List<Cell> 
   }
 
   spot = shape.spot(grip)
-  points = frames(shape, pose, motion).map(frame => frame.point_at(spot))
+  points = frames(shape, pose, motion)
+    .map(frame => frame.point_at(spot))
+    .filter(point => not is_at_corner(point))
   var cells: List<Cell> = [cell_under(points[0])]
   for index in 1..points.size {
     invariant every i in 0..index { cells.has(cell_under(points[i])) }
@@ -201,6 +205,11 @@ pub fn walk(shape: Shape, pose: Pose, motion: Motion, grip: Grip) -> List<Cell> 
   path.push(stand(shape, moved(shape, pose, motion), grip))
   path.dedup()
   path
+}
+
+// Such a point says nothing of which squares a path enters, since only rounding puts it in one.
+fn is_at_corner(point: (F64, F64)) -> Bool {
+  (point.0 - point.0.round()).abs() < 1e-9 and (point.1 - point.1.round()).abs() < 1e-9
 }
 
 // A carrier has no margin, so on the way from one frame to the next they can cut the corner of a
