@@ -115,6 +115,21 @@ test "a side carrier is stopped by a wall that they would walk into" {
     == "STUCK: porter 6, at the right side, would walk into the wall."
 }
 
+test "pushes go diagonally only if the weaker axis has at least half the force" {
+  five = "hold 1, hire 2, hire 3, hire 4, hire 5"
+  (lines, way) = each<(Text, Text)>(
+    ("{five}, porter 2 push e, porter 4 push e, porter 5 push se, porter 3 push n, push n", "east"),
+    (
+      "{five}, hire 6, porter 2 push s, porter 3 push ne, porter 4 push se, porter 5 push se, porter 6 push se, push ne",
+      "east",
+    ),
+    ("hold 1, hire 3, hire 4, porter 3 push n, porter 4 push e, push e", "northeast"),
+  )
+  var state = town_of(["ann"])
+  news = state.play("ann", "join red, {lines}")
+  expect news.lines()[1] == "The piano slides 1 square {way}." and news.contains("Beat 1: carried")
+}
+
 // ## Breath and rests
 
 // The breath that `look` shows for this carrier, such as "87%".
