@@ -75,3 +75,27 @@ test "any six calls come to the same move in reverse order, and with the street 
       == expected
   }
 }
+
+// The rule in NOTES.md for one axis, given the true forces along it and across it. The allowance is
+// for rounding, where a force is exactly half.
+fn step_along(along: F64, across: F64) -> Int {
+  if along.abs() + 1e-9 < max(0.5, across.abs() / 2.0) { return 0 }
+  if along > 0.0 { 1 } else { -1 }
+}
+
+test "any pushes, from up to six carriers, slide it the way that their true forces say" {
+  set_time_limit(120s)
+  for code in 0..1_000_000 {
+    attempts = attempts_for(code, 0)
+    if attempts.any(attempt => attempt.effort is :brace) { continue }
+    angles = attempts.filter_map(attempt => F64(45 * Int(try attempt.direction(:e))).to_radians())
+    east = angles.sum(angle => angle.cos())
+    south = angles.sum(angle => angle.sin())
+    step = match combine(:short, :e, attempts) {
+      :moves(:slide(direction) | :veer(direction, _)) => (direction.dx, direction.dy)
+      else => (0, 0)
+    }
+
+    expect step == (step_along(east, south), step_along(south, east))
+  }
+}
