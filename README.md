@@ -178,7 +178,8 @@ pictures.
 
 **Only tested**
 - Neighbors keep off the walls and each other, and carriers keep off the track until they board.
-- How efforts combine, and that the move is the same whoever calls first.
+- How efforts combine, and that the move is the same whoever calls first. The way that it slides is
+  compared with the true forces, for every set of up to six pushes.
 - Shares are the same whoever took hold first, for every crew in every stance on every street.
 - A piano that's lined up does board, and every order can be delivered.
 - No name makes a carrier look like anything else on the map, though two carriers may look alike.

@@ -87,12 +87,13 @@ fn turn_around(pivot: Spot, heading: Direction, forces: [Force]) -> Turn? {
 fn slide_of(forces: [Force]) -> Direction? {
   x = forces.sum(force => force.toward.dx * tenths_per_axis(force.toward))
   y = forces.sum(force => force.toward.dy * tenths_per_axis(force.toward))
-  least = max(max(x.abs(), y.abs()) / 2, 5)
-  dx = if x.abs() >= least { x.sign() } else { 0 }
-  dy = if y.abs() >= least { y.sign() } else { 0 }
+  strongest = max(max(x.abs(), y.abs()), 10)
+  dx = if 2 * x.abs() >= strongest { x.sign() } else { 0 }
+  dy = if 2 * y.abs() >= strongest { y.sign() } else { 0 }
   Direction.all.first_where(direction => direction.dx == dx and direction.dy == dy)
 }
 
+// Seven tenths is near enough to a diagonal's true share that no six pushes come out differently.
 fn tenths_per_axis(direction: Direction) -> Int {
   if direction.dx != 0 and direction.dy != 0 { 7 } else { 10 }
 }
