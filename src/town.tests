@@ -130,6 +130,31 @@ test "pushes go diagonally only if the weaker axis has at least half the force" 
   expect news.lines()[1] == "The piano slides 1 square {way}." and news.contains("Beat 1: carried")
 }
 
+const by_the_fountain = "join red, order 4, hold 1, hire 2, hire 3, hire 4"
+
+test "a crew is told when the neighbor who stopped it has stepped aside" {
+  var state = town_of(["ann"])
+  news = state.play("ann", "{by_the_fountain}, rest, push e 10")
+  expect news.lines()[1..5] == [
+    "The piano slides 5 squares east.",
+    "STUCK: porter 2, at the front-right corner, would walk into the flower seller.",
+    "They've stepped aside, so that move has room now.",
+    "There's room to: slide e w.",
+  ]
+  expect news.contains("Beat 7: carried")
+  expect state.play("ann", "push e").lines()[1] == "The piano slides 1 square east."
+}
+
+test "a neighbor who steps in front of another carrier hasn't stepped aside" {
+  var state = town_of(["ann"])
+  news = state.play("ann", "{by_the_fountain}, push e 10")
+  expect news.lines()[2..4] == [
+    "STUCK: ann, at the front-left corner, would walk into the flower seller.",
+    "There's room to: slide w.",
+  ]
+  expect news.contains("Beat 6: carried")
+}
+
 // ## Breath and rests
 
 // The breath that `look` shows for this carrier, such as "87%".
