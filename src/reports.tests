@@ -1,4 +1,6 @@
+import random
 import ./efforts { Attempt }
+import ./moves { Repertoire }
 import ./piano { Grip }
 
 fn Haul.push(edit self, direction: Direction) -> Text {
@@ -28,6 +30,39 @@ test "a carrier who has no room is named, with their corner" {
   _ = job.push(:ne)
   expect job.push(:e)
     .starts_with("STUCK: ann, at the front-left corner, would walk into a gatepost.")
+}
+
+table kind_of(motion: Motion) -> Str {
+  :slide(_)    => "slide"
+  :spin(_)     => "spin"
+  :veer(_, _)  => "veer"
+  :swing(_, _) => "swing"
+}
+
+test "a stuck crew is told that its move has room exactly if the same calls would now get by" {
+  set_time_limit(120s)
+  repertoire = Repertoire()
+  var rng = random.new(1), cleared = Set<Text>()
+  for seed in 0..400 {
+    order = Order.all[rng.below(Order.all.size)]
+    start = haul.crowded(scene.anywhere(order, u64(seed)), Grip.all.filter(_ => rng.below(4) > 0))
+    for move in repertoire.open_to(order.shape, start.scene.pose.heading) {
+      if not moves.includes(move.teams, moves.team_of(start.grips())) { continue }
+      attempts = move.attempts(start.grips())
+      var job = copy start
+      beat = job.beat(attempts, false)
+      reply = beat_line(job, beat, 1)
+      was_stuck = reply.starts_with("STUCK: ") and not reply.contains("on the way aboard")
+      if was_stuck and job.beat(attempts, false) is :moved(_) | :too_steep(_) {
+        expect reply.lines()[1] == "They've stepped aside, so that move has room now."
+        cleared.add(kind_of(move.motion))
+      } else {
+        expect not reply.contains("stepped aside")
+      }
+    }
+  }
+
+  expect cleared.size == 4
 }
 
 test "the status gives each carrier's share and breath" {
