@@ -47,6 +47,9 @@ When it won't fit, you're shown where:
     ## . . . . . . . .|| . . . . . .P3[][] 6 .######
     ## . . . . . . . . . . . .o/ . . . 4 . . .######
 
+Being stuck takes a beat, in which the neighbors walk on. If that clears the way, you're also told
+"They've stepped aside, so that move has room now."
+
 ## The orders
 There are a hundred, each with its own street. `order 57` starts one, and a delivery begins the
 next. Once a beat has passed, a plain `order 57` is refused, even for the order that you're on. To
@@ -181,6 +184,7 @@ pictures.
 - How efforts combine, and that the move is the same whoever calls first. The way that it slides is
   compared with the true forces, for every set of up to six pushes.
 - Shares are the same whoever took hold first, for every crew in every stance on every street.
+- A stuck crew is told that its move has room now exactly if the same calls would get by.
 - A piano that's lined up does board, and every order can be delivered.
 - No name makes a carrier look like anything else on the map, though two carriers may look alike.
 - A delivery that's confirmed is in the book once, after a crash, a power cut or a full disk.

@@ -487,7 +487,7 @@ fn Crew.run(edit self, now: Now) -> Text {
   }
 
   if is_set_down { lines.push(reports.set_down_line(@job)) }
-  snag: Snag? = if last is :stuck(found) | :misses_tram(found) { found } else { none }
+  snag: Snag? = if last is :stuck(_, found) | :misses_tram(found) { found } else { none }
   lines.push(reports.situation(@job, tram_now, snag))
   lines.join("\n")
 }

@@ -180,7 +180,7 @@ pub type Beat =
   | moved(Motion)
   | boarded
   | stalled(Stall)
-  | stuck(Snag)
+  | stuck(Motion, Snag)
   | misses_tram(Snag)     // It isn't lined up well enough to go aboard in one heave.
   | tram_away             // It's lined up, and has to wait.
   | cannot_lift(Trouble)  // This takes no time.
@@ -191,7 +191,7 @@ pub fn was_carried(beat: Beat, was_lifted: Bool) -> Bool {
   match beat {
     :cannot_lift(_) | :boarded => false
     :stalled(:no_effort) => was_lifted
-    :moved(_) | :stalled(_) | :stuck(_) | :misses_tram(_) | :tram_away | :too_steep(_) => true
+    :moved(_) | :stalled(_) | :stuck(_, _) | :misses_tram(_) | :tram_away | :too_steep(_) => true
   }
 }
 
@@ -231,7 +231,7 @@ pub fn Haul.beat(edit self, attempts: [Attempt], is_tram_in: Bool) -> Beat {
   claim if (old self).outcome_of(attempts) is :moves(motion) and (old self).trouble() is none {
     match (old @scene).snag(motion, (old self).grips()) {
       none => result == :moved(motion) or result is :too_steep(_)
-      some(snag) => result == :stuck(snag)
+      some(snag) => result == :stuck(motion, snag)
         or (snag.obstacle is :empty_berth and result is :boarded | :tram_away | :misses_tram(_))
     }
   }
@@ -304,7 +304,7 @@ fn Haul.carry(edit self, motion: Motion, is_tram_in: Bool) -> Beat {
   var next = copy @scene
   if next.shift(motion, @grips()) is some(snag) {
     is_heave = snag.obstacle is :empty_berth and motion is :slide(_)
-    return if is_heave { @board(motion, is_tram_in) } else { :stuck(snag) }
+    return if is_heave { @board(motion, is_tram_in) } else { :stuck(motion, snag) }
   }
 
   if trouble(next, @carriers, @breaths) is some(why) { return :too_steep(why) }

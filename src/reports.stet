@@ -59,13 +59,23 @@ pub fn beat_line(job: Haul, beat: Beat, count: Int) -> Text {
     :stalled(:canceled_out) => "You strain against each other, and it goes nowhere."
     :stalled(:held_fast) =>
       "The bracing holds it fast. To swing it, brace one end and push the other sideways."
-    :stuck(snag) => "STUCK: {snag_words(job, snag)}.\n{room_line(job)}"
+    :stuck(motion, snag) => stuck_lines(job, motion, snag)
     :misses_tram(snag) =>
       "STUCK: on the way aboard, {snag_words(job, snag)}. Line it up with the berth, side on."
     :tram_away => "It's lined up, but the tram isn't in. Push again when it is."
     :cannot_lift(trouble) => "You can't lift it: {trouble_words(trouble)}."
     :too_steep(trouble) => "You can't take that step: {trouble_words(trouble)}."
   }
+}
+
+// The snag is from the start of the beat, and the neighbors have taken a step since.
+fn stuck_lines(job: Haul, motion: Motion, snag: Snag) -> Text {
+  var text = "STUCK: {snag_words(job, snag)}.\n"
+  if job.scene.snag(motion, job.grips()) is none {
+    text.add("They've stepped aside, so that move has room now.\n")
+  }
+
+  text + room_line(job)
 }
 
 pub fn set_down_line(job: Haul) -> Text {
