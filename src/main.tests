@@ -2,6 +2,7 @@
 import tasks
 import server/scenarios {
   checkpoint, close, power_loss, send_sigterm, set_disk_fault, start, wait, write_bytes,
+  write_bytes_until,
 }
 
 with scenarios
@@ -680,5 +681,45 @@ test "the next piano starts unmarked, and a quicker delivery with a hint takes n
     expect news.contains("in 38 beats") and news.ends_with("is in the book.\n")
     expect send("ann", "records 1") == best and send("ann", "orders") == listing
     expect send("ann", "hint").contains(marked)
+  })
+}
+
+// ## Keeping up with the news
+
+// Charting takes no time in a scene, so this server's surveyor starts late instead.
+fn with_late_surveyor(delay: Duration, scenario: fn()) {
+  scenarios.run(() => serve_with_late_surveyor(delay), scenario)
+}
+
+fn serve_with_late_surveyor(delay: Duration) -> u8 {
+  with saved_state.Store = book.database.open_in("data"), Shared = town.new() {
+    _ = listener.serve(
+      "127.0.0.1",
+      scenarios.port,
+      talk.options,
+      _ => {},
+      connection => talk.handle_connection(edit connection),
+      talk.send_goodbye,
+      background: () => if tasks.sleep(delay) is :woke { surveyor.run() },
+    )
+  }
+
+  0
+}
+
+// Sends these bytes, and reads all that arrives in that time.
+fn send_and_read_on(connection: Str, bytes: Str, time: Duration) -> Text {
+  write_bytes_until(connection, bytes, time, _ => false).bytes().utf8_lossy()
+}
+
+test "a player who waits for a hint gets all the news, and the hint" {
+  set_time_limit(120s)
+  with_late_surveyor(5s, () => {
+    for name in ["ann", "bo", "cy"] { enter(name) }
+    paste = "order 40\n".repeat(60)
+    typed = [("ann", "hint\n"), ("bo", paste), ("cy", paste)]
+    heard = tasks.map(typed, ((name, bytes)) => send_and_read_on(name, bytes, 10s))[0]
+    expect heard.count("sends for another piano.") == 120 and heard.count("The foreman says: ") == 1
+    expect send("ann", "tram").contains("It comes every 45 s")
   })
 }

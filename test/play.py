@@ -6,6 +6,7 @@ import socket
 import subprocess
 import tarfile
 import time
+from concurrent.futures import ThreadPoolExecutor
 
 PORT = int(os.environ["PORT"])
 MAX_PLAYERS = 1000
@@ -118,6 +119,28 @@ def ask_the_foreman(players):
     print(f"{len(players)} hints were given in {time.monotonic() - began:.1f} s")
 
 
+def paste_orders_during_the_first_hint():
+    """The server is new, so ann's hint has to wait, and meanwhile her crewmates make a lot of news."""
+    crew = ann, bo, cy = [Player(name) for name in ["ann", "bo", "cy"]]
+    for player in crew:
+        player.send("join movers")
+        player.wait_for("Take a grip")
+
+    def read_the_news(player):
+        news = [player.wait_for("sends for another piano.", "The foreman says: ") for _ in range(121)]
+        assert sum("The foreman says: " in line for line in news) == 1
+        player.send("tram")
+        player.wait_for("It comes every")
+
+    with ThreadPoolExecutor(len(crew)) as pool:
+        readers = [pool.submit(read_the_news, player) for player in crew]
+        ann.send("hint")
+        for player in [bo, cy]:
+            player.send("\n".join(["order 40"] * 60))
+        for reader in readers:
+            reader.result()
+
+
 def read_the_old_book():
     """The program saved these two deliveries when it had four orders, and no foreman."""
     baker = "  Cobblers' Lane   26 beats  movers (ann)  2027-01-07\n"
@@ -154,5 +177,6 @@ try:
         book.extractall("old-book")
     server = start_server("old-book")
     read_the_old_book()
+    paste_orders_during_the_first_hint()
 finally:
     server.kill()
