@@ -723,3 +723,40 @@ test "a player who waits for a hint gets all the news, and the hint" {
     expect send("ann", "tram").contains("It comes every 45 s")
   })
 }
+
+// What a player's connection can be waiting for.
+type Pause = line | rest_of_line | rest_of_long_line | pace | pace_of_long_lines | chart
+
+fn typed_to_cause(pause: Pause) -> Text {
+  match pause {
+    :line => ""
+    :rest_of_line => "x"
+    :rest_of_long_line => "x".repeat(500)
+    :pace => "\n".repeat(100)
+    :pace_of_long_lines => "{"x".repeat(500)}\n".repeat(100)
+    :chart => "hint\n"
+  }
+}
+
+fn orders_told(news: Str) -> List<Text> {
+  news.lines()
+    .filter(line => line.ends_with(" another piano.") or line.starts_with("Order "))
+    .map(line => copy line)
+}
+
+test "whatever a player's connection is waiting for, they get all their crew's news, in order" {
+  set_time_limit(120s)
+  pause = each(Pause.all)
+  with_late_surveyor(6s, () => {
+    crew = ["ann", "bo", "cy", "di", "ed", "flo"]
+    for name in crew { enter(name) }
+    for name in crew { _ = receive(name) }
+    _ = send_and_read_on("ann", typed_to_cause(pause), 50ms)
+    paste = List.filled_by(50, at => "order {40 + at % 3}\n").join("")
+    heard =
+      tasks.map(crew, name => send_and_read_on(name, if name == "ann" { "" } else { paste }, 10s))
+    expect orders_told(heard[0]).size == 2 * 250 and orders_told(heard[0]) == orders_told(heard[1])
+    expect heard[0].count("The foreman says: ") == if pause is :chart { 1 } else { 0 }
+    expect send("ann", "\ntram").contains("It comes every 45 s")
+  })
+}
