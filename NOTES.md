@@ -23,6 +23,7 @@
 14. Once a beat has passed, no command swaps our undelivered piano for another unless it says
     `anyway`, and a refused `order` changes nothing.
 15. A carrier is only stopped by a square that their path really enters.
+16. Waiting for a hint never gets a player disconnected who is reading their news.
 
 ## Other rules
 - A name is 1 to 12 letters or digits, in any case, and is free again when its player hangs up.
@@ -85,6 +86,8 @@
   crew goes with its piano, so whoever joins next has a new one, unmarked.
 - The first hint on a street waits while it's charted. If that fails, the hint is refused after 30
   seconds, and marks nothing.
+- A player's news keeps coming while their hint waits, while they're being slowed down, and while a
+  long line of theirs is being skipped.
 - Once a beat has passed, both forms of `order` are refused while another attentive player has hold.
   That refusal comes before the one that asks for `anyway`.
 - A deserted piano waits for whoever joins that crew next, until the server restarts, or 2,000 crews

@@ -189,10 +189,12 @@ pictures.
 - No name makes a carrier look like anything else on the map, though two carriers may look alike.
 - A delivery that's confirmed is in the book once, after a crash, a power cut or a full disk.
 - Players can act at the same time, and each is slowed to 10 lines a second.
+- A player who is reading gets all their news, in order, while they wait for a hint, are slowed down
+  or are partway through a line. One who stops reading is dropped.
 - A delivery still ranks after a move was taken back.
 - The built server plays a whole delivery, serves 1,000 players at once, takes all their moves back,
-  gives them all a hint, and opens a book that was saved when there were four orders. The time that
-  those take is printed, and not checked.
+  gives them all a hint, keeps up with a crew's news during its first hint, and opens a book that
+  was saved when there were four orders. The time that those take is printed, and not checked.
 
 ## The code
 | In src/ | Has |

@@ -760,3 +760,38 @@ test "whatever a player's connection is waiting for, they get all their crew's n
     expect send("ann", "\ntram").contains("It comes every 45 s")
   })
 }
+
+test "a player who stops reading while they wait for a hint is dropped" {
+  set_time_limit(120s)
+  with_late_surveyor(20s, () => {
+    for name in ["ann", "bo", "cy"] { enter(name) }
+    _ = send("ann", "hint")
+    _ = tasks.map(["bo", "cy"], name => send_and_read_on(name, "order 40\n".repeat(80), 5s))
+    last = write_bytes_until("ann", "", 5s, _ => false)
+    expect last.is_closed() and last.bytes().ends_with("You fell too far behind.\n")
+    expect receive("bo") == "ann leaves the crew.\n"
+  })
+}
+
+test "news doesn't put off the refusal of a hint whose chart never comes" {
+  with_late_surveyor(1h, () => {
+    enter_pair()
+    began = checkpoint().at
+    _ = send("ann", "hint")
+    wait(20s)
+    expect send("bo", "say Well?") == receive("ann")
+    expect next_news("ann") == "The foreman can't be found just now.\n"
+    expect 30_000 <= checkpoint().at - began <= 30_500
+  })
+}
+
+test "news doesn't keep a player connected who has gone silent in the middle of a long line" {
+  with_server(() => {
+    enter_pair()
+    _ = write_bytes("ann", "x".repeat(500), 200ms)
+    wait(29m)
+    expect send("bo", "say Well?") == receive("ann")
+    wait(2m)
+    expect receive("ann") == "You've been quiet too long. Goodbye.\n"
+  })
+}

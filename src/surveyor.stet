@@ -4,14 +4,9 @@ import cores
 import shared_state
 import tasks
 import ./chart { Chart }
-import ./crew { Refusal }
 import ./moves { Repertoire }
-import ./names { Name }
 import ./orders { Order }
 import ./town { Shared }
-
-// A chart takes a few milliseconds, so this only runs out if the surveyor has failed.
-const patience = 30s
 
 pub fn run() {
   var repertoire: Repertoire? = none
@@ -30,17 +25,4 @@ fn wanted() -> List<Order> { shared_state.read(Shared, state => state.wanted_cha
 fn chart_all(orders: [Order], repertoire: Repertoire) {
   charts = cores.map(orders, order => Chart(order, repertoire))
   shared_state.change(Shared, (state, tx) => state.file_charts(edit tx, charts))
-}
-
-// Returns once the street that this player's crew is on has been charted. A crewmate may start
-// another order during a wait, so it's looked at again after each.
-pub fn wait_for_chart(name: Name) fails Refusal {
-  while shared_state.change(Shared, (state, tx) => state.ask_for_chart(edit tx, name))
-      is some(order) {
-    is_charted = town.chart_filed.wait_until(
-      patience,
-      () => shared_state.read(Shared, state => state.has_chart(order)),
-    )
-    if not is_charted { fail Refusal { why: "The foreman can't be found just now." } }
-  }
 }

@@ -20,7 +20,6 @@ const orders_per_page = 10
 const output_added = tasks.Notify.new()
 pub const delivery_added = tasks.Notify.new()
 pub const chart_wanted = tasks.Notify.new()
-pub const chart_filed = tasks.Notify.new()
 
 // What a player has yet to be sent. If `is_last` is set, their connection ends after that.
 pub data Outbox { text: Text = "", is_last: Bool = false }
@@ -52,7 +51,8 @@ pub fn new() -> SharedState<Town> { shared_state.new(Town {}, Town.visit_tables)
 
 // ## Outboxes
 
-// This is woken whenever something is added to the player's outbox.
+// This is woken whenever something is added to the player's outbox, or a chart is filed, so that
+// they can wait for both at once.
 pub fn output_key(name: Name) -> tasks.Notify { output_added.derive_from_text(name) }
 
 pub fn Town.tell(edit self, edit tx: Tx, name: Name, text: Str) {
@@ -185,7 +185,7 @@ pub fn Town.take_wanted_charts(edit self) -> List<Order> {
 
 pub fn Town.file_charts(edit self, edit tx: Tx, charts: [Chart]) {
   for made in charts { @charts.put(made.order, made) }
-  tx.wake_all(chart_filed)
+  for name in @players.keys() { tx.wake_all(output_key(name)) }
 }
 
 // ## The clock
