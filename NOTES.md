@@ -1,8 +1,8 @@
 # Notes
 
 ## Open questions
-- Should a neighbor who is between the two places stop a `back`? It takes no beat, so it's built as
-  putting the piano straight back, with no partway. Only the place that it returns to needs room.
+- Does rule 14 cover a piano that everyone has left? It's built so that a `join` which founds a crew
+  can still push out the longest deserted one, once there are 2,000, or crews would have no limit.
 
 ## Rules that must always hold
 1. The piano never overlaps a wall or a person, even partway through a turn.
@@ -51,6 +51,8 @@
   one's force. Under half of one carrier's force on an axis counts for nothing.
 - Porters never move the piano by themselves. It takes a call from a player who has hold.
 - The corner that's named is the one nearest to the obstacle, even if a side would touch it first.
+- "That move has room now" goes by room alone, so the step may still be too steep. It's also said of
+  a slide that turns, though "There's room to" never lists those. It's never said of boarding.
 - A carrier is stopped by any square that their path crosses, however briefly, but can pass right by
   its corner.
 - The top carrier's exact share is 8 parts of the weight, and each step down adds one part. Shares
