@@ -120,14 +120,14 @@ def ask_the_foreman(players):
 
 
 def paste_orders_during_the_first_hint():
-    """The server is new, so ann's hint has to wait, and meanwhile her crewmates make a lot of news."""
+    """The server is new, so ann's hint has to wait, while her crewmates make a lot of news."""
     crew = ann, bo, cy = [Player(name) for name in ["ann", "bo", "cy"]]
     for player in crew:
         player.send("join movers")
         player.wait_for("Take a grip")
 
     def read_the_news(player):
-        news = [player.wait_for("sends for another piano.", "The foreman says: ") for _ in range(121)]
+        news = [player.wait_for("sends for another", "The foreman says: ") for _ in range(121)]
         assert sum("The foreman says: " in line for line in news) == 1
         player.send("tram")
         player.wait_for("It comes every")
