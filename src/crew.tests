@@ -1,6 +1,7 @@
 import ./grid { Cell, Direction, Turn }
+import ./haul { held }
 import ./piano { Motion, Pose }
-import ./scene { Scene }
+import ./scene { Scene, scene_at }
 
 fn now() -> Now { Now { time: Moment.epoch(), steady: Clock.monotonic() } }
 
@@ -18,7 +19,8 @@ fn pair() -> Crew {
   crew
 }
 
-pub fn ann_alone_with(take job: Haul) -> Crew { Crew { members: ["ann"], job } }
+// Nobody has hold of the piano yet.
+pub fn ann_alone_at(place: Scene) -> Crew { Crew { members: ["ann"], job: held(place, []) } }
 
 test "the piano waits for everyone's call, and goes as far as the shortest" {
   var crew = pair()
@@ -252,8 +254,8 @@ test "taking a move back ends a nudge's wait, and drops the porters' calls" {
 }
 
 test "a run that comes full circle is the last move" {
-  place = scene.placed(:butcher, 16, 10, :e) else panic("it fits there")
-  var crew = ann_alone_with(haul.crowded(place, []))
+  place = scene_at(:butcher, 16, 10, :e)
+  var crew = ann_alone_at(place)
   for action in [Action.hold(:back_right), :hire(:left), :direct(:left, Call { effort: :brace })] {
     _ = crew.act("ann", action, now())
   }

@@ -1,10 +1,10 @@
 import ./efforts { Attempt }
+import ./haul { held }
 import ./orders { Order }
+import ./scene { Scene, ends }
 
 test "a close view has the piano, its carriers, the free grips and the place where it's stuck" {
-  var haul = Haul(:baker)
-  _ = haul.take_hold("ann", :front_left)
-  _ = haul.take_hold("bo", :back_right)
+  var haul = held(Scene(:baker), ends)
   for _ in 0..2 {
     _ = haul.beat([Attempt { grip: :front_left, effort: :pull(none) }], false)
   }
@@ -29,8 +29,7 @@ test "the tram is drawn only while it's in" {
 
 // The two characters on the square where this carrier stands.
 fn drawn_as(name: Str) -> Text {
-  var haul = Haul(:baker)
-  _ = haul.take_hold(name, :front_left)
+  haul = held(Scene(:baker), [:front_left], [name])
   cell = haul.scene.stand(:front_left)
   whole_street(haul, false).lines()[cell.y][2 * cell.x..2 * cell.x + 2]
 }

@@ -1,22 +1,13 @@
 import ./grid { Cell, Direction }
+import ./haul { held, push_together }
 import ./moves { Repertoire }
 import ./orders { Order }
 import ./piano { Pose, Shape }
-import ./scene { Scene }
+import ./scene { Scene, scene_at }
 
 fn chart_of(order: Order) -> Chart { Chart(order, Repertoire()) }
 
-fn Haul.push(edit self, direction: Direction, beats: Int) {
-  attempts = @grips().map(grip => Attempt { grip, effort: :push(direction) })
-  for _ in 0..beats { expect @beat(attempts, false) is :moved(_) }
-}
-
-// Ann has the front of the baker's upright, and porter 3 has the back.
-fn held(take place: Scene) -> Haul {
-  var job = haul.crowded(place, [:front_left])
-  expect job.take_hold("porter 3", :back_left) is none
-  job
-}
+const left_corners: List<Grip> = [:front_left, :back_left]
 
 fn said(way_up: Chart, job: Haul, is_tram_in: Bool = true, is_player_holding: Bool = true) -> Text {
   advise(way_up, job, ["ann"], is_player_holding, is_tram_in)
@@ -31,14 +22,14 @@ test "advice is worded as it would be typed" {
     Attempt { grip: :left, effort: :follow },
   ]
   expect Advice.carry(swing, 1).line() == "The foreman says: 1 brace, 3 push n, 5 follow."
-  expect said(chart_of(:baker), held(Scene(:baker))) == "1 push e 10, 3 push e 10."
+  expect said(chart_of(:baker), held(Scene(:baker), left_corners)) == "1 push e 10, 3 push e 10."
 }
 
 // Each beat of this takes 110 of the 2,400 that they begin with.
 fn tired(beats: Int) -> Haul {
-  var job = held(Scene(:baker))
+  var job = held(Scene(:baker), left_corners, ["ann", "porter 3"])
   for beat in 0..beats {
-    job.push(if beat % 2 == 0 { :e } else { :w }, 1)
+    expect push_together(edit job, if beat % 2 == 0 { :e } else { :w }) is :moved(_)
   }
 
   job
@@ -70,7 +61,7 @@ test "a tired member or porter who stands clear only counts if they might have t
 
 test "he says to rest while a neighbor is in the way" {
   way_up = chart_of(:baker)
-  var job = held(scene.placed(:baker, 10, 18, :e) else panic("it fits there"))
+  var job = held(scene_at(:baker, 10, 18, :e), left_corners)
   for _ in 0..2 { job.rest() }
   expect said(way_up, job) == "rest."
   job.rest()
@@ -79,15 +70,15 @@ test "he says to rest while a neighbor is in the way" {
 
 test "he says to wait for the tram only when the piano is lined up" {
   way_up = chart_of(:baker)
-  var job = held(scene.placed(:baker, 14, 7, :e) else panic("it fits there"))
+  var job = held(scene_at(:baker, 14, 7, :e), left_corners)
   expect said(way_up, job, is_tram_in: false) == "1 push n 2, 3 push n 2."
-  job.push(:n, 2)
+  for _ in 0..2 { expect push_together(edit job, :n) is :moved(_) }
   expect said(way_up, job, is_tram_in: false) == "wait for the tram."
   expect said(way_up, job, is_tram_in: true) == "1 push n, 3 push n."
 }
 
 test "he doesn't ask for a grip that's on the track" {
-  job = haul.crowded(scene.placed(:mayor, 8, 5, :e) else panic("it fits there"), [])
+  job = held(scene_at(:mayor, 8, 5, :e), [])
   expect said(chart_of(:mayor), job, is_player_holding: false) == "2 push n, 4 push n, 6 push n."
 }
 

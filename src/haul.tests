@@ -2,42 +2,48 @@ import ./efforts { Effort }
 import ./grid { Cell, Direction }
 import ./scene
 
-fn manned(order: Order, grips: [Grip]) -> Haul {
-  var haul = Haul(order)
-  for index, grip in grips {
-    expect haul.take_hold(["ann", "bo", "cy", "di"][index], grip) is none
-  }
+const six_names: List<Text> = ["ann", "bo", "cy", "di", "ed", "flo"]
 
+// Ann takes the first of these grips, Bo the second, and so on.
+pub fn held(take place: Scene, grips: [Grip], names: [Text] = six_names) -> Haul {
+  var haul = Haul { scene: place }
+  for index, grip in grips { expect haul.take_hold(names[index], grip) is none }
   haul
 }
 
-fn Haul.push(edit self, direction: Direction, is_tram_in: Bool = false) -> Beat {
-  @beat(@grips().map(grip => Attempt { grip, effort: :push(direction) }), is_tram_in)
+// The same, but a grip with no room to stand is left free.
+pub fn held_where_room(place: Scene, grips: [Grip] = Grip.all) -> Haul {
+  held(place, grips.filter(grip => place.obstacle_at(place.stand(grip)) is none))
+}
+
+// Every carrier pushes that way, for one beat.
+pub fn push_together(edit haul: Haul, direction: Direction, is_tram_in: Bool = false) -> Beat {
+  haul.beat(haul.grips().map(grip => Attempt { grip, effort: :push(direction) }), is_tram_in)
 }
 
 test "it takes someone in each half to lift it, and enough of them for its weight" {
-  var haul = manned(:baker, [:front_left, :front_right])
-  expect haul.push(:e) == :cannot_lift(:unbalanced)
+  var haul = held(Scene(:baker), [:front_left, :front_right])
+  expect push_together(edit haul, :e) == :cannot_lift(:unbalanced)
 
-  haul = manned(:mayor, [:front_left, :back_right])
-  expect haul.push(:e) == :cannot_lift(:overloaded("ann", 180))
+  haul = held(Scene(:mayor), [:front_left, :back_right])
+  expect push_together(edit haul, :e) == :cannot_lift(:overloaded("ann", 180))
   expect haul.beats == 0 and not haul.is_lifted
 
   expect haul.take_hold("cy", :left) is none
-  expect haul.push(:e) == :moved(:slide(:e))
+  expect push_together(edit haul, :e) == :moved(:slide(:e))
   expect haul.beats == 1 and haul.is_lifted
 }
 
 test "a grip has to be free, and have standing room" {
-  var haul = manned(:baker, [:front_left, :back_right])
+  var haul = held(Scene(:baker), [:front_left, :back_right])
   expect haul.take_hold("cy", :front_left) == :taken("ann")
-  for _ in 0..4 { _ = haul.push(:e) }
+  for _ in 0..4 { _ = push_together(edit haul, :e) }
   expect haul.take_hold("cy", :left) == :no_room
 }
 
 test "when someone lets go, the others carry on if they can, or else set it down where it is" {
-  var haul = manned(:baker, [:front_left, :back_right, :back_left])
-  _ = haul.push(:e)
+  var haul = held(Scene(:baker), [:front_left, :back_right, :back_left])
+  _ = push_together(edit haul, :e)
   pose = haul.scene.pose
   haul.let_go("cy")
   expect haul.is_lifted and shares(haul.scene, haul.carriers) == [90, 90]
@@ -46,53 +52,53 @@ test "when someone lets go, the others carry on if they can, or else set it down
 }
 
 test "two can carry the pianola on the level, but not up the stairs" {
-  var haul = manned(:doctor, [:front_left, :back_right])
-  expect haul.push(:nw) is :moved(_)
-  expect haul.push(:n) == :too_steep(:overloaded("bo", 128))
+  var haul = held(Scene(:doctor), [:front_left, :back_right])
+  expect push_together(edit haul, :nw) is :moved(_)
+  expect push_together(edit haul, :n) == :too_steep(:overloaded("bo", 128))
   expect haul.is_lifted
 }
 
 test "on the stairs, the lower carrier bears more and tires sooner" {
-  var haul = manned(:doctor, [:front_left, :back_right, :back_left])
-  _ = haul.push(:nw)
-  for _ in 0..5 { expect haul.push(:n) is :moved(_) }
+  var haul = held(Scene(:doctor), [:front_left, :back_right, :back_left])
+  _ = push_together(edit haul, :nw)
+  for _ in 0..5 { expect push_together(edit haul, :n) is :moved(_) }
   expect shares(haul.scene, haul.carriers) == [56, 92, 92]
   expect haul.breath("bo") < haul.breath("ann") and haul.breath("cy") < haul.breath("ann")
 }
 
 test "a carrier with no breath left sets it down, until they've rested" {
-  var haul = manned(:baker, [:front_left, :back_right])
+  var haul = held(Scene(:baker), [:front_left, :back_right])
   for beat in 0..22 {
-    expect haul.push(if beat % 2 == 0 { :e } else { :w }) is :moved(_)
+    expect push_together(edit haul, if beat % 2 == 0 { :e } else { :w }) is :moved(_)
   }
 
   expect not haul.is_lifted
-  expect haul.push(:e) == :cannot_lift(:spent("ann"))
+  expect push_together(edit haul, :e) == :cannot_lift(:spent("ann"))
 
   haul.let_go("ann")
   expect haul.take_hold("ann", :front_left) == :out_of_breath
   haul.rest()
   expect haul.take_hold("ann", :front_left) is none
-  expect haul.push(:e) is :moved(_)
+  expect push_together(edit haul, :e) is :moved(_)
 }
 
 test "a rest gives back half of a full breath, or a sixth on the stairs" {
   (beats_up, regained) = each((0, 1200), (5, 400))
-  var haul = manned(:doctor, [:front_left, :back_right, :back_left])
+  var haul = held(Scene(:doctor), [:front_left, :back_right, :back_left])
   for _ in 0..7 {
-    for direction in [Direction.e, Direction.w] { _ = haul.push(direction) }
+    for direction in [Direction.e, Direction.w] { _ = push_together(edit haul, direction) }
   }
 
-  if beats_up > 0 { expect haul.push(:nw) is :moved(_) }
-  for _ in 0..beats_up { expect haul.push(:n) is :moved(_) }
+  if beats_up > 0 { expect push_together(edit haul, :nw) is :moved(_) }
+  for _ in 0..beats_up { expect push_together(edit haul, :n) is :moved(_) }
   before = haul.breath("bo")
   haul.rest()
   expect haul.breath("bo") == before + regained
 }
 
 test "setting it down somewhere else changes no beat, breath, grip or neighbor" {
-  var haul = manned(:baker, [:front_left, :back_right])
-  for _ in 0..3 { _ = haul.push(:e) }
+  var haul = held(Scene(:baker), [:front_left, :back_right])
+  for _ in 0..3 { _ = push_together(edit haul, :e) }
   before = copy haul
   expect haul.set_down_at(Order.baker.start()) is none
   expect haul.scene.pose == Order.baker.start() and haul.scene.neighbors == before.scene.neighbors
@@ -107,9 +113,9 @@ fn Haul.swing(edit self, direction: Direction) -> Beat {
 
 // The baker's piano at the top of the stairs, facing north.
 fn at_the_summit() -> Haul {
-  var haul = manned(:baker, [:front_left, :back_left])
-  for _ in 0..12 { expect haul.push(:e) is :moved(_) }
-  expect haul.push(:ne) is :moved(_)
+  var haul = held(Scene(:baker), [:front_left, :back_left])
+  for _ in 0..12 { expect push_together(edit haul, :e) is :moved(_) }
+  expect push_together(edit haul, :ne) is :moved(_)
   expect haul.swing(:n) is :moved(_)
   spin = [
     Attempt { grip: :front_left, effort: :push(:nw) },
@@ -117,28 +123,29 @@ fn at_the_summit() -> Haul {
   ]
   expect haul.beat(spin, false) is :moved(_)
   for _ in 0..2 { haul.rest() }
-  for _ in 0..8 { expect haul.push(:n) is :moved(_) }
+  for _ in 0..8 { expect push_together(edit haul, :n) is :moved(_) }
   for _ in 0..2 { haul.rest() }
-  for _ in 0..3 { expect haul.push(:w) is :moved(_) }
+  for _ in 0..3 { expect push_together(edit haul, :w) is :moved(_) }
   haul
 }
 
 test "a piano that won't fit on the tram doesn't start to board" {
   var haul = at_the_summit()
   pose = haul.scene.pose
-  expect haul.push(:n, is_tram_in: true) is :misses_tram(Snag { obstacle: :fixture(:fence), .. })
+  expect push_together(edit haul, :n, is_tram_in: true)
+    is :misses_tram(Snag { obstacle: :fixture(:fence), .. })
   expect haul.scene.pose == pose
 }
 
 test "a piano that's lined up boards in one beat, but only while the tram is in" {
   var haul = at_the_summit()
   for direction in [Direction.w, Direction.sw] { expect haul.swing(direction) is :moved(_) }
-  expect haul.push(:e) is :moved(_)
-  while haul.push(:n) is :moved(_) {}
-  expect haul.push(:n) == :tram_away
+  expect push_together(edit haul, :e) is :moved(_)
+  while push_together(edit haul, :n) is :moved(_) {}
+  expect push_together(edit haul, :n) == :tram_away
   expect not haul.scene.piano_cells().any(cell => haul.scene.tile(cell) is :berth)
 
-  expect haul.push(:n, is_tram_in: true) == :boarded
+  expect push_together(edit haul, :n, is_tram_in: true) == :boarded
   expect haul.scene.is_aboard()
 }
 
@@ -160,7 +167,7 @@ fn Haul.take_step(edit self, step: Step, is_tram_in: Bool) -> Bool {
     :let_go(hand) => @let_go(hand.name)
     :rest => @rest()
     :march(direction) => for _ in 0..5 {
-      if @push(direction, is_tram_in) is :boarded { return true }
+      if push_together(edit self, direction, is_tram_in) is :boarded { return true }
       @expect_nobody_overlaps()
     }
     :strive(all) => {
@@ -173,21 +180,11 @@ fn Haul.take_step(edit self, step: Step, is_tram_in: Bool) -> Bool {
 }
 
 test "whatever a crew does, nobody ends up in a wall or the piano" (order: Order, steps: [Step]) {
-  var haul = manned(order, [:front_left, :back_right, :back_left, :front_right])
+  var haul = held(Scene(order), [:front_left, :back_right, :back_left, :front_right])
   for step in steps {
     _ = haul.take_step(step, false)
     haul.expect_nobody_overlaps()
   }
-}
-
-// A carrier takes each of these grips that has room.
-pub fn crowded(take scene: Scene, grips: [Grip] = Grip.all) -> Haul {
-  var haul = Haul { scene }
-  for grip in grips {
-    _ = haul.take_hold(["ann", "bo", "cy", "di", "ed", "flo"][Int(grip)], grip)
-  }
-
-  haul
 }
 
 fn Haul.is_anyone_on_the_track(self) -> Bool {
@@ -200,8 +197,12 @@ test "from anywhere in a street, with the tram in or away, nobody ends up in a w
   seed: u64,
   steps: [(Step, Bool)],
 ) {
-  var haul =
-    crowded(scene.anywhere(order, seed), [:front_left, :front_right, :back_left, :back_right])
+  var haul = held_where_room(scene.anywhere(order, seed), [
+    :front_left,
+    :front_right,
+    :back_left,
+    :back_right,
+  ])
   for (step, is_tram_in) in steps {
     has_boarded = haul.take_step(step, is_tram_in)
     haul.expect_nobody_overlaps()
@@ -217,9 +218,9 @@ test "from every place beside the track, a heave boards all of the piano or none
   var boardings = 0
   for place in scene.places(order).filter(place => place.pose.center.y <= 7) {
     for direction in [Direction.nw, :n, :ne] {
-      var early = crowded(place, grips), timely = crowded(place, grips)
-      too_soon = early.push(direction)
-      has_boarded = timely.push(direction, is_tram_in: true) is :boarded
+      var early = held_where_room(place, grips), timely = held_where_room(place, grips)
+      too_soon = push_together(edit early, direction)
+      has_boarded = push_together(edit timely, direction, is_tram_in: true) is :boarded
       expect (too_soon is :tram_away) == has_boarded
       expect not early.is_anyone_on_the_track()
       expect timely.is_anyone_on_the_track() == has_boarded
@@ -237,7 +238,7 @@ test "from every place beside the track, a heave boards all of the piano or none
 test "neighbors keep off the carriers, the piano and each other, wherever it's set down" {
   set_time_limit(120s)
   for place in scene.places(each(Order.all)) {
-    var haul = crowded(place)
+    var haul = held_where_room(place)
     for _ in 0..14 {
       haul.rest()
       haul.expect_nobody_overlaps()
@@ -260,7 +261,7 @@ test "anywhere on any stairs, whoever is further down bears more and loses more 
   set_time_limit(120s)
   var comparisons = 0
   for place in scene.places(each(Order.all)) {
-    var haul = crowded(place)
+    var haul = held_where_room(place)
     front = haul.grips().first_where(grip => grip.is_in_front) else continue
     attempts = haul.grips()
       .map(grip => Attempt { grip, effort: if grip == front { :push(:n) } else { :brace } })
@@ -290,12 +291,12 @@ test "anywhere on any stairs, a step is too steep exactly if it would put over 1
   var refusals = 0
   for place in scene.places(order) {
     for direction in [Direction.n, Direction.s] {
-      var haul = crowded(place, grips), next = copy place
+      var haul = held_where_room(place, grips), next = copy place
       if haul.trouble() is not none { continue }
       if next.shift(:slide(direction), haul.grips()) is not none { continue }
 
       is_too_heavy = shares(next, haul.carriers).any(kilos => kilos > 120)
-      expect (haul.push(direction) is :too_steep(_)) == is_too_heavy
+      expect (push_together(edit haul, direction) is :too_steep(_)) == is_too_heavy
       if is_too_heavy { refusals += 1 }
     }
   }
@@ -326,7 +327,7 @@ test "any crew on any stairs shares the weight by the rule, whoever took hold fi
   set_time_limit(120s)
   var seen = Set<List<(Grip, Size)>>()
   for place in scene.places(each(Order.all)) {
-    with_room = crowded(place).grips()
+    with_room = held_where_room(place).grips()
     if not seen.add(with_room.map(grip => (grip, place.height_at(grip)))) { continue }
     for crew in 1..64 {
       grips = with_room.filter(grip => (crew >> Int(grip)) % 2 == 1)

@@ -1,34 +1,30 @@
 import random
 import ./efforts { Attempt }
+import ./haul { held, held_where_room }
 import ./moves { Repertoire }
 import ./piano { Grip }
+import ./scene { Scene, ends }
 
-fn Haul.push(edit self, direction: Direction) -> Text {
+// Bo pushes from the back-right grip, and the others follow. Returns the words for that beat.
+fn Haul.bo_pushes(edit self, direction: Direction) -> Text {
   beat = @beat([Attempt { grip: :back_right, effort: :push(direction) }], false)
   beat_line(self, beat, 1)
 }
 
-fn upright_held_by_two() -> Haul {
-  var job = Haul(:baker)
-  _ = job.take_hold("ann", :front_left)
-  _ = job.take_hold("bo", :back_right)
-  job
-}
-
 test "a stuck piano's corner is named, with the ways out" {
-  var job = upright_held_by_two()
-  expect job.push(:se) == "The piano slides 1 square southeast."
-  _ = job.push(:e)
-  expect job.push(:e) == """
+  var job = held(Scene(:baker), ends)
+  expect job.bo_pushes(:se) == "The piano slides 1 square southeast."
+  _ = job.bo_pushes(:e)
+  expect job.bo_pushes(:e) == """
     STUCK: the front-right corner would hit a gatepost.
     There's room to: slide w nw n.
     """
 }
 
 test "a carrier who has no room is named, with their corner" {
-  var job = upright_held_by_two()
-  _ = job.push(:ne)
-  expect job.push(:e)
+  var job = held(Scene(:baker), ends)
+  _ = job.bo_pushes(:ne)
+  expect job.bo_pushes(:e)
     .starts_with("STUCK: ann, at the front-left corner, would walk into a gatepost.")
 }
 
@@ -45,7 +41,8 @@ test "a stuck crew is told that its move has room exactly if the same calls woul
   var rng = random.new(1), cleared = Set<Text>()
   for seed in 0..400 {
     order = Order.all[rng.below(Order.all.size)]
-    start = haul.crowded(scene.anywhere(order, u64(seed)), Grip.all.filter(_ => rng.below(4) > 0))
+    start =
+      held_where_room(scene.anywhere(order, u64(seed)), Grip.all.filter(_ => rng.below(4) > 0))
     for move in repertoire.open_to(order.shape, start.scene.pose.heading) {
       if not moves.includes(move.teams, moves.team_of(start.grips())) { continue }
       attempts = move.attempts(start.grips())
@@ -66,8 +63,8 @@ test "a stuck crew is told that its move has room exactly if the same calls woul
 }
 
 test "the status gives each carrier's share and breath" {
-  var job = upright_held_by_two()
-  _ = job.push(:e)
+  var job = held(Scene(:baker), ends)
+  _ = job.bo_pushes(:e)
   expect status(job, :away(12)) == """
     Beat 1: carried, facing east. The tram is due in 12 s.
       1 front-left  ann           90 kg  breath 97%
@@ -76,13 +73,9 @@ test "the status gives each carrier's share and breath" {
 }
 
 test "on the stairs, the status gives each carrier their own share" {
-  var job = Haul(:doctor)
-  for (name, grip) in [("ann", Grip.front_left), ("bo", :back_right), ("cy", :back_left)] {
-    _ = job.take_hold(name, grip)
-  }
-
-  _ = job.push(:nw)
-  for _ in 0..5 { _ = job.push(:n) }
+  var job = held(Scene(:doctor), [:front_left, :back_right, :back_left])
+  _ = job.bo_pushes(:nw)
+  for _ in 0..5 { _ = job.bo_pushes(:n) }
   expect status(job, :away(12)) == """
     Beat 6: carried, facing north. The tram is due in 12 s.
       1 front-left  ann           56 kg  breath 84%

@@ -1,10 +1,10 @@
 import random
 import ./grid { Direction }
 
-const ends: List<Grip> = [:front_left, :back_right]
+pub const ends: List<Grip> = [:front_left, :back_right]
 
 // The piano set down there while the neighbors are indoors, or none if it doesn't fit.
-pub fn placed(order: Order, x: Int, y: Int, heading: Direction) -> Scene? {
+fn placed(order: Order, x: Int, y: Int, heading: Direction) -> Scene? {
   start = Scene(order)
   pose = Pose { center: Cell { x, y }, heading }
   if piano.footprint(order.shape, pose).any(cell => start.obstacle_at(cell) is not none) {
@@ -14,7 +14,7 @@ pub fn placed(order: Order, x: Int, y: Int, heading: Direction) -> Scene? {
   Scene { ..start, pose }
 }
 
-fn scene_at(order: Order, x: Int, y: Int, heading: Direction) -> Scene {
+pub fn scene_at(order: Order, x: Int, y: Int, heading: Direction) -> Scene {
   placed(order, x, y, heading) else panic("the piano doesn't fit there")
 }
 

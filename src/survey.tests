@@ -1,10 +1,10 @@
 import random
-import ./haul
+import ./haul { held_where_room }
 import ./scene { Scene }
 
 // Plays every move from this place with these grips, and compares each outcome with the survey.
 fn Survey.expect_true_of(self, repertoire: Repertoire, place: Scene, wanted: [Grip]) {
-  start = haul.crowded(place, wanted)
+  start = held_where_room(place, wanted)
   grips = start.grips()
   team = moves.team_of(grips)
   from = @places.get(place.pose) else panic("the survey has every place")

@@ -3,7 +3,7 @@ import ./grid { Cell, Direction }
 import ./haul { Haul }
 import ./moves { Repertoire }
 import ./piano { Pose }
-import ./scene { Scene }
+import ./scene { Scene, scene_at }
 import ./survey { Survey }
 
 fn Town.type_in(edit self, name: Name, line: Str, time: Moment = Moment.epoch()) {
@@ -499,7 +499,7 @@ fn somewhere_on_the_way(order: Order, repertoire: Repertoire, edit rng: random.R
   reached = survey.turns_from(surveyed, order.start())
   poses = surveyed.places.filter((_, place) => reached.has(place)).keys()
   pose = poses[rng.below(poses.size)]
-  var place = scene.placed(order, pose.center.x, pose.center.y, pose.heading) else panic("it fits")
+  var place = scene_at(order, pose.center.x, pose.center.y, pose.heading)
   for _ in 0..rng.below(40) { place.stroll([]) }
   place
 }
@@ -512,7 +512,7 @@ test "from wherever a player has blundered to, doing as the foreman says deliver
   repertoire = Repertoire()
   var state = town_on(order, repertoire), rng = random.new(seed)
   place = somewhere_on_the_way(order, repertoire, edit rng)
-  state.crews.put("red", crew.ann_alone_with(haul.crowded(place, [])))
+  state.crews.put("red", crew.ann_alone_at(place))
   for _ in 0..rng.below(100) { _ = state.blunder(random_line(edit rng)) }
   _ = state.do_as_told(edit rng)
 }
@@ -533,7 +533,7 @@ test "after any play, `back` undoes the last move that the crew was told of, if 
 ) {
   var state = town_of(["ann"]), rng = random.new(seed)
   _ = state.play("ann", "join red")
-  state.crews.put("red", crew.ann_alone_with(haul.crowded(scene.anywhere(order, seed), [])))
+  state.crews.put("red", crew.ann_alone_at(scene.anywhere(order, seed)))
   var stood: Pose? = none
   for _ in 0..200 {
     before = copy state.crews.at("red").job
