@@ -1,6 +1,7 @@
 import ./grid { Cell, Direction }
 import ./haul { held, push_together }
 import ./moves { Repertoire }
+import ./neighbors { squares_of }
 import ./orders { Order }
 import ./piano { Pose, Shape }
 import ./scene { Scene, scene_at }
@@ -110,11 +111,7 @@ test "neighbors walk along a row or a column, and no two can be in the way of on
     var walker = Map<Cell, Size>()
     for index, errand in order.errands() {
       expect errand.toward is :n | :e | :s | :w
-      var cell = errand.door
-      for _ in 1..errand.length {
-        cell = cell.toward(errand.toward)
-        walker[cell] = index
-      }
+      for cell in squares_of(errand)[1..errand.length] { walker[cell] = index }
     }
 
     // A heave may go on for several squares, but all of them are at the summit.

@@ -2,6 +2,7 @@ import codec
 import sha256
 import ./grid { Direction }
 import ./moves { Repertoire }
+import ./neighbors { squares_of }
 import ./piano { Grip }
 import ./scene { Scene }
 import ./streets { Tile }
@@ -43,12 +44,6 @@ fn can_walk_up(order: Order, closed: [Cell]) -> Bool {
   }
 
   false
-}
-
-fn squares_of(errand: Errand) -> List<Cell> {
-  List.filled_by(errand.length, steps => {
-    errand.door.plus(Cell { x: errand.toward.dx * steps, y: errand.toward.dy * steps })
-  })
 }
 
 test "a new street fits the screen, and has a gate, stairs, a neighbor across the way and the tram" {
@@ -110,7 +105,7 @@ test "with one branch of a fork closed, someone on foot gets by but the piano do
     (Order.architect, Cell { x: 28, y: 16 }, Direction.e, 3),
     (Order.botanist, Cell { x: 27, y: 20 }, Direction.e, 3),
   )
-  closed = squares_of(Errand { name: "a barrier", door, toward, length })
+  closed = squares_of(Errand { name: "a barrier", door, toward, length })[..length]
   expect can_walk_up(order, closed)
 
   var surveyed = Survey(order, Repertoire())

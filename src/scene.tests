@@ -1,5 +1,6 @@
 import random
 import ./grid { Direction }
+import ./neighbors { squares_of }
 
 pub const ends: List<Grip> = [:front_left, :back_right]
 
@@ -127,11 +128,9 @@ test "every errand goes from a wall to a wall, across paving that no other erran
   order = each(Order.all)
   var crossed = Set<Cell>()
   for errand in order.errands() {
-    var cell = errand.door
-    for step in 0..=errand.length {
+    for step, cell in squares_of(errand) {
       expect order.street().tile(cell) == if 0 < step < errand.length { :paving } else { :wall }
       expect crossed.add(cell)
-      cell = cell.toward(errand.toward)
     }
   }
 }
