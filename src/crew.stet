@@ -46,7 +46,7 @@ pub data Finish { order: Order, beats: Int, is_helped: Bool }
 
 pub type Crew {
   pub readonly members: List<Name> = [],
-  pub readonly job: Haul = Haul(Order.baker),
+  pub readonly haul: Haul = Haul(Order.baker),
   calls: Map<Grip, Call> = Map(),
   deadline: MonotonicTime? = none,  // When the crew stops waiting for the calls that are missing.
   daydreamers: Set<Text> = Set(),   // They missed a deadline, and aren't waited for until they act.
@@ -70,9 +70,9 @@ pub fn Crew.join(edit self, name: Name) -> Text {
 }
 
 pub fn Crew.leave(edit self, name: Name) -> Text {
-  claim identical(@job.scene, old @job.scene)
-  claim not @job.carriers.any(carrier => carrier.name == name)
-  claim @job.was_let_go(old @job, name)
+  claim identical(@haul.scene, old @haul.scene)
+  claim not @haul.carriers.any(carrier => carrier.name == name)
+  claim @haul.was_let_go(old @haul, name)
   claim @members == (old @members).filter(member => member != name)
   claim @is_helped == old @is_helped and @moved_from == old @moved_from
 
@@ -89,29 +89,29 @@ pub fn Crew.act(edit self, name: Name, action: Action, now: Now) -> Text fails R
 
   // **Leaving.** Anyone who has hold can let go, and being dismissed is the same as letting go.
   claim if action is :let_go {
-    if (old @job).grip_of(name) is none {
+    if (old @haul).grip_of(name) is none {
       fails
     } else {
-      succeeds and @job.was_let_go(old @job, name)
+      succeeds and @haul.was_let_go(old @haul, name)
     }
   }
 
   claim if action is :dismiss(grip) {
-    if (old @job).holder(grip) is some(holder) and not (old self).is_attentive(holder) {
-      succeeds and @job.was_let_go(old @job, holder)
+    if (old @haul).holder(grip) is some(holder) and not (old self).is_attentive(holder) {
+      succeeds and @haul.was_let_go(old @haul, holder)
     } else {
       fails
     }
   }
 
   // **Keeping the piano.** Once a beat has passed, only an order that says `anyway` gives it up.
-  claim if old @job.beats > 0 and action is not :start(_, true) { @has_kept_piano(old self) }
+  claim if old @haul.beats > 0 and action is not :start(_, true) { @has_kept_piano(old self) }
 
   // Any order works before the first beat. After that, one that says `anyway` does, unless another
   // carrier is paying attention.
   claim if action is :start(order, says_anyway) {
-    if old @job.beats <= 0 or (says_anyway and not (old self).is_held_by_another(name)) {
-      succeeds and @job.scene.order == order and @job.beats == 0
+    if old @haul.beats <= 0 or (says_anyway and not (old self).is_held_by_another(name)) {
+      succeeds and @haul.scene.order == order and @haul.beats == 0
     } else {
       fails
     }
@@ -123,9 +123,9 @@ pub fn Crew.act(edit self, name: Name, action: Action, now: Now) -> Text fails R
   // **Taking a move back** works once, for anyone who has hold, exactly when there's room.
   claim if action is :back {
     if old @moved_from is some(pose)
-        and (old @job).grip_of(name) is not none
-        and (old @job).scene.has_room_in(pose, (old @job).grips()) {
-      succeeds and @job.was_set_down_at(old @job, pose) and @moved_from is none
+        and (old @haul).grip_of(name) is not none
+        and (old @haul).scene.has_room_in(pose, (old @haul).grips()) {
+      succeeds and @haul.was_set_down_at(old @haul, pose) and @moved_from is none
     } else {
       fails
     }
@@ -135,8 +135,8 @@ pub fn Crew.act(edit self, name: Name, action: Action, now: Now) -> Text fails R
 
   // It never wins back a beat or any breath.
   claim if action is :back {
-    @job.beats == old @job.beats
-      and every anyone: Text { @job.breath(anyone) == (old @job).breath(anyone) }
+    @haul.beats == old @haul.beats
+      and every anyone: Text { @haul.breath(anyone) == (old @haul).breath(anyone) }
   }
 
   // Only a call makes a move to take back, and a new piano has none.
@@ -144,7 +144,7 @@ pub fn Crew.act(edit self, name: Name, action: Action, now: Now) -> Text fails R
     match action {
       :call(_) => @has_noted_move(old self)
       :back | :start(_, _) => @moved_from is none
-      else => @moved_from == old @moved_from and @job.scene.pose == old @job.scene.pose
+      else => @moved_from == old @moved_from and @haul.scene.pose == old @haul.scene.pose
     }
   }
 
@@ -161,16 +161,18 @@ pub fn Crew.act(edit self, name: Name, action: Action, now: Now) -> Text fails R
 
   // **Silence.** Any member can start the wait for a silent carrier. One who has hold makes a call.
   claim if action is :call(_)
-      and (old @job).grip_of(name) is not none
-      and any other in (old @job).carriers { other.name != name and (old self).is_awaited(other) } {
+      and (old @haul).grip_of(name) is not none
+      and any other in (old @haul).carriers {
+        other.name != name and (old self).is_awaited(other)
+      } {
     succeeds and @deadline is not none
   }
 
   // One without hold nudges, which leaves the piano and the calls as they were.
   claim if action is :nudge {
-    if (old @job).grip_of(name) is none
-        and any carrier in (old @job).carriers { (old self).is_awaited(carrier) } {
-      succeeds and @deadline is not none and identical((@job, @calls), (old @job, old @calls))
+    if (old @haul).grip_of(name) is none
+        and any carrier in (old @haul).carriers { (old self).is_awaited(carrier) } {
+      succeeds and @deadline is not none and identical((@haul, @calls), (old @haul, old @calls))
     } else {
       fails
     }
@@ -182,15 +184,15 @@ pub fn Crew.act(edit self, name: Name, action: Action, now: Now) -> Text fails R
 }
 
 spec fn Crew.is_held_by_another(self, name: Name) -> Bool {
-  any carrier in @job.carriers { carrier.name != name and @is_attentive(carrier.name) }
+  any carrier in @haul.carriers { carrier.name != name and @is_attentive(carrier.name) }
 }
 
 // The crew is on the same order with none of its beats lost, or else it has delivered that piano.
 spec fn Crew.has_kept_piano(self, before: Crew) -> Bool {
-  (@job.scene.order == before.job.scene.order and @job.beats >= before.job.beats)
+  (@haul.scene.order == before.haul.scene.order and @haul.beats >= before.haul.beats)
     or (@finish is some(finish)
-      and finish.order == before.job.scene.order
-      and finish.beats > before.job.beats)
+      and finish.order == before.haul.scene.order
+      and finish.beats > before.haul.beats)
 }
 
 // The piano is marked as it was, or else it was delivered with that mark and the next has none.
@@ -202,11 +204,11 @@ spec fn Crew.has_kept_mark(self, before: Crew) -> Bool {
 // If the piano has gone anywhere, the move to take back began where it stood before. A delivery
 // leaves none.
 spec fn Crew.has_noted_move(self, before: Crew) -> Bool {
-  (@finish == before.finish and @moved_from == before.job.scene.pose)
+  (@finish == before.finish and @moved_from == before.haul.scene.pose)
     or (@finish == before.finish
       and @moved_from == before.moved_from
-      and @job.scene.pose == before.job.scene.pose)
-    or (@finish is not none and @job.beats == 0 and @moved_from is none)
+      and @haul.scene.pose == before.haul.scene.pose)
+    or (@finish is not none and @haul.beats == 0 and @moved_from is none)
 }
 
 fn Crew.perform(edit self, name: Name, action: Action, now: Now) -> Text {
@@ -226,12 +228,12 @@ fn Crew.perform(edit self, name: Name, action: Action, now: Now) -> Text {
     :hire(grip) => "{name} hires a porter.\n{@hold(porter_name(grip), grip)}"
     :direct(grip, call) => {
       porter = porter_name(grip)
-      if @job.holder(grip) != porter { fail Refusal { why: "There's no porter at that grip." } }
+      if @haul.holder(grip) != porter { fail Refusal { why: "There's no porter at that grip." } }
       @calls[grip] = call
       "At {name}'s word, {@call_line(porter, grip, call)}"
     }
     :dismiss(grip) => {
-      holder = @job.holder(grip) else fail Refusal { why: "Nobody has that grip." }
+      holder = @haul.holder(grip) else fail Refusal { why: "Nobody has that grip." }
       if @is_attentive(holder) {
         fail Refusal { why: "{holder} has to let go for themselves. {silence_advice}" }
       }
@@ -246,12 +248,12 @@ fn Crew.perform(edit self, name: Name, action: Action, now: Now) -> Text {
 pub fn porter_name(grip: Grip) -> Text { "porter {grip.number()}" }
 
 fn Crew.grip_of(self, name: Name) -> Grip {
-  @job.grip_of(name) else fail Refusal { why: "You don't have hold of it. Try `hold 1`." }
+  @haul.grip_of(name) else fail Refusal { why: "You don't have hold of it. Try `hold 1`." }
 }
 
 fn Crew.hold(edit self, name: Str, grip: Grip) -> Text {
-  was_lifted = @job.is_lifted
-  if @job.take_hold(name, grip) is some(refusal) {
+  was_lifted = @haul.is_lifted
+  if @haul.take_hold(name, grip) is some(refusal) {
     fail Refusal {
       why: match refusal {
         :taken(holder) => "{holder} has that grip."
@@ -265,19 +267,19 @@ fn Crew.hold(edit self, name: Str, grip: Grip) -> Text {
 }
 
 fn Crew.release(edit self, name: Str, headline: Str) -> Text {
-  claim @job.was_let_go(old @job, name)
+  claim @haul.was_let_go(old @haul, name)
   claim @deadline == old @deadline or (@deadline is none and @calls.is_empty())
 
-  was_holding = @job.grip_of(name) is not none
-  was_lifted = @job.is_lifted
-  @job.let_go(name)
+  was_holding = @haul.grip_of(name) is not none
+  was_lifted = @haul.is_lifted
+  @haul.let_go(name)
   if was_holding { @regripped(headline, was_lifted) } else { headline }
 }
 
 // The calls were made for other hands, so they're dropped rather than moving the piano by surprise.
 fn Crew.regripped(edit self, headline: Str, was_lifted: Bool) -> Text {
   var text: Text = headline
-  if was_lifted and not @job.is_lifted { text.add("\n{reports.set_down_line(@job)}") }
+  if was_lifted and not @haul.is_lifted { text.add("\n{reports.set_down_line(@haul)}") }
   if not @calls.is_empty() {
     text.add("\nThe grips have changed, so call again.")
   } else if @deadline is not none {
@@ -295,30 +297,30 @@ fn Crew.forget_calls(edit self) {
 
 fn Crew.rest(edit self, name: Name, now: Now) -> Text {
   @forget_calls()
-  @job.rest()
-  quality = if @job.is_on_stairs() { ", though it's a poor rest on the stairs" } else { "" }
-  "{name} calls a rest. You get some breath back{quality}.\n{reports.situation(@job, tram.at(now.time))}"
+  @haul.rest()
+  quality = if @haul.is_on_stairs() { ", though it's a poor rest on the stairs" } else { "" }
+  "{name} calls a rest. You get some breath back{quality}.\n{reports.situation(@haul, tram.at(now.time))}"
 }
 
 fn Crew.take_back(edit self, name: Name, now: Now) -> Text {
   _ = @grip_of(name)
   pose = @moved_from else fail Refusal { why: "There's no move to take back." }
-  if @job.set_down_at(pose) is some(snag) {
-    fail Refusal { why: reports.no_way_back_line(@job, snag) }
+  if @haul.set_down_at(pose) is some(snag) {
+    fail Refusal { why: reports.no_way_back_line(@haul, snag) }
   }
 
   @moved_from = none
   @forget_calls()
-  "{name} takes the last move back.\n{reports.situation(@job, tram.at(now.time))}"
+  "{name} takes the last move back.\n{reports.situation(@haul, tram.at(now.time))}"
 }
 
 fn Crew.send_for(edit self, name: Name, order: Order, says_anyway: Bool, now: Now) -> Text {
-  if @job.beats > 0 {
-    if @job.carriers.any(carrier => carrier.name != name and @is_attentive(carrier.name)) {
+  if @haul.beats > 0 {
+    if @haul.carriers.any(carrier => carrier.name != name and @is_attentive(carrier.name)) {
       fail Refusal { why: "The others have to let go of this piano first. {silence_advice}" }
     }
 
-    if not says_anyway { fail Refusal { why: reports.giving_up_line(@job, order) } }
+    if not says_anyway { fail Refusal { why: reports.giving_up_line(@haul, order) } }
   }
 
   "{name} sends for another piano.\n{@start(order, now)}"
@@ -326,24 +328,24 @@ fn Crew.send_for(edit self, name: Name, order: Order, says_anyway: Bool, now: No
 
 fn Crew.start(edit self, order: Order, now: Now) -> Text {
   @forget_calls()
-  @job = Haul(order)
+  @haul = Haul(order)
   @is_helped = false
   @moved_from = none
   @briefing(now)
 }
 
 pub fn Crew.briefing(self, now: Now) -> Text {
-  order = @job.scene.order
+  order = @haul.scene.order
   [
     "Order {order.number()}: {reports.order_summary(order)}. Get it onto the tram at the top.",
-    drawing.whole_street(@job, tram.at(now.time).is_in()),
+    drawing.whole_street(@haul, tram.at(now.time).is_in()),
     drawing.legend,
-    reports.status(@job, tram.at(now.time)),
+    reports.status(@haul, tram.at(now.time)),
   ].join("\n")
 }
 
 pub fn Crew.look(self, now: Now) -> Text {
-  situation = reports.situation(@job, tram.at(now.time))
+  situation = reports.situation(@haul, tram.at(now.time))
   if @deadline is none { situation } else { "{situation}\nWaiting for {@awaited().join(", ")}." }
 }
 
@@ -352,8 +354,8 @@ pub fn Crew.hint(edit self, way_up: Chart, now: Now) -> Text {
   // **A hint** marks the piano, and changes nothing else.
   claim identical(self, Crew { ..old self, is_helped: true })
 
-  is_player_holding = @job.carriers.any(carrier => @is_attentive(carrier.name))
-  advice = foreman.advise(way_up, @job, @members, is_player_holding, tram.at(now.time).is_in())
+  is_player_holding = @haul.carriers.any(carrier => @is_attentive(carrier.name))
+  advice = foreman.advise(way_up, @haul, @members, is_player_holding, tram.at(now.time).is_in())
   if @is_helped { return advice.line() }
   @is_helped = true
   "{advice.line()}\nThis delivery will be marked \"{book.helped_mark}\", so it can't rank or set a record."
@@ -370,7 +372,7 @@ fn Crew.call(edit self, name: Name, call: Call, now: Now) -> Text {
 }
 
 fn Crew.nudge(edit self, name: Name, now: Now) -> Text {
-  if @job.grip_of(name) is not none {
+  if @haul.grip_of(name) is not none {
     fail Refusal { why: "You have hold of it, so make a call instead, such as `follow`." }
   }
 
@@ -384,7 +386,7 @@ fn Crew.wait_for_calls(edit self, now: Now) -> Text {
 }
 
 fn Crew.call_line(self, name: Str, grip: Grip, call: Call) -> Text {
-  direction = Attempt { grip, effort: call.effort }.direction(@job.scene.pose.heading)
+  direction = Attempt { grip, effort: call.effort }.direction(@haul.scene.pose.heading)
   way = direction?.title else ""
   length = if call.beats > 1 { " for {call.beats} beats" } else { "" }
   match call.effort {
@@ -416,16 +418,16 @@ pub fn Crew.hurry(edit self, now: Now) -> Text? {
 
   // **Silence.** Whoever has hold and hasn't called has missed a call.
   claim if result is not none {
-    every carrier in (old @job).carriers {
+    every carrier in (old @haul).carriers {
       if not (old @calls).has(carrier.grip) { not @is_attentive(carrier.name) }
     }
   }
 
   // Unless a player has called, no beat passes, nothing moves and nobody tires.
-  claim if not any carrier in (old @job).carriers {
+  claim if not any carrier in (old @haul).carriers {
     (old @calls).has(carrier.grip) and any member in @members { member == carrier.name }
   } {
-    identical(@job, old @job)
+    identical(@haul, old @haul)
   }
 
   if not @is_overdue(now) { return none }
@@ -438,7 +440,7 @@ pub fn Crew.hurry(edit self, now: Now) -> Text? {
 }
 
 fn Crew.has_player_called(self) -> Bool {
-  @job.carriers.any(carrier => @is_member(carrier.name) and @calls.has(carrier.grip))
+  @haul.carriers.any(carrier => @is_member(carrier.name) and @calls.has(carrier.grip))
 }
 
 fn Crew.is_awaited(self, carrier: Carrier) -> Bool {
@@ -446,7 +448,7 @@ fn Crew.is_awaited(self, carrier: Carrier) -> Bool {
 }
 
 fn Crew.awaited(self) -> List<Text> {
-  @job.carriers.filter(carrier => @is_awaited(carrier)).map(carrier => carrier.name)
+  @haul.carriers.filter(carrier => @is_awaited(carrier)).map(carrier => carrier.name)
 }
 
 // Plays the calls for as long as the shortest push or pull, or until something stops the piano.
@@ -461,41 +463,41 @@ fn Crew.run(edit self, now: Now) -> Text {
   @forget_calls()
 
   tram_now = tram.at(now.time)
-  began_at = @job.scene.pose
+  began_at = @haul.scene.pose
   var beats = List<Beat>(), is_set_down = false
   for _ in 0..length {
-    invariant @job.scene.order == old @job.scene.order and @job.beats >= old @job.beats
+    invariant @haul.scene.order == old @haul.scene.order and @haul.beats >= old @haul.beats
 
-    was_lifted = @job.is_lifted
-    beat = @job.beat(attempts, tram_now.is_in())
+    was_lifted = @haul.is_lifted
+    beat = @haul.beat(attempts, tram_now.is_in())
     beats.push(beat)
     if beat is :moved(_) { @moved_from = began_at }
-    is_set_down = not @job.is_lifted and haul.was_carried(beat, was_lifted)
+    is_set_down = not @haul.is_lifted and haul.was_carried(beat, was_lifted)
     if is_set_down or beat is not :moved(_) { break }
   }
 
   var lines = List<Text>()
   for same in beats.chunks_by(beat => beat) {
-    lines.push(reports.beat_line(@job, same[0], same.size))
+    lines.push(reports.beat_line(@haul, same[0], same.size))
   }
 
   last = beats[beats.size - 1]
   if last is :boarded {
-    lines.push(drawing.close_view(@job, true))
+    lines.push(drawing.close_view(@haul, true))
     lines.push(@deliver(now))
     return lines.join("\n")
   }
 
-  if is_set_down { lines.push(reports.set_down_line(@job)) }
+  if is_set_down { lines.push(reports.set_down_line(@haul)) }
   snag: Snag? = if last is :stuck(_, found) | :misses_tram(found) { found } else { none }
-  lines.push(reports.situation(@job, tram_now, snag))
+  lines.push(reports.situation(@haul, tram_now, snag))
   lines.join("\n")
 }
 
 fn Crew.deliver(edit self, now: Now) -> Text {
-  order = @job.scene.order
-  @finish = Finish { order, beats: @job.beats, is_helped: @is_helped }
-  cheer = "DELIVERED: {order.customer}'s {order.instrument}, in {@job.beats} beats."
+  order = @haul.scene.order
+  @finish = Finish { order, beats: @haul.beats, is_helped: @is_helped }
+  cheer = "DELIVERED: {order.customer}'s {order.instrument}, in {@haul.beats} beats."
   "{cheer}\n\n{@start(order.following(), now)}"
 }
 

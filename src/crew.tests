@@ -20,14 +20,14 @@ fn pair() -> Crew {
 }
 
 // Nobody has hold of the piano yet.
-pub fn ann_alone_at(place: Scene) -> Crew { Crew { members: ["ann"], job: held(place, []) } }
+pub fn ann_alone_at(place: Scene) -> Crew { Crew { members: ["ann"], haul: held(place, []) } }
 
 test "the piano waits for everyone's call, and goes as far as the shortest" {
   var crew = pair()
   expect crew.push("ann", :e, 5) == "ann pushes east for 5 beats. Waiting for bo."
-  expect crew.job.beats == 0
+  expect crew.haul.beats == 0
   expect crew.push("bo", :e, 3).contains("\nThe piano slides 3 squares east.\n")
-  expect crew.job.scene.pose.center == Cell { x: 8, y: 18 }
+  expect crew.haul.scene.pose.center == Cell { x: 8, y: 18 }
   expect crew.push("bo", :e) == "bo pushes east. Waiting for ann."
 }
 
@@ -38,7 +38,7 @@ test "calls that are just enough to turn the piano do so, whoever typed first" {
     ("cy", :back_left, :s),
     ("di", :left, :n),
   ]
-  var crew = Crew { job: Haul(:mayor) }
+  var crew = Crew { haul: Haul(:mayor) }
   for (name, grip, _) in calls {
     _ = crew.join(name)
     _ = crew.act(name, :hold(grip), now())
@@ -56,7 +56,7 @@ test "a run stops at the first snag, which is marked on the drawing" {
   news = crew.push("bo", :w, 20)
   expect news.contains("slides 1 square west.\nSTUCK: bo, at the back-left corner")
   expect news.contains("\n!!BO[][][][]AN")
-  expect crew.job.beats == 2
+  expect crew.haul.beats == 2
 }
 
 test "a run stops when someone's breath gives out" {
@@ -67,7 +67,7 @@ test "a run stops when someone's breath gives out" {
     expect news.contains("set down safely where it is: ann is out of breath") == (direction == :w)
   }
 
-  expect crew.job.beats == 22
+  expect crew.haul.beats == 22
 }
 
 test "when someone leaves, the piano is set down, and a call that was waiting doesn't move it" {
@@ -78,7 +78,7 @@ test "when someone leaves, the piano is set down, and a call that was waiting do
     The piano is set down safely where it is: it needs a carrier in front (grip 1, 2 or 5) and one behind (3, 4 or 6).
     The grips have changed, so call again.
     """
-  expect crew.job.scene.pose.center == Cell { x: 6, y: 18 }
+  expect crew.haul.scene.pose.center == Cell { x: 6, y: 18 }
 }
 
 test "someone who isn't carrying can come and go without upsetting a call" {
@@ -103,7 +103,7 @@ test "a call that was waiting doesn't outlast its piano" {
   var crew = pair()
   _ = crew.push("ann", :e)
   _ = crew.act("bo", :start(:mayor, says_anyway: false), now())
-  expect crew.hurry(after(30s)) is none and crew.job.beats == 0
+  expect crew.hurry(after(30s)) is none and crew.haul.beats == 0
 }
 
 test "a crew has room for six" {
@@ -174,7 +174,7 @@ test "a nudge that no player answers drops the porters' calls, and takes no beat
   _ = crew.act("ann", :hold(:front_left), now())
   _ = crew.act("ann", :hire(:back_left), now())
   _ = crew.act("ann", :direct(:back_left, Call { effort: :push(:e) }), now())
-  before = copy crew.job
+  before = copy crew.haul
   expect crew.act("ann", :nudge, now()) fails Refusal {
     why: "You have hold of it, so make a call instead, such as `follow`.",
   }
@@ -185,10 +185,10 @@ test "a nudge that no player answers drops the porters' calls, and takes no beat
     The crew stops waiting for ann, who will just follow until they call again.
     No player has called, so the piano stays as it is.
     """
-  expect crew.job == before
+  expect crew.haul == before
   expect crew.act("bo", :nudge, now()) fails Refusal { why: "There's no player to wait for." }
   expect crew.act("ann", :call(Call { effort: :follow }), now()).contains("Nobody pushes or pulls")
-  expect crew.job.scene.pose == before.scene.pose
+  expect crew.haul.scene.pose == before.scene.pose
 }
 
 test "a nudge doesn't put off the wait that a call began, or drop the call" {
@@ -237,7 +237,7 @@ test "a carrier who missed a call can take back the move that was made without t
   _ = crew.push("ann", :e, 3)
   _ = crew.hurry(after(30s))
   expect crew.act("bo", :back, now()).starts_with("bo takes the last move back.")
-  expect crew.job.scene.pose == Order.baker.start()
+  expect crew.haul.scene.pose == Order.baker.start()
   expect crew.push("ann", :e).ends_with("Waiting for bo.")
 }
 
@@ -262,9 +262,9 @@ test "a run that comes full circle is the last move" {
 
   expect crew.act("ann", :call(Call { effort: :push(none), beats: 8 }), now())
     .contains("swings 360 degrees")
-  expect crew.job.scene.pose == place.pose
+  expect crew.haul.scene.pose == place.pose
   expect crew.act("ann", :back, now()).contains("Beat 8: on the ground")
-  expect crew.job.scene.pose == place.pose
+  expect crew.haul.scene.pose == place.pose
 }
 
 // ## Whole deliveries
@@ -306,13 +306,13 @@ fn effort_for(motion: Motion, heading: Direction, grip: Grip) -> Effort {
 
 // Everyone calls for this motion, resting or trying again until it's made. Returns the last news.
 fn Crew.make(edit self, motion: Motion) -> Text {
-  pose = @job.scene.pose
+  pose = @haul.scene.pose
   var news = ""
   for _ in 0..20 {
-    if @job.trouble() is not none { _ = @act("p1", :rest, now()) }
-    for carrier in copy @job.carriers {
+    if @haul.trouble() is not none { _ = @act("p1", :rest, now()) }
+    for carrier in copy @haul.carriers {
       // Two against one would slide the piano as well as spin it, so one from each end does that.
-      first = @job.grips().first_where(grip => grip.is_in_front == carrier.grip.is_in_front)
+      first = @haul.grips().first_where(grip => grip.is_in_front == carrier.grip.is_in_front)
       is_spare = motion is :spin(_) and first != carrier.grip
       effort: Effort = if is_spare {
         :follow
@@ -323,7 +323,7 @@ fn Crew.make(edit self, motion: Motion) -> Text {
       news = @act(Name(carrier.name), :call(Call { effort }), now())
     }
 
-    if @job.scene.pose != pose { return news }
+    if @haul.scene.pose != pose { return news }
   }
 
   panic("the crew got stuck at {motion}: {news}")
@@ -342,7 +342,7 @@ test "every order can be delivered, past its neighbors and up its stairs" {
     (Order.priest, grips_at([1, 2, 3, 4])),
     (Order.mayor, grips_at([1, 2, 3, 4])),
   )
-  var crew = Crew { job: Haul(order) }
+  var crew = Crew { haul: Haul(order) }
   for index, grip in grips {
     name = Name("p{index + 1}")
     _ = crew.join(name)
@@ -354,7 +354,7 @@ test "every order can be delivered, past its neighbors and up its stairs" {
   }
 
   expect crew.take_finish()?.order == order
-  expect crew.job.scene.order == order.following() and crew.job.carriers.is_empty()
+  expect crew.haul.scene.order == order.following() and crew.haul.carriers.is_empty()
 }
 
 // ## Any play at all
@@ -381,7 +381,7 @@ test "whatever players do, the crew never waits without a deadline or for someon
 
     if crew.deadline is none { is_nudged = false } else { expect not crew.awaited().is_empty() }
     for name in crew.awaited() { expect crew.members.has(Name(name)) }
-    has_player_call = crew.calls.any((grip, _) => crew.job.holder(grip) != porter_name(grip))
+    has_player_call = crew.calls.any((grip, _) => crew.haul.holder(grip) != porter_name(grip))
     expect (crew.deadline is not none) == (has_player_call or is_nudged)
     expect crew.look(now()).contains("[]")
   }

@@ -16,32 +16,32 @@ pub type Advice = carry(attempts: List<Attempt>, beats: RunLength) | rest | wait
 // Porters can't move a piano by themselves, so unless `is_player_holding`, someone has to step in.
 pub fn advise(
   way_up: Chart,
-  job: Haul,
+  haul: Haul,
   members: [Name],
   is_player_holding: Bool,
   is_tram_in: Bool,
 ) -> Advice {
-  require way_up.order == job.scene.order
+  require way_up.order == haul.scene.order
 
   // **The tram.** He never says to wait for it while it's in.
   claim if result is :wait_for_tram { not is_tram_in }
 
-  team = moves.team_of(job.grips())
-  step = way_up.step(job.scene.pose, team) else panic("a crew can go back the way that it came")
+  team = moves.team_of(haul.grips())
+  step = way_up.step(haul.scene.pose, team) else panic("a crew can go back the way that it came")
   is_regrip = step.team != team or not is_player_holding
-  breaths = moves.grips_of(step.team).map(grip => least_breath(job, members, grip, is_regrip))
-  attempts = way_up.attempts(job.scene.pose, step)
-  beats = RunLength.of(rehearse(way_up, job, step, attempts, breaths)) else return :rest
+  breaths = moves.grips_of(step.team).map(grip => least_breath(haul, members, grip, is_regrip))
+  attempts = way_up.attempts(haul.scene.pose, step)
+  beats = RunLength.of(rehearse(way_up, haul, step, attempts, breaths)) else return :rest
   if step.is_heave and not is_tram_in { :wait_for_tram } else { :carry(attempts, beats) }
 }
 
 // The least breath of anyone who might have this grip. Once the grips change, a member may take any
 // of them, and leave their old one to its porter.
-fn least_breath(job: Haul, members: [Name], grip: Grip, is_regrip: Bool) -> Breath {
-  var least = if job.holder(grip) is some(holder) { job.breath(holder) } else { load.full_breath }
+fn least_breath(haul: Haul, members: [Name], grip: Grip, is_regrip: Bool) -> Breath {
+  var least = if haul.holder(grip) is some(holder) { haul.breath(holder) } else { load.full_breath }
   if is_regrip {
-    least = min(least, job.breath(crew.porter_name(grip)))
-    for member in members { least = min(least, job.breath(member)) }
+    least = min(least, haul.breath(crew.porter_name(grip)))
+    for member in members { least = min(least, haul.breath(member)) }
   }
 
   least
@@ -49,9 +49,9 @@ fn least_breath(job: Haul, members: [Name], grip: Grip, is_regrip: Bool) -> Brea
 
 // How many beats in a row the step can be made, by carriers who begin with these breaths and have
 // to end with some. Stand-ins make it, who are fresh, to see how much each grip takes.
-fn rehearse(way_up: Chart, job: Haul, step: Step, attempts: [Attempt], breaths: [Breath]) -> Int {
-  var trial = copy job
-  for carrier in job.carriers { trial.let_go(carrier.name) }
+fn rehearse(way_up: Chart, haul: Haul, step: Step, attempts: [Attempt], breaths: [Breath]) -> Int {
+  var trial = copy haul
+  for carrier in haul.carriers { trial.let_go(carrier.name) }
 
   stand_ins = attempts.map(attempt => "stand-in {attempt.grip.number()}")
   for index, attempt in attempts {

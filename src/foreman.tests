@@ -10,8 +10,13 @@ fn chart_of(order: Order) -> Chart { Chart(order, Repertoire()) }
 
 const left_corners: List<Grip> = [:front_left, :back_left]
 
-fn said(way_up: Chart, job: Haul, is_tram_in: Bool = true, is_player_holding: Bool = true) -> Text {
-  advise(way_up, job, ["ann"], is_player_holding, is_tram_in)
+fn said(
+  way_up: Chart,
+  haul: Haul,
+  is_tram_in: Bool = true,
+  is_player_holding: Bool = true,
+) -> Text {
+  advise(way_up, haul, ["ann"], is_player_holding, is_tram_in)
     .line()
     .trim_prefix("The foreman says: ")
 }
@@ -28,12 +33,12 @@ test "advice is worded as it would be typed" {
 
 // Each beat of this takes 110 of the 2,400 that they begin with.
 fn tired(beats: Int) -> Haul {
-  var job = held(Scene(:baker), left_corners, ["ann", "porter 3"])
+  var haul = held(Scene(:baker), left_corners, ["ann", "porter 3"])
   for beat in 0..beats {
-    expect push_together(edit job, if beat % 2 == 0 { :e } else { :w }) is :moved(_)
+    expect push_together(edit haul, if beat % 2 == 0 { :e } else { :w }) is :moved(_)
   }
 
-  job
+  haul
 }
 
 test "a run stops short of anyone's last breath, and then it's time to rest" {
@@ -45,42 +50,42 @@ test "a run stops short of anyone's last breath, and then it's time to rest" {
 
 test "a tired member or porter who stands clear only counts if they might have to take hold" {
   way_up = chart_of(:baker)
-  var job = tired(21)
+  var haul = tired(21)
   for (name, fresh, grip) in [("ann", "bo", Grip.front_left), ("porter 3", "cy", :back_left)] {
-    job.let_go(name)
-    expect job.take_hold(fresh, grip) is none
+    haul.let_go(name)
+    expect haul.take_hold(fresh, grip) is none
   }
 
-  expect advise(way_up, job, ["ann", "bo", "cy"], true, true) is :carry(_, _)
+  expect advise(way_up, haul, ["ann", "bo", "cy"], true, true) is :carry(_, _)
 
   // Ann might take over a grip, or porter 3 might.
   members = each<List<Name>>(["ann", "bo", "cy"], ["bo", "cy"])
-  expect advise(way_up, job, members, false, true) == :rest
-  job.let_go("cy")
-  expect advise(way_up, job, ["ann", "bo"], true, true) == :rest
+  expect advise(way_up, haul, members, false, true) == :rest
+  haul.let_go("cy")
+  expect advise(way_up, haul, ["ann", "bo"], true, true) == :rest
 }
 
 test "he says to rest while a neighbor is in the way" {
   way_up = chart_of(:baker)
-  var job = held(scene_at(:baker, 10, 18, :e), left_corners)
-  for _ in 0..2 { job.rest() }
-  expect said(way_up, job) == "rest."
-  job.rest()
-  expect said(way_up, job).starts_with("1 push e")
+  var haul = held(scene_at(:baker, 10, 18, :e), left_corners)
+  for _ in 0..2 { haul.rest() }
+  expect said(way_up, haul) == "rest."
+  haul.rest()
+  expect said(way_up, haul).starts_with("1 push e")
 }
 
 test "he says to wait for the tram only when the piano is lined up" {
   way_up = chart_of(:baker)
-  var job = held(scene_at(:baker, 14, 7, :e), left_corners)
-  expect said(way_up, job, is_tram_in: false) == "1 push n 2, 3 push n 2."
-  for _ in 0..2 { expect push_together(edit job, :n) is :moved(_) }
-  expect said(way_up, job, is_tram_in: false) == "wait for the tram."
-  expect said(way_up, job, is_tram_in: true) == "1 push n, 3 push n."
+  var haul = held(scene_at(:baker, 14, 7, :e), left_corners)
+  expect said(way_up, haul, is_tram_in: false) == "1 push n 2, 3 push n 2."
+  for _ in 0..2 { expect push_together(edit haul, :n) is :moved(_) }
+  expect said(way_up, haul, is_tram_in: false) == "wait for the tram."
+  expect said(way_up, haul, is_tram_in: true) == "1 push n, 3 push n."
 }
 
 test "he doesn't ask for a grip that's on the track" {
-  job = held(scene_at(:mayor, 8, 5, :e), [])
-  expect said(chart_of(:mayor), job, is_player_holding: false) == "2 push n, 4 push n, 6 push n."
+  haul = held(scene_at(:mayor, 8, 5, :e), [])
+  expect said(chart_of(:mayor), haul, is_player_holding: false) == "2 push n, 4 push n, 6 push n."
 }
 
 // ## Why resting always lets a neighbor by

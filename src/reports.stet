@@ -1,7 +1,7 @@
 // Puts what happens to a piano into words.
 import ./drawing
 import ./grid { Direction, Turn }
-import ./haul { Beat, Haul, Trouble }
+import ./haul { Beat, Haul, Trouble, shares }
 import ./load
 import ./orders { Order }
 import ./piano { Motion }
@@ -31,37 +31,37 @@ pub fn timetable(tram_now: Tram) -> Text {
 }
 
 // The close view, and the state of the piano and its carriers.
-pub fn situation(job: Haul, tram_now: Tram, snag: Snag? = none) -> Text {
-  "{drawing.close_view(job, tram_now.is_in(), snag?.cell)}\n{status(job, tram_now)}"
+pub fn situation(haul: Haul, tram_now: Tram, snag: Snag? = none) -> Text {
+  "{drawing.close_view(haul, tram_now.is_in(), snag?.cell)}\n{status(haul, tram_now)}"
 }
 
-pub fn status(job: Haul, tram_now: Tram) -> Text {
-  posture = if job.is_lifted { "carried" } else { "on the ground" }
-  var text = "Beat {job.beats}: {posture}, facing {job.scene.pose.heading.title}. "
+pub fn status(haul: Haul, tram_now: Tram) -> Text {
+  posture = if haul.is_lifted { "carried" } else { "on the ground" }
+  var text = "Beat {haul.beats}: {posture}, facing {haul.scene.pose.heading.title}. "
   text.add(tram_line(tram_now))
-  kilos = haul.shares(job.scene, job.carriers)
-  for index, carrier in job.carriers {
+  kilos = shares(haul.scene, haul.carriers)
+  for index, carrier in haul.carriers {
     place = "{carrier.grip.number()} {carrier.grip.title}"
-    share = if job.is_lifted { "{kilos[index]} kg" } else { "" }
-    breath = "breath {load.percent(job.breath(carrier.name))}%"
+    share = if haul.is_lifted { "{kilos[index]} kg" } else { "" }
+    breath = "breath {load.percent(haul.breath(carrier.name))}%"
     text.add("\n  {place.pad_end(14)}{carrier.name.pad_end(13)}{share.pad_start(6)}  {breath}")
   }
 
   text
 }
 
-// `job` is as the beat left it. `count` is how many beats in a row went the same way.
-pub fn beat_line(job: Haul, beat: Beat, count: Int) -> Text {
+// `haul` is as the beat left it. `count` is how many beats in a row went the same way.
+pub fn beat_line(haul: Haul, beat: Beat, count: Int) -> Text {
   match beat {
-    :moved(motion) => "The piano {motion_words(job, motion, count)}."
+    :moved(motion) => "The piano {motion_words(haul, motion, count)}."
     :boarded => "HEAVE! The piano rolls aboard the tram."
     :stalled(:no_effort) => "Nobody pushes or pulls, and a beat goes by."
     :stalled(:canceled_out) => "You strain against each other, and it goes nowhere."
     :stalled(:held_fast) =>
       "The bracing holds it fast. To swing it, brace one end and push the other sideways."
-    :stuck(motion, snag) => stuck_lines(job, motion, snag)
+    :stuck(motion, snag) => stuck_lines(haul, motion, snag)
     :misses_tram(snag) =>
-      "STUCK: on the way aboard, {snag_words(job, snag)}. Line it up with the berth, side on."
+      "STUCK: on the way aboard, {snag_words(haul, snag)}. Line it up with the berth, side on."
     :tram_away => "It's lined up, but the tram isn't in. Push again when it is."
     :cannot_lift(trouble) => "You can't lift it: {trouble_words(trouble)}."
     :too_steep(trouble) => "You can't take that step: {trouble_words(trouble)}."
@@ -69,28 +69,28 @@ pub fn beat_line(job: Haul, beat: Beat, count: Int) -> Text {
 }
 
 // The snag is from the start of the beat, and the neighbors have taken a step since.
-fn stuck_lines(job: Haul, motion: Motion, snag: Snag) -> Text {
-  var text = "STUCK: {snag_words(job, snag)}.\n"
-  if job.scene.snag(motion, job.grips()) is none {
+fn stuck_lines(haul: Haul, motion: Motion, snag: Snag) -> Text {
+  var text = "STUCK: {snag_words(haul, snag)}.\n"
+  if haul.scene.snag(motion, haul.grips()) is none {
     text.add("They've stepped aside, so that move has room now.\n")
   }
 
-  text + room_line(job)
+  text + room_line(haul)
 }
 
-pub fn set_down_line(job: Haul) -> Text {
-  why = job.trouble() else panic("a piano is only set down unasked if it can't be held")
+pub fn set_down_line(haul: Haul) -> Text {
+  why = haul.trouble() else panic("a piano is only set down unasked if it can't be held")
   "The piano is set down safely where it is: {trouble_words(why)}."
 }
 
-pub fn no_way_back_line(job: Haul, snag: Snag) -> Text {
+pub fn no_way_back_line(haul: Haul, snag: Snag) -> Text {
   advice = if snag.obstacle is :neighbor(_) { "Rest to let them by" } else { "Try other grips" }
-  "You can't take the move back: {snag_words(job, snag)}. {advice}."
+  "You can't take the move back: {snag_words(haul, snag)}. {advice}."
 }
 
-pub fn giving_up_line(job: Haul, wanted: Order) -> Text {
+pub fn giving_up_line(haul: Haul, wanted: Order) -> Text {
   number = wanted.number()
-  "That would give up this piano, at beat {job.beats}. To do it, type `order {number} anyway`. To list the orders, type `orders {number}`."
+  "That would give up this piano, at beat {haul.beats}. To do it, type `order {number} anyway`. To list the orders, type `orders {number}`."
 }
 
 fn trouble_words(trouble: Trouble) -> Text {
@@ -101,7 +101,7 @@ fn trouble_words(trouble: Trouble) -> Text {
   }
 }
 
-fn motion_words(job: Haul, motion: Motion, count: Int) -> Text {
+fn motion_words(haul: Haul, motion: Motion, count: Int) -> Text {
   squares = count.with_noun("square", "squares")
   degrees = "{45 * count} degrees"
   match motion {
@@ -109,11 +109,11 @@ fn motion_words(job: Haul, motion: Motion, count: Int) -> Text {
     :spin(turn) => "spins {degrees} {turn.title}"
     :veer(direction, turn) => "slides {squares} {direction.title}, turning {degrees} {turn.title}"
     :swing(grip, turn) =>
-      "swings {degrees} {turn.title} around {job.holder(grip) else panic("a pivot is held")}"
+      "swings {degrees} {turn.title} around {haul.holder(grip) else panic("a pivot is held")}"
   }
 }
 
-fn snag_words(job: Haul, snag: Snag) -> Text {
+fn snag_words(haul: Haul, snag: Snag) -> Text {
   obstacle: Str = match snag.obstacle {
     :fixture(tile) => tile.title
     :neighbor(name) => name
@@ -123,7 +123,7 @@ fn snag_words(job: Haul, snag: Snag) -> Text {
   match snag.part {
     :corner(corner) => "the {corner.title} corner would hit {obstacle}"
     :carrier(grip) => {
-      name = job.holder(grip) else panic("only a carrier's walk is checked")
+      name = haul.holder(grip) else panic("only a carrier's walk is checked")
       place = if grip is :left | :right { "side" } else { "corner" }
       "{name}, at the {grip.title} {place}, would walk into {obstacle}"
     }
@@ -131,18 +131,18 @@ fn snag_words(job: Haul, snag: Snag) -> Text {
 }
 
 // The ways out of a tight spot.
-fn room_line(job: Haul) -> Text {
-  grips = job.grips()
+fn room_line(haul: Haul) -> Text {
+  grips = haul.grips()
   var ways = List<Text>()
-  slides = Direction.all.filter(direction => job.scene.snag(:slide(direction), grips) is none)
+  slides = Direction.all.filter(direction => haul.scene.snag(:slide(direction), grips) is none)
   if not slides.is_empty() {
     ways.push("slide {slides.map(direction => direction.name).join(" ")}")
   }
 
   for turn in Turn.all {
-    if job.scene.snag(:spin(turn), grips) is none { ways.push("spin {turn.title}") }
+    if haul.scene.snag(:spin(turn), grips) is none { ways.push("spin {turn.title}") }
     pivots =
-      job.carriers.filter(carrier => job.scene.snag(:swing(carrier.grip, turn), grips) is none)
+      haul.carriers.filter(carrier => haul.scene.snag(:swing(carrier.grip, turn), grips) is none)
     if not pivots.is_empty() {
       ways.push("swing {turn.title} around {pivots.map(carrier => carrier.name).join(" or ")}")
     }

@@ -12,19 +12,19 @@ fn Haul.bo_pushes(edit self, direction: Direction) -> Text {
 }
 
 test "a stuck piano's corner is named, with the ways out" {
-  var job = held(Scene(:baker), ends)
-  expect job.bo_pushes(:se) == "The piano slides 1 square southeast."
-  _ = job.bo_pushes(:e)
-  expect job.bo_pushes(:e) == """
+  var haul = held(Scene(:baker), ends)
+  expect haul.bo_pushes(:se) == "The piano slides 1 square southeast."
+  _ = haul.bo_pushes(:e)
+  expect haul.bo_pushes(:e) == """
     STUCK: the front-right corner would hit a gatepost.
     There's room to: slide w nw n.
     """
 }
 
 test "a carrier who has no room is named, with their corner" {
-  var job = held(Scene(:baker), ends)
-  _ = job.bo_pushes(:ne)
-  expect job.bo_pushes(:e)
+  var haul = held(Scene(:baker), ends)
+  _ = haul.bo_pushes(:ne)
+  expect haul.bo_pushes(:e)
     .starts_with("STUCK: ann, at the front-left corner, would walk into a gatepost.")
 }
 
@@ -46,11 +46,11 @@ test "a stuck crew is told that its move has room exactly if the same calls woul
     for move in repertoire.open_to(order.shape, start.scene.pose.heading) {
       if not moves.includes(move.teams, moves.team_of(start.grips())) { continue }
       attempts = move.attempts(start.grips())
-      var job = copy start
-      beat = job.beat(attempts, false)
-      reply = beat_line(job, beat, 1)
+      var haul = copy start
+      beat = haul.beat(attempts, false)
+      reply = beat_line(haul, beat, 1)
       was_stuck = reply.starts_with("STUCK: ") and not reply.contains("on the way aboard")
-      if was_stuck and job.beat(attempts, false) is :moved(_) | :too_steep(_) {
+      if was_stuck and haul.beat(attempts, false) is :moved(_) | :too_steep(_) {
         expect reply.lines()[1] == "They've stepped aside, so that move has room now."
         cleared.add(kind_of(move.motion))
       } else {
@@ -63,9 +63,9 @@ test "a stuck crew is told that its move has room exactly if the same calls woul
 }
 
 test "the status gives each carrier's share and breath" {
-  var job = held(Scene(:baker), ends)
-  _ = job.bo_pushes(:e)
-  expect status(job, :away(12)) == """
+  var haul = held(Scene(:baker), ends)
+  _ = haul.bo_pushes(:e)
+  expect status(haul, :away(12)) == """
     Beat 1: carried, facing east. The tram is due in 12 s.
       1 front-left  ann           90 kg  breath 97%
       4 back-right  bo            90 kg  breath 96%
@@ -73,10 +73,10 @@ test "the status gives each carrier's share and breath" {
 }
 
 test "on the stairs, the status gives each carrier their own share" {
-  var job = held(Scene(:doctor), [:front_left, :back_right, :back_left])
-  _ = job.bo_pushes(:nw)
-  for _ in 0..5 { _ = job.bo_pushes(:n) }
-  expect status(job, :away(12)) == """
+  var haul = held(Scene(:doctor), [:front_left, :back_right, :back_left])
+  _ = haul.bo_pushes(:nw)
+  for _ in 0..5 { _ = haul.bo_pushes(:n) }
+  expect status(haul, :away(12)) == """
     Beat 6: carried, facing north. The tram is due in 12 s.
       1 front-left  ann           56 kg  breath 84%
       4 back-right  bo            92 kg  breath 74%

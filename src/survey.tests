@@ -19,9 +19,9 @@ fn Survey.expect_true_of(self, repertoire: Repertoire, place: Scene, wanted: [Gr
   var made = List<(Motion, Size?)>()
   for move in repertoire.open_to(place.order.shape, place.pose.heading) {
     if not moves.includes(move.teams, team) { continue }
-    var job = copy start
-    match job.beat(move.attempts(grips), true) {
-      :moved(motion) => made.push((motion, @places.get(job.scene.pose)))
+    var haul = copy start
+    match haul.beat(move.attempts(grips), true) {
+      :moved(motion) => made.push((motion, @places.get(haul.scene.pose)))
       :boarded => made.push((move.motion, @aboard()))
       else => {}
     }

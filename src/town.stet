@@ -93,8 +93,8 @@ spec fn Town.was_left_by(self, before: Town, name: Name) -> Bool {
   crew_name = before.players.get(name)?.crew else return true
   was = before.crews.get(crew_name) else return true
   match @crews.get(crew_name) {
-    some(left) => not left.members.has(name) and left.job.was_let_go(was.job, name)
-    none => was.job.beats == 0 and every member in was.members { member == name }
+    some(left) => not left.members.has(name) and left.haul.was_let_go(was.haul, name)
+    none => was.haul.beats == 0 and every member in was.members { member == name }
   }
 }
 
@@ -133,7 +133,7 @@ fn Town.leave_crew(edit self, edit tx: Tx, name: Name) {
   @tell_crew(edit tx, crew_name, news)
   left = @crews.at(crew_name)
   if not left.members.is_empty() { return }
-  if left.job.beats == 0 { @crews.remove(crew_name) } else { @deserted.push_back(crew_name) }
+  if left.haul.beats == 0 { @crews.remove(crew_name) } else { @deserted.push_back(crew_name) }
 }
 
 // ## Deliveries
@@ -169,7 +169,7 @@ pub fn Town.confirm_saved(edit self, edit tx: Tx, entry: Entry) {
 
 // Returns the order whose chart this player's hint has to wait for, if any.
 pub fn Town.ask_for_chart(edit self, edit tx: Tx, name: Name) -> Order? fails Refusal {
-  order = @crews.at(@crew_of(name)).job.scene.order
+  order = @crews.at(@crew_of(name)).haul.scene.order
   if @has_chart(order) { return none }
   @wanted_charts.push_unique(order)
   tx.wake_all(chart_wanted)
@@ -192,7 +192,7 @@ pub fn Town.file_charts(edit self, edit tx: Tx, charts: [Chart]) {
 
 // Only the crews that are near enough to hear its bell are told.
 pub fn Town.announce_tram(edit self, edit tx: Tx, tram_now: Tram) {
-  for crew_name in @crews.keys_where((_, crew) => crew.job.scene.is_at_summit()) {
+  for crew_name in @crews.keys_where((_, crew) => crew.haul.scene.is_at_summit()) {
     @tell_crew(edit tx, crew_name, reports.tram_bell(tram_now))
   }
 }
@@ -259,7 +259,7 @@ fn Town.crew_of(self, name: Name) -> Name {
 // A player who has no crew goes by the first order.
 fn Town.order_of(self, name: Name) -> Order {
   crew_name = @players.at(name).crew else return :baker
-  @crews.at(crew_name).job.scene.order
+  @crews.at(crew_name).haul.scene.order
 }
 
 fn Town.crew_list(self) -> Text {
@@ -268,7 +268,7 @@ fn Town.crew_list(self) -> Text {
   var text = "The crews at work are:"
   for crew_name in working.first_items(max_crews_listed) {
     at_work = @crews.at(crew_name)
-    text.add("\n  {crew_name}: {at_work.members.join(", ")}, on {at_work.job.scene.order.address}")
+    text.add("\n  {crew_name}: {at_work.members.join(", ")}, on {at_work.haul.scene.order.address}")
   }
 
   if working.size > max_crews_listed { text.add("\n  and {working.size - max_crews_listed} more") }

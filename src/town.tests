@@ -189,23 +189,23 @@ test "a rest drops the calls that were waiting" {
   _ = state.play("bo", "join red, hold 3")
   _ = state.play("ann", "join red, hold 1, push e 3")
   expect state.play("bo", "rest, push e 3") == "bo pushes east for 3 beats. Waiting for ann.\n"
-  expect state.crews.at("red").job.scene.pose == Order.baker.start()
+  expect state.crews.at("red").haul.scene.pose == Order.baker.start()
 }
 
 // ## Taking a move back
 
 const no_move = "There's no move to take back."
 
-fn Town.pose(self) -> Pose { @crews.at("red").job.scene.pose }
+fn Town.pose(self) -> Pose { @crews.at("red").haul.scene.pose }
 
 test "a whole run is taken back, once, and its beats and breath stay spent" {
   var state = town_of(["ann"])
   carried = state.play("ann", "join red, hold 1, hire 3, push e 3")
-  neighbors = copy state.crews.at("red").job.scene.neighbors
+  neighbors = copy state.crews.at("red").haul.scene.neighbors
   news = state.play("ann", "back")
   expect news == "ann takes the last move back.\n{state.play("ann", "look")}"
   expect state.pose() == Order.baker.start()
-  expect state.crews.at("red").job.scene.neighbors == neighbors
+  expect state.crews.at("red").haul.scene.neighbors == neighbors
   expect carried.contains("Beat 3: carried")
     and news.contains("Beat 3: on the ground, facing east.")
   for view in [carried, news] {
@@ -235,9 +235,9 @@ test "being stuck, resting and changing grips aren't moves" {
     .contains("STUCK")
   expect state.play("ann", "rest, dismiss 3, hire 4, back").contains("Beat 4: on the ground")
   expect state.pose() == Order.baker.start()
-  job = state.crews.at("red").job
-  expect job.grips() == [:front_left, :back_right]
-  expect job.holder(:front_left) == "ann" and job.holder(:back_right) == "porter 4"
+  haul = state.crews.at("red").haul
+  expect haul.grips() == [:front_left, :back_right]
+  expect haul.holder(:front_left) == "ann" and haul.holder(:back_right) == "porter 4"
 }
 
 test "a run that was cut short is taken back" {
@@ -266,7 +266,7 @@ test "a move isn't taken back onto a neighbor, until they've gone by" {
   _ = state.play("ann", "join red, hold 1, hire 3, push e {first}")
   stood = state.pose()
   _ = state.play("ann", "push w 3")
-  while state.crews.at("red").job.scene.neighbors[0].cell != Cell { x: 13, y: 17 } {
+  while state.crews.at("red").haul.scene.neighbors[0].cell != Cell { x: 13, y: 17 } {
     _ = state.play("ann", "rest")
   }
 
@@ -290,7 +290,7 @@ test "a move isn't taken back while a grip that's held has no room there" {
 test "a neighbor who is between the two places doesn't stop it" {
   var state = town_of(["ann"])
   _ = state.play("ann", "join red, hold 1, hire 3, push e 12")
-  while state.crews.at("red").job.scene.neighbors[0].cell != Cell { x: 13, y: 17 } {
+  while state.crews.at("red").haul.scene.neighbors[0].cell != Cell { x: 13, y: 17 } {
     _ = state.play("ann", "rest")
   }
 
@@ -378,12 +378,12 @@ fn town_on(order: Order, repertoire: Repertoire) -> Town {
 // Unless she already has one of these grips and they're the ones that are held, Ann takes any of
 // them and puts porters at the rest. Returns hers.
 fn Town.take_grips(edit self, grips: [Int], edit rng: random.Rng) -> Int {
-  job = copy @crews.at("red").job
-  held = job.grips().map(grip => grip.number()).sorted()
-  if held == grips and job.grip_of("ann") is some(grip) { return grip.number() }
+  haul = copy @crews.at("red").haul
+  held = haul.grips().map(grip => grip.number()).sorted()
+  if held == grips and haul.grip_of("ann") is some(grip) { return grip.number() }
 
   own = grips[rng.below(grips.size)]
-  for carrier in job.carriers {
+  for carrier in haul.carriers {
     @type_in(
       "ann",
       if carrier.name == "ann" { "let go" } else { "dismiss {carrier.grip.number()}" },
@@ -520,11 +520,11 @@ test "from wherever a player has blundered to, doing as the foreman says deliver
 // ## Any play at all
 
 // Whether the piano and its carriers could stand in this pose, going by the plan itself.
-fn has_room(job: Haul, pose: Pose) -> Bool {
-  shape = job.scene.order.shape
-  cells = piano.footprint(shape, pose) + job.grips().map(grip => piano.stand(shape, pose, grip))
-  cells.all(cell => job.scene.tile(cell) is :paving | :stairs)
-    and not job.scene.neighbors.any(neighbor => neighbor.cell is some(cell) and cells.has(cell))
+fn has_room(haul: Haul, pose: Pose) -> Bool {
+  shape = haul.scene.order.shape
+  cells = piano.footprint(shape, pose) + haul.grips().map(grip => piano.stand(shape, pose, grip))
+  cells.all(cell => haul.scene.tile(cell) is :paving | :stairs)
+    and not haul.scene.neighbors.any(neighbor => neighbor.cell is some(cell) and cells.has(cell))
 }
 
 test "after any play, `back` undoes the last move that the crew was told of, if there's room" (
@@ -536,7 +536,7 @@ test "after any play, `back` undoes the last move that the crew was told of, if 
   state.crews.put("red", crew.ann_alone_at(scene.anywhere(order, seed)))
   var stood: Pose? = none
   for _ in 0..200 {
-    before = copy state.crews.at("red").job
+    before = copy state.crews.at("red").haul
     line = random_line(edit rng)
     if line != "back" {
       told = state.blunder(line)
@@ -545,10 +545,10 @@ test "after any play, `back` undoes the last move that the crew was told of, if 
       }
     } else if stood is some(pose) and before.grip_of("ann") is not none and has_room(before, pose) {
       expect state.blunder(line).starts_with("ann takes the last move back.")
-      job = state.crews.at("red").job
-      expect job.scene.pose == pose and not job.is_lifted and job.beats == before.beats
-      expect job.carriers == before.carriers and job.scene.neighbors == before.scene.neighbors
-      expect job.carriers.all(carrier => job.breath(carrier.name) == before.breath(carrier.name))
+      haul = state.crews.at("red").haul
+      expect haul.scene.pose == pose and not haul.is_lifted and haul.beats == before.beats
+      expect haul.carriers == before.carriers and haul.scene.neighbors == before.scene.neighbors
+      expect haul.carriers.all(carrier => haul.breath(carrier.name) == before.breath(carrier.name))
       stood = none
     } else {
       _ = state.refusal_of("ann", "back")
@@ -595,7 +595,7 @@ fn Town.expect_rosters_agree(self) {
     crew = @crews.at(crew_name)
     expect crew.members.all(member => @players.has(member))
     expect @deserted.has(crew_name) == crew.members.is_empty()
-    for carrier in crew.job.carriers {
+    for carrier in crew.haul.carriers {
       expect carrier.name.starts_with("porter ") or crew.members.has(Name(carrier.name))
     }
   }
@@ -603,11 +603,11 @@ fn Town.expect_rosters_agree(self) {
 
 // No step here gets a piano as far as the tram.
 fn Town.expect_pianos_kept(self, earlier: Town) {
-  for crew_name in earlier.crews.keys_where((_, crew) => crew.job.beats > 0) {
-    was = earlier.crews.at(crew_name).job
+  for crew_name in earlier.crews.keys_where((_, crew) => crew.haul.beats > 0) {
+    was = earlier.crews.at(crew_name).haul
     expect @crews.get(crew_name) is some(crew)
-      and crew.job.scene.order == was.scene.order
-      and crew.job.beats >= was.beats
+      and crew.haul.scene.order == was.scene.order
+      and crew.haul.beats >= was.beats
   }
 }
 
@@ -680,7 +680,7 @@ test "whatever has happened, any member can get past silent carriers in 30 secon
   if each("order", "dismiss") == "order" {
     expect state.type_in(name, "order 2 anyway") succeeds
   } else {
-    for carrier in copy state.crews.at(state.crew_of(name)).job.carriers {
+    for carrier in copy state.crews.at(state.crew_of(name)).haul.carriers {
       if carrier.name == name { continue }
       expect state.type_in(name, "dismiss {carrier.grip.number()}") succeeds
     }
