@@ -7,16 +7,69 @@ import server/scenarios {
 
 with scenarios
 
-fn with_server(scenario: fn()) {
+// ## Helpers that run a server
+
+pub fn with_server(scenario: fn()) {
   scenarios.run(main, settings: ["--listen", "127.0.0.1:8090"], scenario)
 }
 
+// Charting takes no time in a scene, so this server's surveyor starts late instead.
+pub fn with_late_surveyor(delay: Duration, scenario: fn()) {
+  scenarios.run(() => serve_with_late_surveyor(delay), scenario)
+}
+
+fn serve_with_late_surveyor(delay: Duration) -> u8 {
+  with saved_state.Store = book.database.open_in("data"), Shared = town.new() {
+    _ = listener.serve(
+      "127.0.0.1",
+      scenarios.port,
+      talk.options,
+      _ => {},
+      connection => talk.handle_connection(edit connection),
+      talk.send_goodbye,
+      background: () => if tasks.sleep(delay) is :woke { surveyor.run() },
+    )
+  }
+
+  0
+}
+
+// ## Helpers that talk to it
+
 // Sends a line on the named connection, which stays open, and returns all that has arrived.
-fn send(connection: Str, line: Str) -> Text {
+pub fn send(connection: Str, line: Str) -> Text {
   write_bytes(connection, "{line}\n", 200ms).bytes().utf8_lossy()
 }
 
-fn receive(connection: Str) -> Text { write_bytes(connection, "", 200ms).bytes().utf8_lossy() }
+pub fn receive(connection: Str) -> Text { write_bytes(connection, "", 200ms).bytes().utf8_lossy() }
+
+// Waits up to a minute for something to arrive.
+pub fn next_news(connection: Str) -> Text { write_bytes(connection, "", 1m).bytes().utf8_lossy() }
+
+// Sends these bytes, and reads all that arrives in that time.
+pub fn send_and_read_on(connection: Str, bytes: Str, time: Duration) -> Text {
+  write_bytes_until(connection, bytes, time, _ => false).bytes().utf8_lossy()
+}
+
+// Signs in and joins a crew.
+pub fn enter(name: Str, crew: Str = "movers") {
+  expect send(name, "{name}\njoin {crew}").contains("{name} joins the crew.")
+}
+
+// Ann has the front of the baker's upright, and Bo has the back.
+pub fn enter_pair() {
+  enter("ann")
+  enter("bo")
+  _ = send("ann", "hold 1")
+  _ = send("bo", "hold 3")
+  _ = receive("ann")
+}
+
+// Sends Ann's call and then Bo's, and returns what Bo is told.
+pub fn both(ann: Str, bo: Str) -> Text {
+  _ = send("ann", ann)
+  send("bo", bo)
+}
 
 // ## Connections
 
@@ -93,20 +146,6 @@ test "a shutdown doesn't wait for an idle player" {
 }
 
 // ## Crews
-
-// Signs in and joins a crew.
-fn enter(name: Str, crew: Str = "movers") {
-  expect send(name, "{name}\njoin {crew}").contains("{name} joins the crew.")
-}
-
-// Ann has the front of the baker's upright, and Bo has the back.
-fn enter_pair() {
-  enter("ann")
-  enter("bo")
-  _ = send("ann", "hold 1")
-  _ = send("bo", "hold 3")
-  _ = receive("ann")
-}
 
 test "two players carry a piano through a gate, and another crew hears nothing of it" {
   with_server(() => {
@@ -242,8 +281,6 @@ test "a crew goes on without a player who says nothing" {
   })
 }
 
-fn next_news(connection: Str) -> Text { write_bytes(connection, "", 1m).bytes().utf8_lossy() }
-
 // Four players stop in Crooked Alley's first gate, which leaves no grip for Eve.
 fn stop_in_the_gate() {
   carriers = ["ann", "bo", "cy", "di"]
@@ -307,12 +344,6 @@ test "nudges that race with a call make one wait, and the call is played once" {
     expect news.count("The crew stops waiting") == 1 and news.contains("stops waiting for bo,")
     expect send("bo", "look").contains("Beat 1: carried")
   })
-}
-
-// Sends Ann's call and then Bo's, and returns what Bo is told.
-fn both(ann: Str, bo: Str) -> Text {
-  _ = send("ann", ann)
-  send("bo", bo)
 }
 
 // Ann's and Bo's calls that take the baker's upright to the edge of the track.
@@ -685,32 +716,6 @@ test "the next piano starts unmarked, and a quicker delivery with a hint takes n
 }
 
 // ## Keeping up with the news
-
-// Charting takes no time in a scene, so this server's surveyor starts late instead.
-fn with_late_surveyor(delay: Duration, scenario: fn()) {
-  scenarios.run(() => serve_with_late_surveyor(delay), scenario)
-}
-
-fn serve_with_late_surveyor(delay: Duration) -> u8 {
-  with saved_state.Store = book.database.open_in("data"), Shared = town.new() {
-    _ = listener.serve(
-      "127.0.0.1",
-      scenarios.port,
-      talk.options,
-      _ => {},
-      connection => talk.handle_connection(edit connection),
-      talk.send_goodbye,
-      background: () => if tasks.sleep(delay) is :woke { surveyor.run() },
-    )
-  }
-
-  0
-}
-
-// Sends these bytes, and reads all that arrives in that time.
-fn send_and_read_on(connection: Str, bytes: Str, time: Duration) -> Text {
-  write_bytes_until(connection, bytes, time, _ => false).bytes().utf8_lossy()
-}
 
 test "a player who waits for a hint gets all the news, and the hint" {
   set_time_limit(120s)

@@ -6,30 +6,70 @@ import ./piano { Pose }
 import ./scene { Scene, scene_at }
 import ./survey { Survey }
 
-fn Town.type_in(edit self, name: Name, line: Str, time: Moment = Moment.epoch()) {
-  var tx = Tx.for_test()
-  @obey(edit tx, name, commands.parse(line), Now { time, steady: Clock.monotonic() }, Book())
-}
+// ## Helpers
+// These type straight into a town, with no server. The tests in play/ use them too.
 
-fn town_of(players: [Str]) -> Town {
+pub fn town_of(players: [Str]) -> Town {
   var state = Town {}, tx = Tx.for_test()
   for name in players { expect state.arrive(edit tx, Name(name)) }
   state
 }
 
+pub fn type_in(edit state: Town, name: Name, line: Str, time: Moment = Moment.epoch()) {
+  var tx = Tx.for_test()
+  state.obey(edit tx, name, commands.parse(line), Now { time, steady: Clock.monotonic() }, Book())
+}
+
+// Returns what the player is told in answer to the last of these lines.
+pub fn play(edit state: Town, name: Name, lines: Str) -> Text {
+  for line in lines.split(',') {
+    _ = state.take_outbox(name)
+    type_in(edit state, name, line)
+  }
+
+  state.take_outbox(name).text
+}
+
+// Why this line is refused, which has to change nothing and tell nobody.
+pub fn refusal_of(edit state: Town, name: Name, line: Str) -> Text {
+  before = state.contents()
+  type_in(edit state, name, line) catch refusal {
+    expect state.contents() == before
+    return refusal.why
+  }
+
+  panic("`{line}` wasn't refused")
+}
+
+// All that there is to know about the town, in an order that doesn't depend on its tables.
+fn Town.contents(self) -> (List<(Name, Player)>, List<(Name, Crew, Bool)>) {
+  players = @players.keys().sorted().map(name => (name, copy @players.at(name)))
+  (players, @crews.keys().sorted().map(name => (name, copy @crews.at(name), @deserted.has(name))))
+}
+
+// The piano of the crew called red, which is the one that most tests join.
+pub fn red_haul(state: Town) -> read Haul { state.crews.at("red").haul }
+
+// Ann is alone in that crew, and gets a new piano in this place.
+pub fn start_red_at(edit state: Town, place: Scene) {
+  state.crews.put("red", crew.ann_alone_at(place))
+}
+
+// ## Crews and outboxes
+
 test "a player who is refused by a full crew stays in their own" {
   var state = town_of(["a", "b", "c", "d", "e", "f", "late"])
-  for name in ["a", "b", "c", "d", "e", "f"] { state.type_in(Name(name), "join full") }
-  state.type_in("late", "join own")
-  expect state.type_in("late", "join full") fails Refusal { .. }
+  for name in ["a", "b", "c", "d", "e", "f"] { type_in(edit state, Name(name), "join full") }
+  type_in(edit state, "late", "join own")
+  expect type_in(edit state, "late", "join full") fails Refusal { .. }
   expect state.crew_of("late") == "own"
 }
 
 test "when there are too many crews, the one that has been deserted longest makes room" {
   var state = town_of(["ann"])
   for index in 0..=max_crews {
-    state.type_in("ann", "join c{index}")
-    state.type_in("ann", "rest")
+    type_in(edit state, "ann", "join c{index}")
+    type_in(edit state, "ann", "rest")
     _ = state.take_outbox("ann")
   }
 
@@ -39,33 +79,12 @@ test "when there are too many crews, the one that has been deserted longest make
 
 test "a player who doesn't read is cut off, and their outbox stops growing" {
   var state = town_of(["ann"])
-  for _ in 0..1000 { state.type_in("ann", "help") }
+  for _ in 0..1000 { type_in(edit state, "ann", "help") }
   outbox = state.take_outbox("ann")
   expect outbox.is_last and outbox.text.size < max_outbox_size + 100
 }
 
 // ## Shares
-
-// Returns what the player is told in answer to the last of these lines.
-fn Town.play(edit self, name: Name, lines: Str) -> Text {
-  for line in lines.split(',') {
-    _ = @take_outbox(name)
-    @type_in(name, line)
-  }
-
-  @take_outbox(name).text
-}
-
-// Why this line is refused, which has to change nothing and tell nobody.
-fn Town.refusal_of(edit self, name: Name, line: Str) -> Text {
-  before = @contents()
-  @type_in(name, line) catch refusal {
-    expect @contents() == before
-    return refusal.why
-  }
-
-  panic("`{line}` wasn't refused")
-}
 
 test "a step that puts exactly 120 kg on someone is taken" {
   var state = town_of(["ann"])
@@ -74,10 +93,10 @@ test "a step that puts exactly 120 kg on someone is taken" {
     "push se, push e, porter 3 push s, push e, rest, push e 8, porter 3 push nw, push e",
     "porter 3 push e, push se, rest, push n 7, hire 5, dismiss 2",
   ] {
-    _ = state.play("ann", lines)
+    _ = play(edit state, "ann", lines)
   }
 
-  news = state.play("ann", "push n")
+  news = play(edit state, "ann", "push n")
   expect news.lines()[1] == "The piano slides 1 square north."
   expect news.contains("Beat 35: carried")
   for share in ["ann          120", "porter 5     103", "porter 3      69", "porter 4      68"] {
@@ -88,7 +107,7 @@ test "a step that puts exactly 120 kg on someone is taken" {
 test "two carriers on one step share its leftover kilos, whoever took hold first" {
   var state = town_of(["ann"])
   grips = each("hold 1, hire 2, hire 3, hire 4", "hire 4, hire 3, hire 2, hold 1")
-  news = state.play("ann", "join red, order 2, {grips}, pull n 2")
+  news = play(edit state, "ann", "join red, order 2, {grips}, pull n 2")
   for share in ["ann           56", "porter 2      56", "porter 3      64", "porter 4      64"] {
     expect news.contains("{share} kg")
   }
@@ -101,7 +120,7 @@ const beside_a_corner =
 
 test "a side carrier isn't stopped by a wall whose corner they only pass" {
   var state = town_of(["ann"])
-  news = state.play("ann", "{beside_a_corner}, push nw")
+  news = play(edit state, "ann", "{beside_a_corner}, push nw")
   expect news.lines()[1] == "The piano slides 1 square northwest."
   expect news.contains("Beat 5: carried")
   for share in ["ann           49", "porter 3      74", "porter 1      49", "porter 6      68"] {
@@ -111,7 +130,7 @@ test "a side carrier isn't stopped by a wall whose corner they only pass" {
 
 test "a side carrier is stopped by a wall that they would walk into" {
   var state = town_of(["ann"])
-  expect state.play("ann", "{beside_a_corner}, push n").lines()[1]
+  expect play(edit state, "ann", "{beside_a_corner}, push n").lines()[1]
     == "STUCK: porter 6, at the right side, would walk into the wall."
 }
 
@@ -126,7 +145,7 @@ test "pushes go diagonally only if the weaker axis has at least half the force" 
     ("hold 1, hire 3, hire 4, porter 3 push n, porter 4 push e, push e", "northeast"),
   )
   var state = town_of(["ann"])
-  news = state.play("ann", "join red, {lines}")
+  news = play(edit state, "ann", "join red, {lines}")
   expect news.lines()[1] == "The piano slides 1 square {way}." and news.contains("Beat 1: carried")
 }
 
@@ -134,7 +153,7 @@ const by_the_fountain = "join red, order 4, hold 1, hire 2, hire 3, hire 4"
 
 test "a crew is told when the neighbor who stopped it has stepped aside" {
   var state = town_of(["ann"])
-  news = state.play("ann", "{by_the_fountain}, rest, push e 10")
+  news = play(edit state, "ann", "{by_the_fountain}, rest, push e 10")
   expect news.lines()[1..5] == [
     "The piano slides 5 squares east.",
     "STUCK: porter 2, at the front-right corner, would walk into the flower seller.",
@@ -142,12 +161,12 @@ test "a crew is told when the neighbor who stopped it has stepped aside" {
     "There's room to: slide e w.",
   ]
   expect news.contains("Beat 7: carried")
-  expect state.play("ann", "push e").lines()[1] == "The piano slides 1 square east."
+  expect play(edit state, "ann", "push e").lines()[1] == "The piano slides 1 square east."
 }
 
 test "a neighbor who steps in front of another carrier hasn't stepped aside" {
   var state = town_of(["ann"])
-  news = state.play("ann", "{by_the_fountain}, push e 10")
+  news = play(edit state, "ann", "{by_the_fountain}, push e 10")
   expect news.lines()[2..4] == [
     "STUCK: ann, at the front-left corner, would walk into the flower seller.",
     "There's room to: slide w.",
@@ -158,54 +177,53 @@ test "a neighbor who steps in front of another carrier hasn't stepped aside" {
 // ## Breath and rests
 
 // The breath that `look` shows for this carrier, such as "87%".
-fn Town.breath_shown(edit self, name: Name) -> Text {
-  view = @play(name, "look")
+fn breath_shown(edit state: Town, name: Name) -> Text {
+  view = play(edit state, name, "look")
   row = view.lines().first_where(line => line.contains(" {name} ")) else panic("they have hold")
   row.cut_last(' ').1 else panic("a row has several words")
 }
 
 test "taking hold gives no breath back" {
   var state = town_of(["ann"])
-  _ = state.play("ann", "join red, hold 1, hire 3, pull 3")
-  expect state.breath_shown("ann") == "87%"
+  _ = play(edit state, "ann", "join red, hold 1, hire 3, pull 3")
+  expect breath_shown(edit state, "ann") == "87%"
   for lines in ["hold 2", "let go, hold 1"] {
-    _ = state.play("ann", lines)
-    expect state.breath_shown("ann") == "87%"
+    _ = play(edit state, "ann", lines)
+    expect breath_shown(edit state, "ann") == "87%"
   }
 }
 
 test "whoever stands clear gets breath back with each beat" {
   var state = town_of(["ann", "bo"])
-  _ = state.play("ann", "join red, hold 1, hire 3, pull 4")
-  expect state.breath_shown("ann") == "82%"
-  _ = state.play("ann", "let go")
-  _ = state.play("bo", "join red, hold 1, pull 1, let go")
-  _ = state.play("ann", "hold 1")
-  expect state.breath_shown("ann") == "90%"
+  _ = play(edit state, "ann", "join red, hold 1, hire 3, pull 4")
+  expect breath_shown(edit state, "ann") == "82%"
+  _ = play(edit state, "ann", "let go")
+  _ = play(edit state, "bo", "join red, hold 1, pull 1, let go")
+  _ = play(edit state, "ann", "hold 1")
+  expect breath_shown(edit state, "ann") == "90%"
 }
 
 test "a rest drops the calls that were waiting" {
   var state = town_of(["ann", "bo"])
-  _ = state.play("bo", "join red, hold 3")
-  _ = state.play("ann", "join red, hold 1, push e 3")
-  expect state.play("bo", "rest, push e 3") == "bo pushes east for 3 beats. Waiting for ann.\n"
-  expect state.crews.at("red").haul.scene.pose == Order.baker.start()
+  _ = play(edit state, "bo", "join red, hold 3")
+  _ = play(edit state, "ann", "join red, hold 1, push e 3")
+  expect play(edit state, "bo", "rest, push e 3")
+    == "bo pushes east for 3 beats. Waiting for ann.\n"
+  expect red_haul(state).scene.pose == Order.baker.start()
 }
 
 // ## Taking a move back
 
 const no_move = "There's no move to take back."
 
-fn Town.pose(self) -> Pose { @crews.at("red").haul.scene.pose }
-
 test "a whole run is taken back, once, and its beats and breath stay spent" {
   var state = town_of(["ann"])
-  carried = state.play("ann", "join red, hold 1, hire 3, push e 3")
-  neighbors = copy state.crews.at("red").haul.scene.neighbors
-  news = state.play("ann", "back")
-  expect news == "ann takes the last move back.\n{state.play("ann", "look")}"
-  expect state.pose() == Order.baker.start()
-  expect state.crews.at("red").haul.scene.neighbors == neighbors
+  carried = play(edit state, "ann", "join red, hold 1, hire 3, push e 3")
+  neighbors = copy red_haul(state).scene.neighbors
+  news = play(edit state, "ann", "back")
+  expect news == "ann takes the last move back.\n{play(edit state, "ann", "look")}"
+  expect red_haul(state).scene.pose == Order.baker.start()
+  expect red_haul(state).scene.neighbors == neighbors
   expect carried.contains("Beat 3: carried")
     and news.contains("Beat 3: on the ground, facing east.")
   for view in [carried, news] {
@@ -214,46 +232,47 @@ test "a whole run is taken back, once, and its beats and breath stay spent" {
     expect rows[1].contains(" porter 3 ") and rows[1].ends_with("breath 89%")
   }
 
-  expect state.refusal_of("ann", "back") == no_move
-  expect state.play("ann", "push e, back").contains("Beat 4: on the ground")
-  expect state.pose() == Order.baker.start()
+  expect refusal_of(edit state, "ann", "back") == no_move
+  expect play(edit state, "ann", "push e, back").contains("Beat 4: on the ground")
+  expect red_haul(state).scene.pose == Order.baker.start()
 }
 
 test "a swing is taken back, and the move before it isn't" {
   var state = town_of(["ann"])
-  expect state.play("ann", "join red, order 12, hold 1, hire 3, porter 3 push e, push e")
+  expect play(edit state, "ann", "join red, order 12, hold 1, hire 3, porter 3 push e, push e")
     .contains("slides 1 square east")
-  expect state.play("ann", "porter 3 brace, push e").contains("facing northeast")
-  expect state.play("ann", "back").contains("Beat 2: on the ground, facing north.")
-  expect state.pose() == Pose { center: Order.weaver.start().center.toward(:e), heading: :n }
-  expect state.refusal_of("ann", "back") == no_move
+  expect play(edit state, "ann", "porter 3 brace, push e").contains("facing northeast")
+  expect play(edit state, "ann", "back").contains("Beat 2: on the ground, facing north.")
+  expect red_haul(state).scene.pose
+    == Pose { center: Order.weaver.start().center.toward(:e), heading: :n }
+  expect refusal_of(edit state, "ann", "back") == no_move
 }
 
 test "being stuck, resting and changing grips aren't moves" {
   var state = town_of(["ann"])
-  expect state.play("ann", "join red, hold 1, hire 3, push e 2, porter 3 push n, push n")
+  expect play(edit state, "ann", "join red, hold 1, hire 3, push e 2, porter 3 push n, push n")
     .contains("STUCK")
-  expect state.play("ann", "rest, dismiss 3, hire 4, back").contains("Beat 4: on the ground")
-  expect state.pose() == Order.baker.start()
-  haul = state.crews.at("red").haul
+  expect play(edit state, "ann", "rest, dismiss 3, hire 4, back").contains("Beat 4: on the ground")
+  expect red_haul(state).scene.pose == Order.baker.start()
+  haul = red_haul(state)
   expect haul.grips() == [:front_left, :back_right]
   expect haul.holder(:front_left) == "ann" and haul.holder(:back_right) == "porter 4"
 }
 
 test "a run that was cut short is taken back" {
   var state = town_of(["ann"])
-  expect state.play("ann", "join red, order 2, hold 1, hire 3, pull 9")
+  expect play(edit state, "ann", "join red, order 2, hold 1, hire 3, pull 9")
     .contains("slides 1 square north.\nYou can't take that step: porter 3 would bear 128 kg")
-  expect state.play("ann", "back").contains("Beat 2: on the ground")
-  expect state.pose() == Order.doctor.start()
+  expect play(edit state, "ann", "back").contains("Beat 2: on the ground")
+  expect red_haul(state).scene.pose == Order.doctor.start()
 }
 
 test "there's nothing to take back without a crew, or on a new piano" {
   var state = town_of(["ann"])
-  expect state.refusal_of("ann", "back") == "Join a crew first, as in `join movers`."
+  expect refusal_of(edit state, "ann", "back") == "Join a crew first, as in `join movers`."
   for lines in ["join red, hold 1", "hire 3, push e 2, order 1 anyway, hold 1"] {
-    _ = state.play("ann", lines)
-    expect state.refusal_of("ann", "back") == no_move
+    _ = play(edit state, "ann", lines)
+    expect refusal_of(edit state, "ann", "back") == no_move
   }
 }
 
@@ -263,74 +282,74 @@ test "a move isn't taken back onto a neighbor, until they've gone by" {
     (7, "the front-left corner would hit"),
   )
   var state = town_of(["ann"])
-  _ = state.play("ann", "join red, hold 1, hire 3, push e {first}")
-  stood = state.pose()
-  _ = state.play("ann", "push w 3")
-  while state.crews.at("red").haul.scene.neighbors[0].cell != Cell { x: 13, y: 17 } {
-    _ = state.play("ann", "rest")
+  _ = play(edit state, "ann", "join red, hold 1, hire 3, push e {first}")
+  stood = red_haul(state).scene.pose
+  _ = play(edit state, "ann", "push w 3")
+  while red_haul(state).scene.neighbors[0].cell != Cell { x: 13, y: 17 } {
+    _ = play(edit state, "ann", "rest")
   }
 
-  expect state.refusal_of("ann", "back")
+  expect refusal_of(edit state, "ann", "back")
     == "You can't take the move back: {part} the postman. Rest to let them by."
-  _ = state.play("ann", "rest, rest, back")
-  expect state.pose() == stood
+  _ = play(edit state, "ann", "rest, rest, back")
+  expect red_haul(state).scene.pose == stood
 }
 
 test "a move isn't taken back while a grip that's held has no room there" {
   var state = town_of(["ann"])
-  _ = state.play("ann", "join red, hold 1, hire 3, push e 4")
-  in_the_gate = state.pose()
-  _ = state.play("ann", "push w 4, hire 5")
-  expect state.refusal_of("ann", "back")
+  _ = play(edit state, "ann", "join red, hold 1, hire 3, push e 4")
+  in_the_gate = red_haul(state).scene.pose
+  _ = play(edit state, "ann", "push w 4, hire 5")
+  expect refusal_of(edit state, "ann", "back")
     == "You can't take the move back: porter 5, at the left side, would walk into a gatepost. Try other grips."
-  _ = state.play("ann", "dismiss 5, back")
-  expect state.pose() == in_the_gate
+  _ = play(edit state, "ann", "dismiss 5, back")
+  expect red_haul(state).scene.pose == in_the_gate
 }
 
 test "a neighbor who is between the two places doesn't stop it" {
   var state = town_of(["ann"])
-  _ = state.play("ann", "join red, hold 1, hire 3, push e 12")
-  while state.crews.at("red").haul.scene.neighbors[0].cell != Cell { x: 13, y: 17 } {
-    _ = state.play("ann", "rest")
+  _ = play(edit state, "ann", "join red, hold 1, hire 3, push e 12")
+  while red_haul(state).scene.neighbors[0].cell != Cell { x: 13, y: 17 } {
+    _ = play(edit state, "ann", "rest")
   }
 
-  _ = state.play("ann", "back")
-  expect state.pose() == Order.baker.start()
+  _ = play(edit state, "ann", "back")
+  expect red_haul(state).scene.pose == Order.baker.start()
 }
 
 test "a carrier who is alone and out of breath can take a move back, and stays out of breath" {
   var state = town_of(["ann"])
-  _ = state.play("ann", "join red, hold 1, hire 3, push e 12")
-  stood = state.pose()
-  expect state.play("ann", "push w 12").contains("ann is out of breath")
-  _ = state.play("ann", "dismiss 3, back")
-  expect state.pose() == stood and state.breath_shown("ann") == "0%"
+  _ = play(edit state, "ann", "join red, hold 1, hire 3, push e 12")
+  stood = red_haul(state).scene.pose
+  expect play(edit state, "ann", "push w 12").contains("ann is out of breath")
+  _ = play(edit state, "ann", "dismiss 3, back")
+  expect red_haul(state).scene.pose == stood and breath_shown(edit state, "ann") == "0%"
 }
 
 test "the last move stays with a deserted piano" {
   var state = town_of(["ann", "bo"])
-  _ = state.play("ann", "join red, hold 1, hire 3, push e 2, leave")
-  _ = state.play("bo", "join red, hold 2, back")
-  expect state.pose() == Order.baker.start()
+  _ = play(edit state, "ann", "join red, hold 1, hire 3, push e 2, leave")
+  _ = play(edit state, "bo", "join red, hold 2, back")
+  expect red_haul(state).scene.pose == Order.baker.start()
 }
 
 // ## Giving up a piano
 
 test "once a beat has passed, only an order that says `anyway` gives up the piano" {
   var state = town_of(["ann"])
-  _ = state.play("ann", "join red, hold 1, hire 3, pull 12")
-  expect state.refusal_of("ann", "order 40")
+  _ = play(edit state, "ann", "join red, hold 1, hire 3, pull 12")
+  expect refusal_of(edit state, "ann", "order 40")
     == "That would give up this piano, at beat 12. To do it, type `order 40 anyway`. To list the orders, type `orders 40`."
-  expect state.refusal_of("ann", "order 1")
+  expect refusal_of(edit state, "ann", "order 1")
     == "That would give up this piano, at beat 12. To do it, type `order 1 anyway`. To list the orders, type `orders 1`."
-  rows = state.play("ann", "look").lines().last_items(3).map(row => copy row)
+  rows = play(edit state, "ann", "look").lines().last_items(3).map(row => copy row)
   expect rows[0].starts_with("Beat 12: carried")
   expect rows[1].ends_with("breath 45%") and rows[2].ends_with("breath 55%")
-  expect state.refusal_of("ann", "order 101 anyway")
+  expect refusal_of(edit state, "ann", "order 101 anyway")
     .starts_with("The orders are numbered 1 to 100.")
 
   for (line, number) in [("order 40 anyway", 40), ("order 2", 2), ("order 3 anyway", 3)] {
-    news = state.play("ann", line)
+    news = play(edit state, "ann", line)
     expect news.starts_with("ann sends for another piano.\nOrder {number}: ")
     expect news.contains("Beat 0: on the ground")
   }
@@ -339,8 +358,8 @@ test "once a beat has passed, only an order that says `anyway` gives up the pian
 // ## The list of orders
 
 // The number and grade of each order that's listed.
-fn Town.listed(edit self, lines: Str) -> Text {
-  orders_listed = @play("ann", lines).lines().filter_map(line => {
+fn listed(edit state: Town, lines: Str) -> Text {
+  orders_listed = play(edit state, "ann", lines).lines().filter_map(line => {
     number = (try line.strip_prefix("Order ")).cut(':').0
     "{number} {try line.cut_last('(').1?.strip_suffix(").")}"
   })
@@ -355,14 +374,14 @@ fn graded(first: Int, last: Int, grade: Str) -> Text {
 test "orders lists the ten that have the given order, or the crew's, or the first" {
   var state = town_of(["ann"])
   first_ten = "1 easy, {graded(2, 4, "tricky")}, {graded(5, 10, "easy")}"
-  expect state.listed("orders") == first_ten
-  expect state.listed("join red, orders") == first_ten
-  expect state.listed("orders 30") == graded(21, 30, "easy")
-  expect state.listed("orders 40") == graded(31, 40, "tricky")
-  expect state.listed("orders 61") == graded(61, 70, "tricky")
-  expect state.listed("order 71, orders") == graded(71, 80, "fiendish")
-  expect state.play("ann", "orders").ends_with("as in `orders 81`.\n")
-  expect state.play("ann", "orders 100").ends_with("as in `orders 1`.\n")
+  expect listed(edit state, "orders") == first_ten
+  expect listed(edit state, "join red, orders") == first_ten
+  expect listed(edit state, "orders 30") == graded(21, 30, "easy")
+  expect listed(edit state, "orders 40") == graded(31, 40, "tricky")
+  expect listed(edit state, "orders 61") == graded(61, 70, "tricky")
+  expect listed(edit state, "order 71, orders") == graded(71, 80, "fiendish")
+  expect play(edit state, "ann", "orders").ends_with("as in `orders 81`.\n")
+  expect play(edit state, "ann", "orders 100").ends_with("as in `orders 1`.\n")
 }
 
 // ## Doing as the foreman says
@@ -371,27 +390,28 @@ test "orders lists the ten that have the given order, or the crew's, or the firs
 fn town_on(order: Order, repertoire: Repertoire) -> Town {
   var state = town_of(["ann"]), tx = Tx.for_test()
   state.file_charts(edit tx, [Chart(order, repertoire)])
-  _ = state.play("ann", "join red, order {order.number()}")
+  _ = play(edit state, "ann", "join red, order {order.number()}")
   state
 }
 
 // Unless she already has one of these grips and they're the ones that are held, Ann takes any of
 // them and puts porters at the rest. Returns hers.
-fn Town.take_grips(edit self, grips: [Int], edit rng: random.Rng) -> Int {
-  haul = copy @crews.at("red").haul
+fn take_grips(edit state: Town, grips: [Int], edit rng: random.Rng) -> Int {
+  haul = copy red_haul(state)
   held = haul.grips().map(grip => grip.number()).sorted()
   if held == grips and haul.grip_of("ann") is some(grip) { return grip.number() }
 
   own = grips[rng.below(grips.size)]
   for carrier in haul.carriers {
-    @type_in(
+    type_in(
+      edit state,
       "ann",
       if carrier.name == "ann" { "let go" } else { "dismiss {carrier.grip.number()}" },
     )
   }
 
   for grip in grips {
-    @type_in("ann", if grip == own { "hold {grip}" } else { "hire {grip}" })
+    type_in(edit state, "ann", if grip == own { "hold {grip}" } else { "hire {grip}" })
   }
 
   own
@@ -400,17 +420,17 @@ fn Town.take_grips(edit self, grips: [Int], edit rng: random.Rng) -> Int {
 // Ann goes by the words of each hint until the piano is delivered, and nothing may go wrong on the
 // way. The tram is away until she's told to wait for it. Returns the most grips that were asked
 // for.
-fn Town.do_as_told(edit self, edit rng: random.Rng) -> Int {
-  order = @order_of("ann")
+fn do_as_told(edit state: Town, edit rng: random.Rng) -> Int {
+  order = red_haul(state).scene.order
   var time = Moment.from_ms(20_000), has_waited = false, most = 0
   for _ in 0..500 {
-    _ = @take_outbox("ann")
-    @type_in("ann", "hint", time)
-    hint = copy @take_outbox("ann").text.lines()[0]
+    _ = state.take_outbox("ann")
+    type_in(edit state, "ann", "hint", time)
+    hint = copy state.take_outbox("ann").text.lines()[0]
     advice = hint.strip_prefix("The foreman says: ")?.strip_suffix(".") else panic("{hint}")
     if advice == "rest" {
       expect not has_waited
-      @type_in("ann", "rest")
+      type_in(edit state, "ann", "rest")
       continue
     }
 
@@ -425,17 +445,17 @@ fn Town.do_as_told(edit self, edit rng: random.Rng) -> Int {
     grips = calls.map(((grip, _)) => grip)
     expect grips.is_sorted()
     most = max(most, grips.size)
-    own = @take_grips(grips, edit rng)
+    own = take_grips(edit state, grips, edit rng)
     for (grip, call) in calls.sorted_by(((grip, _)) => grip == own) {
-      _ = @take_outbox("ann")
-      @type_in("ann", if grip == own { call } else { "porter {grip} {call}" }, time)
+      _ = state.take_outbox("ann")
+      type_in(edit state, "ann", if grip == own { call } else { "porter {grip} {call}" }, time)
     }
 
-    news = @take_outbox("ann").text
+    news = state.take_outbox("ann").text
     if has_waited {
       expect news.contains("DELIVERED: {order.customer}'s")
-        and @order_of("ann") == order.following()
-      expect @unsaved.first()?.delivery.is_helped == true
+        and red_haul(state).scene.order == order.following()
+      expect state.next_unsaved()?.delivery.is_helped == true
       return most
     }
 
@@ -454,17 +474,17 @@ test "a lone player who does as the foreman says delivers every order" {
   var rng = random.new(1)
   for order in orders.each_ten() {
     var state = town_on(order, repertoire)
-    _ = state.do_as_told(edit rng)
+    _ = do_as_told(edit state, edit rng)
   }
 }
 
 test "the foreman gets a crew past a step that was too steep" {
   var state = town_on(:doctor, Repertoire()), rng = random.new(1)
-  news = state.play("ann", "hold 1, hire 3, pull 9")
+  news = play(edit state, "ann", "hold 1, hire 3, pull 9")
   expect news.contains(
     "slides 1 square north.\nYou can't take that step: porter 3 would bear 128 kg"
   )
-  expect state.do_as_told(edit rng) >= 3
+  expect do_as_told(edit state, edit rng) >= 3
 }
 
 // Ann changes grips, shoves the piano about and takes moves back, at random.
@@ -487,9 +507,9 @@ fn random_line(edit rng: random.Rng) -> Text {
 }
 
 // The tram is away. Returns what her crew is told.
-fn Town.blunder(edit self, line: Str) -> Text {
-  @type_in("ann", line, Moment.from_ms(20_000)) catch _ {}
-  @take_outbox("ann").text
+fn blunder(edit state: Town, line: Str) -> Text {
+  type_in(edit state, "ann", line, Moment.from_ms(20_000)) catch _ {}
+  state.take_outbox("ann").text
 }
 
 // Anywhere that a crew could have carried the piano, with the neighbors some way into their
@@ -512,9 +532,9 @@ test "from wherever a player has blundered to, doing as the foreman says deliver
   repertoire = Repertoire()
   var state = town_on(order, repertoire), rng = random.new(seed)
   place = somewhere_on_the_way(order, repertoire, edit rng)
-  state.crews.put("red", crew.ann_alone_at(place))
-  for _ in 0..rng.below(100) { _ = state.blunder(random_line(edit rng)) }
-  _ = state.do_as_told(edit rng)
+  start_red_at(edit state, place)
+  for _ in 0..rng.below(100) { _ = blunder(edit state, random_line(edit rng)) }
+  _ = do_as_told(edit state, edit rng)
 }
 
 // ## Any play at all
@@ -532,26 +552,26 @@ test "after any play, `back` undoes the last move that the crew was told of, if 
   seed: u64,
 ) {
   var state = town_of(["ann"]), rng = random.new(seed)
-  _ = state.play("ann", "join red")
-  state.crews.put("red", crew.ann_alone_at(scene.anywhere(order, seed)))
+  _ = play(edit state, "ann", "join red")
+  start_red_at(edit state, scene.anywhere(order, seed))
   var stood: Pose? = none
   for _ in 0..200 {
-    before = copy state.crews.at("red").haul
+    before = copy red_haul(state)
     line = random_line(edit rng)
     if line != "back" {
-      told = state.blunder(line)
+      told = blunder(edit state, line)
       if ["slides", "spins", "swings"].any(verb => told.contains("The piano {verb}")) {
         stood = before.scene.pose
       }
     } else if stood is some(pose) and before.grip_of("ann") is not none and has_room(before, pose) {
-      expect state.blunder(line).starts_with("ann takes the last move back.")
-      haul = state.crews.at("red").haul
+      expect blunder(edit state, line).starts_with("ann takes the last move back.")
+      haul = red_haul(state)
       expect haul.scene.pose == pose and not haul.is_lifted and haul.beats == before.beats
       expect haul.carriers == before.carriers and haul.scene.neighbors == before.scene.neighbors
       expect haul.carriers.all(carrier => haul.breath(carrier.name) == before.breath(carrier.name))
       stood = none
     } else {
-      _ = state.refusal_of("ann", "back")
+      _ = refusal_of(edit state, "ann", "back")
     }
   }
 }
@@ -578,12 +598,6 @@ type Typed =
   | order_2_anyway
 
 type Step = types(Someone, Typed) | hangs_up(Someone) | time_passes
-
-// All that there is to know about the town, in an order that doesn't depend on its tables.
-fn Town.contents(self) -> (List<(Name, Player)>, List<(Name, Crew, Bool)>) {
-  players = @players.keys().sorted().map(name => (name, copy @players.at(name)))
-  (players, @crews.keys().sorted().map(name => (name, copy @crews.at(name), @deserted.has(name))))
-}
 
 fn Town.expect_rosters_agree(self) {
   for name in @players.keys() {
@@ -621,10 +635,10 @@ fn Town.let_30_seconds_pass(edit self) {
 fn town_after(steps: [Step]) -> Town {
   var state = town_of(["ann", "bo", "cy"]), tx = Tx.for_test()
   for (name, grip) in [("ann", 1), ("bo", 3), ("cy", 4)] {
-    for line in ["join red", "hold {grip}"] { state.type_in(Name(name), line) }
+    for line in ["join red", "hold {grip}"] { type_in(edit state, Name(name), line) }
   }
 
-  for name in ["ann", "bo", "cy"] { state.type_in(Name(name), "push e") }
+  for name in ["ann", "bo", "cy"] { type_in(edit state, Name(name), "push e") }
   for step in steps {
     earlier = copy state
     match step {
@@ -632,7 +646,7 @@ fn town_after(steps: [Step]) -> Town {
         name = Name(who.name)
         _ = state.arrive(edit tx, name)
         before = state.contents()
-        state.type_in(name, typed.name.replace("_", " ")) catch _ {
+        type_in(edit state, name, typed.name.replace("_", " ")) catch _ {
           expect state.contents() == before
         }
       }
@@ -658,7 +672,7 @@ test "whatever is typed, a refusal changes nothing, no piano is lost, and leaver
 // Only this player types, and they don't reach for a grip, since there may be none with room.
 fn Town.wait_out_the_others(edit self, name: Name) {
   for line in ["nudge", "follow"] {
-    @type_in(name, line) catch _ {}
+    type_in(edit self, name, line) catch _ {}
   }
 
   @let_30_seconds_pass()
@@ -671,18 +685,18 @@ test "whatever has happened, any member can get past silent carriers in 30 secon
   var state = town_after(steps), tx = Tx.for_test()
   name = Name(who.name)
   _ = state.arrive(edit tx, name)
-  if state.players.at(name).crew is none { state.type_in(name, "join red") }
+  if state.players.at(name).crew is none { type_in(edit state, name, "join red") }
 
   // Someone whose call is waiting isn't silent, so those calls are played first.
   state.let_30_seconds_pass()
   state.wait_out_the_others(name)
 
   if each("order", "dismiss") == "order" {
-    expect state.type_in(name, "order 2 anyway") succeeds
+    expect type_in(edit state, name, "order 2 anyway") succeeds
   } else {
     for carrier in copy state.crews.at(state.crew_of(name)).haul.carriers {
       if carrier.name == name { continue }
-      expect state.type_in(name, "dismiss {carrier.grip.number()}") succeeds
+      expect type_in(edit state, name, "dismiss {carrier.grip.number()}") succeeds
     }
   }
 }
