@@ -3,6 +3,7 @@ import ./grid { Cell, Direction }
 import ./haul { Haul }
 import ./moves { Repertoire }
 import ./piano { Pose }
+import ./play/helpers { breath_shown }
 import ./scene { Scene, scene_at }
 import ./survey { Survey }
 
@@ -82,134 +83,6 @@ test "a player who doesn't read is cut off, and their outbox stops growing" {
   for _ in 0..1000 { type_in(edit state, "ann", "help") }
   outbox = state.take_outbox("ann")
   expect outbox.is_last and outbox.text.size < max_outbox_size + 100
-}
-
-// ## Shares
-
-test "a step that puts exactly 120 kg on someone is taken" {
-  var state = town_of(["ann"])
-  for lines in [
-    "join red, order 4, hold 1, hire 2, hire 3, hire 4, rest, rest, push e 10, porter 3 push w",
-    "push se, push e, porter 3 push s, push e, rest, push e 8, porter 3 push nw, push e",
-    "porter 3 push e, push se, rest, push n 7, hire 5, dismiss 2",
-  ] {
-    _ = play(edit state, "ann", lines)
-  }
-
-  news = play(edit state, "ann", "push n")
-  expect news.lines()[1] == "The piano slides 1 square north."
-  expect news.contains("Beat 35: carried")
-  for share in ["ann          120", "porter 5     103", "porter 3      69", "porter 4      68"] {
-    expect news.contains("{share} kg")
-  }
-}
-
-test "two carriers on one step share its leftover kilos, whoever took hold first" {
-  var state = town_of(["ann"])
-  grips = each("hold 1, hire 2, hire 3, hire 4", "hire 4, hire 3, hire 2, hold 1")
-  news = play(edit state, "ann", "join red, order 2, {grips}, pull n 2")
-  for share in ["ann           56", "porter 2      56", "porter 3      64", "porter 4      64"] {
-    expect news.contains("{share} kg")
-  }
-}
-
-// ## Moving
-
-const beside_a_corner =
-  "join red, order 2, hold 2, hire 3, hire 1, push nw, push n 2, push ne, hire 6"
-
-test "a side carrier isn't stopped by a wall whose corner they only pass" {
-  var state = town_of(["ann"])
-  news = play(edit state, "ann", "{beside_a_corner}, push nw")
-  expect news.lines()[1] == "The piano slides 1 square northwest."
-  expect news.contains("Beat 5: carried")
-  for share in ["ann           49", "porter 3      74", "porter 1      49", "porter 6      68"] {
-    expect news.contains("{share} kg")
-  }
-}
-
-test "a side carrier is stopped by a wall that they would walk into" {
-  var state = town_of(["ann"])
-  expect play(edit state, "ann", "{beside_a_corner}, push n").lines()[1]
-    == "STUCK: porter 6, at the right side, would walk into the wall."
-}
-
-test "pushes go diagonally only if the weaker axis has at least half the force" {
-  five = "hold 1, hire 2, hire 3, hire 4, hire 5"
-  (lines, way) = each<(Text, Text)>(
-    ("{five}, porter 2 push e, porter 4 push e, porter 5 push se, porter 3 push n, push n", "east"),
-    (
-      "{five}, hire 6, porter 2 push s, porter 3 push ne, porter 4 push se, porter 5 push se, porter 6 push se, push ne",
-      "east",
-    ),
-    ("hold 1, hire 3, hire 4, porter 3 push n, porter 4 push e, push e", "northeast"),
-  )
-  var state = town_of(["ann"])
-  news = play(edit state, "ann", "join red, {lines}")
-  expect news.lines()[1] == "The piano slides 1 square {way}." and news.contains("Beat 1: carried")
-}
-
-const by_the_fountain = "join red, order 4, hold 1, hire 2, hire 3, hire 4"
-
-test "a crew is told when the neighbor who stopped it has stepped aside" {
-  var state = town_of(["ann"])
-  news = play(edit state, "ann", "{by_the_fountain}, rest, push e 10")
-  expect news.lines()[1..5] == [
-    "The piano slides 5 squares east.",
-    "STUCK: porter 2, at the front-right corner, would walk into the flower seller.",
-    "They've stepped aside, so that move has room now.",
-    "There's room to: slide e w.",
-  ]
-  expect news.contains("Beat 7: carried")
-  expect play(edit state, "ann", "push e").lines()[1] == "The piano slides 1 square east."
-}
-
-test "a neighbor who steps in front of another carrier hasn't stepped aside" {
-  var state = town_of(["ann"])
-  news = play(edit state, "ann", "{by_the_fountain}, push e 10")
-  expect news.lines()[2..4] == [
-    "STUCK: ann, at the front-left corner, would walk into the flower seller.",
-    "There's room to: slide w.",
-  ]
-  expect news.contains("Beat 6: carried")
-}
-
-// ## Breath and rests
-
-// The breath that `look` shows for this carrier, such as "87%".
-fn breath_shown(edit state: Town, name: Name) -> Text {
-  view = play(edit state, name, "look")
-  row = view.lines().first_where(line => line.contains(" {name} ")) else panic("they have hold")
-  row.cut_last(' ').1 else panic("a row has several words")
-}
-
-test "taking hold gives no breath back" {
-  var state = town_of(["ann"])
-  _ = play(edit state, "ann", "join red, hold 1, hire 3, pull 3")
-  expect breath_shown(edit state, "ann") == "87%"
-  for lines in ["hold 2", "let go, hold 1"] {
-    _ = play(edit state, "ann", lines)
-    expect breath_shown(edit state, "ann") == "87%"
-  }
-}
-
-test "whoever stands clear gets breath back with each beat" {
-  var state = town_of(["ann", "bo"])
-  _ = play(edit state, "ann", "join red, hold 1, hire 3, pull 4")
-  expect breath_shown(edit state, "ann") == "82%"
-  _ = play(edit state, "ann", "let go")
-  _ = play(edit state, "bo", "join red, hold 1, pull 1, let go")
-  _ = play(edit state, "ann", "hold 1")
-  expect breath_shown(edit state, "ann") == "90%"
-}
-
-test "a rest drops the calls that were waiting" {
-  var state = town_of(["ann", "bo"])
-  _ = play(edit state, "bo", "join red, hold 3")
-  _ = play(edit state, "ann", "join red, hold 1, push e 3")
-  expect play(edit state, "bo", "rest, push e 3")
-    == "bo pushes east for 3 beats. Waiting for ann.\n"
-  expect red_haul(state).scene.pose == Order.baker.start()
 }
 
 // ## Taking a move back
