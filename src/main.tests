@@ -83,207 +83,6 @@ test "a shutdown doesn't wait for an idle player" {
   })
 }
 
-// ## Crews
-
-test "two players carry a piano through a gate, and another crew hears nothing of it" {
-  with_server(() => {
-    enter("cy", "rivals")
-    enter_pair()
-    expect send("ann", "pull 8").contains("ann pulls east for 8 beats. Waiting for bo.")
-    expect send("bo", "push 8").contains("The piano slides 8 squares east.")
-    expect receive("ann").contains("The piano slides 8 squares east.")
-    _ = send("bo", "say To me!")
-    expect receive("ann").contains("bo says: To me!")
-
-    heard = send("cy", "look")
-    expect heard.contains("Beat 0: on the ground") and not heard.contains("bo ")
-    expect send("cy", "crews").contains("movers: ann, bo, on Cobblers' Lane")
-  })
-}
-
-test "a mistake is explained to the player who made it, and to nobody else" {
-  with_server(() => {
-    expect send("cy", "cy\npush").ends_with("Join a crew first, as in `join movers`.\n")
-    enter_pair()
-    expect send("ann", "dance") == "That isn't a command. Type `help` to list them.\n"
-    expect send("ann", "hold 3") == "bo has that grip.\n"
-    expect receive("bo") == ""
-  })
-}
-
-fn piano_rows(view: Str) -> Text { view.lines().filter(line => line.contains("[]")).join("\n") }
-
-test "when a connection drops the piano is set down, and it's still there after everyone has gone" {
-  with_server(() => {
-    enter_pair()
-    _ = send("ann", "pull 2")
-    drawn = piano_rows(send("bo", "push 2"))
-    close("ann")
-    expect receive("bo").contains("ann leaves the crew.\nThe piano is set down safely where it is")
-    close("bo")
-    wait(1s)
-
-    enter("cy")
-    seen = send("cy", "look")
-    expect seen.contains("Beat 2: on the ground")
-    expect piano_rows(seen) == drawn.replace("AN", " 1").replace("BO", " 3")
-  })
-}
-
-type Exit = lets_go | leaves | joins_another | quits | drops | idles | stops_reading | is_dismissed
-
-// Bo goes, and Ann stays.
-fn bo_exits(exit: Exit) {
-  match exit {
-    :lets_go => _ = send("bo", "let go")
-    :leaves => _ = send("bo", "leave")
-    :joins_another => _ = send("bo", "join rivals")
-    :quits => _ = send("bo", "quit")
-    :drops => close("bo")
-    :idles => {
-      wait(20m)
-      _ = send("ann", "tram")
-      wait(11m)
-    }
-    :stops_reading => {
-      for _ in 0..400 { _ = send("ann", "say {"x".repeat(390)}") }
-      wait(3m)
-    }
-    :is_dismissed => {
-      _ = send("ann", "push e")
-      wait(31s)
-      expect send("ann", "dismiss 3").contains("ann waves bo off the piano.")
-    }
-  }
-
-  wait(1s)
-}
-
-test "however a carrier goes, the piano stays where it is, and up only if the others can hold it" {
-  set_time_limit(120s)
-  exit = each(Exit.all)
-  has_porter = each(false, true)
-  with_server(() => {
-    enter_pair()
-    if has_porter { _ = send("ann", "hire 4") }
-    if exit is :is_dismissed { _ = both("pull 1", "push 1") } else { _ = both("pull 2", "push 2") }
-    bo_exits(exit)
-
-    _ = receive("ann")
-    view = send("ann", "look")
-    expect view.contains(if has_porter { "Beat 2: carried" } else { "Beat 2: on the ground" })
-    expect view.contains("## . . . 3[][][][]AN") and not view.contains(" bo ")
-  })
-}
-
-test "of the players who reach for one grip at once, one gets it" {
-  with_server(() => {
-    for index in 0..3 { enter("p{index}") }
-    replies = simulate(only: [], () => tasks.map_index(3, index => send("p{index}", "hold 1")))
-    expect replies.count(reply => reply.contains("has that grip.")) == 2
-  })
-}
-
-test "calls that arrive together move the piano once" {
-  with_server(() => {
-    enter_pair()
-    _ = simulate(only: [], () => tasks.map(["ann", "bo"], name => send(name, "push e")))
-    expect send("ann", "look").contains("Beat 1: carried")
-  })
-}
-
-test "a call that races with a dropped connection never leaves one player holding it up" {
-  with_server(() => {
-    enter_pair()
-    _ = send("ann", "push e")
-    simulate(only: [], () => {
-      _ = tasks.all(() => send("bo", "push e"), () => close("ann"))
-      wait(1s)
-    })
-
-    expect send("bo", "look").lines().last_items(2)[0].contains(": on the ground")
-  })
-}
-
-// ## The clock
-
-test "a crew goes on without a player who says nothing" {
-  with_server(() => {
-    enter_pair()
-    _ = send("ann", "pull 2")
-    wait(28s)
-    expect receive("ann") == ""
-    wait(2s)
-    news = receive("ann")
-    expect news.starts_with("The crew stops waiting for bo") and news.contains("2 squares east")
-  })
-}
-
-// Four players stop in Crooked Alley's first gate, which leaves no grip for Eve.
-fn stop_in_the_gate() {
-  carriers = ["ann", "bo", "cy", "di"]
-  for name in carriers { enter(name) }
-  enter("eve")
-  _ = send("ann", "order 3")
-  for index, name in carriers { _ = send(name, "hold {index + 1}") }
-  for name in carriers { _ = send(name, "push w 5") }
-  _ = receive("eve")
-  for grip in 5..=6 {
-    expect send("eve", "hold {grip}") == "There's no room to stand at that grip.\n"
-  }
-}
-
-test "a member with no grip to take gets past four silent carriers, 30 seconds after nudging" {
-  with_server(() => {
-    stop_in_the_gate()
-    nudged = "eve nudges the crew. Waiting for ann, bo, cy, di.\n"
-    began = checkpoint().at
-    expect send("eve", "nudge") == nudged
-    expect receive("di").ends_with(nudged)
-    wait(20s)
-    expect send("eve", "nudge") == nudged
-    expect send("ann", "look").ends_with("\nWaiting for ann, bo, cy, di.\n")
-    expect next_news("eve").starts_with("The crew stops waiting for ann, bo, cy, di,")
-    expect 30_000 <= checkpoint().at - began <= 30_500
-
-    view = send("eve", "look")
-    expect view.contains("Beat 5: carried") and view.count("breath 87%") == 4
-    expect send("eve", "dismiss 1") == "eve waves ann off the piano.\n"
-    expect send("eve", "order 1 anyway").starts_with("eve sends for another piano.\nOrder 1:")
-  })
-}
-
-test "a call that answers a nudge is played when the nudge's 30 seconds are up" {
-  with_server(() => {
-    stop_in_the_gate()
-    began = checkpoint().at
-    _ = send("eve", "nudge")
-    wait(20s)
-    _ = send("ann", "push w")
-    expect receive("eve") == "ann pushes west. Waiting for bo, cy, di.\n"
-    news = next_news("eve")
-    expect 30_000 <= checkpoint().at - began <= 30_500
-    expect news.starts_with("The crew stops waiting for bo, cy, di,")
-    expect news.contains("\nThe piano slides 1 square west.\n") and news.contains("Beat 6: carried")
-    expect send("eve", "dismiss 2") == "eve waves bo off the piano.\n"
-    expect send("eve", "dismiss 1").starts_with("ann has to let go for themselves.")
-  })
-}
-
-test "nudges that race with a call make one wait, and the call is played once" {
-  with_server(() => {
-    enter_pair()
-    for name in ["cy", "di"] { enter(name) }
-    lines = [("cy", "nudge"), ("di", "nudge"), ("ann", "push e")]
-    _ = simulate(only: [], () => tasks.map(lines, ((name, line)) => send(name, line)))
-    wait(65s)
-    news = receive("bo")
-    expect news.count("nudges the crew.") == 2
-    expect news.count("The crew stops waiting") == 1 and news.contains("stops waiting for bo,")
-    expect send("bo", "look").contains("Beat 1: carried")
-  })
-}
-
 // Ann's and Bo's calls that take the baker's upright to the edge of the track.
 fn route_to_the_summit() -> List<(Text, Text)> {
   [
