@@ -4,6 +4,7 @@ import server/scenarios {
   checkpoint, close, power_loss, send_sigterm, set_disk_fault, start, wait, write_bytes,
   write_bytes_until,
 }
+import ./play/helpers { deliver_with_a_porter, records }
 
 with scenarios
 
@@ -80,162 +81,6 @@ test "a shutdown doesn't wait for an idle player" {
     send_sigterm()
     expect since.exit_codes() == [0]
     expect checkpoint().at - since.at < 1000
-  })
-}
-
-// Ann's and Bo's calls that take the baker's upright to the edge of the track.
-fn route_to_the_summit() -> List<(Text, Text)> {
-  [
-    ("pull 12", "push 12"),
-    ("pull ne", "push ne"),
-    ("push n", "brace"),
-    ("push nw", "push se"),
-    ("rest", "rest"),
-    ("pull 8", "push 8"),
-    ("push w 3", "push w 3"),
-    ("push w", "brace"),
-    ("push sw", "brace"),
-    ("push e", "push e"),
-    ("rest", "rest"),
-    ("push n 4", "push n 4"),
-  ]
-}
-
-fn carry_to_the_summit() {
-  enter_pair()
-  for (ann, bo) in route_to_the_summit() { expect not both(ann, bo).contains("STUCK") }
-}
-
-fn wait_for_news(text: Str) {
-  _ = receive("ann")
-  expect scenarios.becomes_true(46s, () => receive("ann").contains(text))
-}
-
-test "the tram comes and goes by its timetable, and takes a piano only while it's in" {
-  with_server(() => {
-    carry_to_the_summit()
-    wait_for_news("Ding ding!")
-    arrived = checkpoint().at
-
-    // A call that's waiting doesn't hold the tram.
-    _ = send("ann", "push n")
-    wait_for_news("The tram pulls away.")
-    expect (checkpoint().at - arrived - 15_000).abs() < 1500
-    expect send("bo", "push n").contains("It's lined up, but the tram isn't in.")
-
-    wait_for_news("Ding ding!")
-    expect (checkpoint().at - arrived - 45_000).abs() < 1500
-    news = both("push n", "push n")
-    expect news.contains("DELIVERED: the baker's upright") and news.contains("Order 2:")
-  })
-}
-
-test "a crew on the stairs doesn't hear the tram's bell" {
-  with_server(() => {
-    enter_pair()
-    for (ann, bo) in route_to_the_summit()[..5] { _ = both(ann, bo) }
-    expect both("pull 3", "push 3").contains("slides 3 squares north")
-    _ = receive("ann")
-    wait(46s)
-    expect receive("ann") == ""
-  })
-}
-
-test "the tram's bell doesn't keep a silent player connected" {
-  with_server(() => {
-    carry_to_the_summit()
-    _ = send("bo", "tram")
-    wait(29m)
-    expect not receive("bo").contains("quiet too long")
-    wait(2m)
-    expect receive("bo").ends_with("You've been quiet too long. Goodbye.\n")
-  })
-}
-
-// ## The book
-
-// Leaves the piano one call from Bo away from boarding.
-fn get_ready_to_board() {
-  carry_to_the_summit()
-  wait_for_news("Ding ding!")
-  _ = send("ann", "push n")
-}
-
-fn records() -> Text { send("reader", "reader\nrecords") }
-
-test "a delivery that's confirmed survives a power failure" {
-  with_server(() => {
-    get_ready_to_board()
-    expect (send("bo", "push n") + receive("bo")).contains("is in the book, and it's a new record!")
-    power_loss()
-    start([])
-    expect records()
-      .contains("1 piano delivered. The best:\n  Cobblers' Lane   38 beats  movers (ann, bo)")
-  })
-}
-
-test "records go by the order that's given, or else by the crew's, or else by the first" {
-  with_server(() => {
-    get_ready_to_board()
-    _ = send("bo", "push n") + receive("bo")
-    expect send("bo", "records")
-      .starts_with("1 piano delivered. Order 2 has no best yet.\nThe latest:\n  Cobblers' Lane ")
-    best = "The best:\n  Cobblers' Lane   38 beats  movers (ann, bo)  2027-03-01\n"
-    expect send("bo", "records 1") == best
-    expect send("bo", "leave\nrecords").contains("1 piano delivered. {best}The latest:")
-  })
-}
-
-test "a delivery that's made without a silent carrier goes into the book too" {
-  with_server(() => {
-    carry_to_the_summit()
-    wait_for_news("The tram pulls away.")
-    wait(5s)
-    _ = send("ann", "push n")
-    wait(31s)
-    news = receive("ann")
-    expect news.contains("The crew stops waiting for bo") and news.contains("is in the book")
-    expect records().contains("38 beats  movers (ann, bo)")
-  })
-}
-
-test "a delivery waits out a full disk, and isn't confirmed until it's saved" {
-  with_server(() => {
-    get_ready_to_board()
-    set_disk_fault(:full)
-    news = send("bo", "push n")
-    wait(20s)
-    expect news.contains("DELIVERED") and not (news + receive("bo")).contains("in the book")
-
-    set_disk_fault(:ok)
-    wait(10s)
-    expect receive("bo").contains("is in the book")
-    expect records().contains("1 piano delivered.")
-  })
-}
-
-test "a shutdown saves a delivery that the clerk hasn't finished with" {
-  with_server(() => {
-    get_ready_to_board()
-    set_disk_fault(:full)
-    _ = send("bo", "push n")
-    set_disk_fault(:ok)
-    send_sigterm()
-    start([])
-    expect records().contains("1 piano delivered.")
-  })
-}
-
-test "whatever fails, a delivery is in the book at most once, and a confirmed one is there" {
-  set_time_limit(120s)
-  with_server(() => {
-    get_ready_to_board()
-    news = simulate(() => send("bo", "push n") + receive("bo"))
-    wait(10s)
-    listing = records()
-    is_missing = listing.contains("No pianos have been delivered yet.")
-    expect listing.contains("1 piano delivered.")
-      or (is_missing and not news.contains("in the book"))
   })
 }
 
@@ -396,19 +241,6 @@ test "hints that race with each other and with a new order are each for the pian
     expect not since.contains("push e 10")
     expect send("ann", "hint").contains(marked) != is_marked
   })
-}
-
-// A player takes the baker's upright to the tram with a porter, and returns what they're last told.
-fn deliver_with_a_porter(name: Str, extra_rests: Int = 0) -> Text {
-  _ = send(name, "hold 1\nhire 3{"\nrest".repeat(extra_rests)}")
-  for (own, porters) in route_to_the_summit() {
-    lines = if own == "rest" { "rest\nrest" } else { "porter 3 {porters}\n{own}" }
-    expect not send(name, lines).contains("STUCK")
-  }
-
-  _ = receive(name)
-  expect scenarios.becomes_true(46s, () => receive(name).contains("Ding ding!"))
-  send(name, "push n") + receive(name)
 }
 
 test "a delivery is marked though whoever asked has left, and doesn't rank even after a restart" {

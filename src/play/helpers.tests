@@ -1,6 +1,10 @@
 // What the tests in this folder share, besides the helpers of town.tests and main.tests.
+import server/scenarios
+import ../main { receive, send }
 import ../names { Name }
 import ../town { Town, play }
+
+// ## In a town
 
 // The breath that `look` shows for this carrier, such as "87%".
 pub fn breath_shown(edit state: Town, name: Name) -> Text {
@@ -8,3 +12,38 @@ pub fn breath_shown(edit state: Town, name: Name) -> Text {
   row = view.lines().first_where(line => line.contains(" {name} ")) else panic("they have hold")
   row.cut_last(' ').1 else panic("a row has several words")
 }
+
+// ## On a server
+
+// Ann's and Bo's calls that take the baker's upright to the edge of the track.
+pub fn route_to_the_summit() -> List<(Text, Text)> {
+  [
+    ("pull 12", "push 12"),
+    ("pull ne", "push ne"),
+    ("push n", "brace"),
+    ("push nw", "push se"),
+    ("rest", "rest"),
+    ("pull 8", "push 8"),
+    ("push w 3", "push w 3"),
+    ("push w", "brace"),
+    ("push sw", "brace"),
+    ("push e", "push e"),
+    ("rest", "rest"),
+    ("push n 4", "push n 4"),
+  ]
+}
+
+// A player takes the baker's upright to the tram with a porter, and returns what they're last told.
+pub fn deliver_with_a_porter(name: Str, extra_rests: Int = 0) -> Text {
+  _ = send(name, "hold 1\nhire 3{"\nrest".repeat(extra_rests)}")
+  for (own, porters) in route_to_the_summit() {
+    lines = if own == "rest" { "rest\nrest" } else { "porter 3 {porters}\n{own}" }
+    expect not send(name, lines).contains("STUCK")
+  }
+
+  _ = receive(name)
+  expect scenarios.becomes_true(46s, () => receive(name).contains("Ding ding!"))
+  send(name, "push n") + receive(name)
+}
+
+pub fn records() -> Text { send("reader", "reader\nrecords") }
