@@ -84,60 +84,6 @@ test "a shutdown doesn't wait for an idle player" {
   })
 }
 
-// ## Taking a move back
-
-test "a carrier takes a move back for the whole crew, and that ends a wait" {
-  with_server(() => {
-    enter("cy")
-    enter_pair()
-    _ = both("push e 2", "push e 2")
-    expect send("ann", "push e").ends_with("Waiting for bo.\n")
-    _ = receive("bo") + receive("cy")
-    expect send("cy", "back") == "You don't have hold of it. Try `hold 1`.\n"
-    expect receive("ann") + receive("bo") == ""
-    expect send("cy", "look").ends_with("\nWaiting for bo.\n")
-
-    news = send("bo", "back")
-    expect news.starts_with("bo takes the last move back.\n")
-    expect receive("ann") == news and receive("cy") == news
-    wait(31s)
-    expect receive("bo") == ""
-    for view in [news, send("bo", "look")] {
-      // The piano is where it began, and the postman is still two beats into his errand.
-      expect view.contains("Beat 2: on the ground")
-      expect view.contains("\n## .BO[][][][]AN . . . . .o/ .")
-    }
-
-    expect send("ann", "dismiss 3").starts_with("bo has to let go for themselves.")
-    expect send("bo", "push e") == "bo pushes east. Waiting for ann.\n"
-  })
-}
-
-test "of the carriers who take a move back at once, one does" {
-  with_server(() => {
-    enter_pair()
-    for _ in 0..2 { _ = both("push e", "push e") }
-    replies = simulate(only: [], () => tasks.map(["ann", "bo"], name => send(name, "back")))
-    expect replies.all(reply => reply.count("takes the last move back.") == 1)
-    expect replies.count(reply => reply.contains("There's no move to take back.")) == 1
-    expect send("ann", "look").contains("\n## . .BO[][][][]AN")
-  })
-}
-
-test "a delivery ranks though a move was taken back, and the next piano has none to take back" {
-  with_server(() => {
-    enter("ann")
-    expect send("ann", "hold 1\nhire 3\npush e 3\nback\nlet go\ndismiss 3")
-      .contains("ann takes the last move back.")
-
-    // After these rests, the postman is where he'd be on a new piano.
-    news = deliver_with_a_porter("ann", extra_rests: 11)
-    expect news.contains("in {3 + 11 + 38} beats") and news.contains("and it's a new record!")
-    expect news.contains("Order 2:")
-    expect send("ann", "hold 1\nback").ends_with("\nThere's no move to take back.\n")
-  })
-}
-
 // ## The orders
 
 // The picture in what a crew is told as it starts this order, without the tram, which comes and

@@ -1,8 +1,10 @@
 // What the tests in this folder share, besides the helpers of town.tests and main.tests.
+import random
 import server/scenarios
+import ../grid { Direction }
 import ../main { receive, send }
 import ../names { Name }
-import ../town { Town, play }
+import ../town { Town, play, type_in }
 
 // ## In a town
 
@@ -11,6 +13,31 @@ pub fn breath_shown(edit state: Town, name: Name) -> Text {
   view = play(edit state, name, "look")
   row = view.lines().first_where(line => line.contains(" {name} ")) else panic("they have hold")
   row.cut_last(' ').1 else panic("a row has several words")
+}
+
+// Ann changes grips, shoves the piano about and takes moves back, at random.
+pub fn random_line(edit rng: random.Rng) -> Text {
+  grip = 1 + rng.below(6)
+  call = match rng.below(6) {
+    0 => "brace"
+    else => "push {Direction.all[rng.below(8)].name} {1 + rng.below(8)}"
+  }
+
+  match rng.below(13) {
+    0 => "hold {grip}"
+    1 | 2 => "hire {grip}"
+    3 => "dismiss {grip}"
+    4 => "rest"
+    5 | 6 | 7 => "porter {grip} {call}"
+    8 => "back"
+    else => call
+  }
+}
+
+// The tram is away. Returns what her crew is told.
+pub fn blunder(edit state: Town, line: Str) -> Text {
+  type_in(edit state, "ann", line, Moment.from_ms(20_000)) catch _ {}
+  state.take_outbox("ann").text
 }
 
 // ## On a server
