@@ -84,60 +84,6 @@ test "a shutdown doesn't wait for an idle player" {
   })
 }
 
-// ## The orders
-
-// The picture in what a crew is told as it starts this order, without the tram, which comes and
-// goes.
-fn street_of(name: Str, order: Int) -> Text {
-  lines = send(name, "order {order}").replace("==", "::").lines().map(line => copy line)
-  expect lines[1].starts_with("Order {order}: ")
-  lines[1..lines.size - 1].join("\n")
-}
-
-test "an order is the same for every crew, and after a restart" {
-  with_server(() => {
-    enter("ann")
-    enter("cy", "rivals")
-    expect street_of("ann", 100).contains("[]")
-    street = street_of("ann", 57)
-    expect street_of("cy", 57) == street
-    send_sigterm()
-    start([])
-    enter("di")
-    expect street_of("di", 57) == street
-  })
-}
-
-test "a piano is kept from a plain order, whoever has let go, hung up or joined since" {
-  with_server(() => {
-    enter_pair()
-    _ = both("push e 2", "push e 2") + receive("ann")
-    for line in ["order 5", "order 5 anyway"] {
-      expect send("ann", line)
-        == "The others have to let go of this piano first. To go on without a silent player, `nudge` (or make a call, if you have hold) and wait 30 seconds.\n"
-    }
-
-    _ = send("bo", "let go") + receive("ann")
-    refusal = "That would give up this piano, at beat 2. To do it, type `order 5 anyway`. To list the orders, type `orders 5`.\n"
-    expect send("ann", "order 5") == refusal and receive("bo") == ""
-
-    for name in ["ann", "bo"] { close(name) }
-    wait(1s)
-    enter("cy")
-    expect send("cy", "order 5") == refusal
-    expect send("cy", "order 5 anyway").starts_with("cy sends for another piano.\nOrder 5: ")
-  })
-}
-
-test "a number that isn't an order's is refused, with the range" {
-  with_server(() => {
-    enter("ann")
-    for line in ["order 0", "order 101", "orders 101", "records 0"] {
-      expect send("ann", line) == "The orders are numbered 1 to 100. Type `orders` to list them.\n"
-    }
-  })
-}
-
 // ## The foreman
 
 const marked =

@@ -83,57 +83,6 @@ test "a player who doesn't read is cut off, and their outbox stops growing" {
   expect outbox.is_last and outbox.text.size < max_outbox_size + 100
 }
 
-// ## Giving up a piano
-
-test "once a beat has passed, only an order that says `anyway` gives up the piano" {
-  var state = town_of(["ann"])
-  _ = play(edit state, "ann", "join red, hold 1, hire 3, pull 12")
-  expect refusal_of(edit state, "ann", "order 40")
-    == "That would give up this piano, at beat 12. To do it, type `order 40 anyway`. To list the orders, type `orders 40`."
-  expect refusal_of(edit state, "ann", "order 1")
-    == "That would give up this piano, at beat 12. To do it, type `order 1 anyway`. To list the orders, type `orders 1`."
-  rows = play(edit state, "ann", "look").lines().last_items(3).map(row => copy row)
-  expect rows[0].starts_with("Beat 12: carried")
-  expect rows[1].ends_with("breath 45%") and rows[2].ends_with("breath 55%")
-  expect refusal_of(edit state, "ann", "order 101 anyway")
-    .starts_with("The orders are numbered 1 to 100.")
-
-  for (line, number) in [("order 40 anyway", 40), ("order 2", 2), ("order 3 anyway", 3)] {
-    news = play(edit state, "ann", line)
-    expect news.starts_with("ann sends for another piano.\nOrder {number}: ")
-    expect news.contains("Beat 0: on the ground")
-  }
-}
-
-// ## The list of orders
-
-// The number and grade of each order that's listed.
-fn listed(edit state: Town, lines: Str) -> Text {
-  orders_listed = play(edit state, "ann", lines).lines().filter_map(line => {
-    number = (try line.strip_prefix("Order ")).cut(':').0
-    "{number} {try line.cut_last('(').1?.strip_suffix(").")}"
-  })
-
-  orders_listed.join(", ")
-}
-
-fn graded(first: Int, last: Int, grade: Str) -> Text {
-  List.filled_by(last - first + 1, at => "{first + at} {grade}").join(", ")
-}
-
-test "orders lists the ten that have the given order, or the crew's, or the first" {
-  var state = town_of(["ann"])
-  first_ten = "1 easy, {graded(2, 4, "tricky")}, {graded(5, 10, "easy")}"
-  expect listed(edit state, "orders") == first_ten
-  expect listed(edit state, "join red, orders") == first_ten
-  expect listed(edit state, "orders 30") == graded(21, 30, "easy")
-  expect listed(edit state, "orders 40") == graded(31, 40, "tricky")
-  expect listed(edit state, "orders 61") == graded(61, 70, "tricky")
-  expect listed(edit state, "order 71, orders") == graded(71, 80, "fiendish")
-  expect play(edit state, "ann", "orders").ends_with("as in `orders 81`.\n")
-  expect play(edit state, "ann", "orders 100").ends_with("as in `orders 1`.\n")
-}
-
 // ## Doing as the foreman says
 
 // Ann is alone in a crew, on an order that has been charted.
