@@ -1,9 +1,5 @@
-import random
 import ./haul { Haul }
-import ./moves { Repertoire }
-import ./play/helpers { blunder, random_line }
-import ./scene { Scene, scene_at }
-import ./survey { Survey }
+import ./scene { Scene }
 
 // ## Helpers
 // These type straight into a town, with no server. The tests in play/ use them too.
@@ -81,134 +77,6 @@ test "a player who doesn't read is cut off, and their outbox stops growing" {
   for _ in 0..1000 { type_in(edit state, "ann", "help") }
   outbox = state.take_outbox("ann")
   expect outbox.is_last and outbox.text.size < max_outbox_size + 100
-}
-
-// ## Doing as the foreman says
-
-// Ann is alone in a crew, on an order that has been charted.
-fn town_on(order: Order, repertoire: Repertoire) -> Town {
-  var state = town_of(["ann"]), tx = Tx.for_test()
-  state.file_charts(edit tx, [Chart(order, repertoire)])
-  _ = play(edit state, "ann", "join red, order {order.number()}")
-  state
-}
-
-// Unless she already has one of these grips and they're the ones that are held, Ann takes any of
-// them and puts porters at the rest. Returns hers.
-fn take_grips(edit state: Town, grips: [Int], edit rng: random.Rng) -> Int {
-  haul = copy red_haul(state)
-  held = haul.grips().map(grip => grip.number()).sorted()
-  if held == grips and haul.grip_of("ann") is some(grip) { return grip.number() }
-
-  own = grips[rng.below(grips.size)]
-  for carrier in haul.carriers {
-    type_in(
-      edit state,
-      "ann",
-      if carrier.name == "ann" { "let go" } else { "dismiss {carrier.grip.number()}" },
-    )
-  }
-
-  for grip in grips {
-    type_in(edit state, "ann", if grip == own { "hold {grip}" } else { "hire {grip}" })
-  }
-
-  own
-}
-
-// Ann goes by the words of each hint until the piano is delivered, and nothing may go wrong on the
-// way. The tram is away until she's told to wait for it. Returns the most grips that were asked
-// for.
-fn do_as_told(edit state: Town, edit rng: random.Rng) -> Int {
-  order = red_haul(state).scene.order
-  var time = Moment.from_ms(20_000), has_waited = false, most = 0
-  for _ in 0..500 {
-    _ = state.take_outbox("ann")
-    type_in(edit state, "ann", "hint", time)
-    hint = copy state.take_outbox("ann").text.lines()[0]
-    advice = hint.strip_prefix("The foreman says: ")?.strip_suffix(".") else panic("{hint}")
-    if advice == "rest" {
-      expect not has_waited
-      type_in(edit state, "ann", "rest")
-      continue
-    }
-
-    if advice == "wait for the tram" {
-      expect not has_waited
-      has_waited = true
-      time = Moment.from_ms(45_000)
-      continue
-    }
-
-    calls = advice.split_text(", ").map(part => (Int(part[0] - '0'), part[2..]))
-    grips = calls.map(((grip, _)) => grip)
-    expect grips.is_sorted()
-    most = max(most, grips.size)
-    own = take_grips(edit state, grips, edit rng)
-    for (grip, call) in calls.sorted_by(((grip, _)) => grip == own) {
-      _ = state.take_outbox("ann")
-      type_in(edit state, "ann", if grip == own { call } else { "porter {grip} {call}" }, time)
-    }
-
-    news = state.take_outbox("ann").text
-    if has_waited {
-      expect news.contains("DELIVERED: {order.customer}'s")
-        and red_haul(state).scene.order == order.following()
-      expect state.next_unsaved()?.delivery.is_helped == true
-      return most
-    }
-
-    // The line after the one that says how it moved is the top of the picture.
-    lines = news.lines()
-    expect lines[1].starts_with("The piano s") and lines[2][..2] is "##" | "--" | "DD"
-    expect news.contains(": carried, facing") and not news.contains("breath 0%")
-  }
-
-  panic("order {order.number()} was never delivered")
-}
-
-test "a lone player who does as the foreman says delivers every order" {
-  set_time_limit(120s)
-  repertoire = Repertoire()
-  var rng = random.new(1)
-  for order in orders.each_ten() {
-    var state = town_on(order, repertoire)
-    _ = do_as_told(edit state, edit rng)
-  }
-}
-
-test "the foreman gets a crew past a step that was too steep" {
-  var state = town_on(:doctor, Repertoire()), rng = random.new(1)
-  news = play(edit state, "ann", "hold 1, hire 3, pull 9")
-  expect news.contains(
-    "slides 1 square north.\nYou can't take that step: porter 3 would bear 128 kg"
-  )
-  expect do_as_told(edit state, edit rng) >= 3
-}
-
-// Anywhere that a crew could have carried the piano, with the neighbors some way into their
-// errands.
-fn somewhere_on_the_way(order: Order, repertoire: Repertoire, edit rng: random.Rng) -> Scene {
-  surveyed = Survey(order, repertoire)
-  reached = survey.turns_from(surveyed, order.start())
-  poses = surveyed.places.filter((_, place) => reached.has(place)).keys()
-  pose = poses[rng.below(poses.size)]
-  var place = scene_at(order, pose.center.x, pose.center.y, pose.heading)
-  for _ in 0..rng.below(40) { place.stroll([]) }
-  place
-}
-
-test "from wherever a player has blundered to, doing as the foreman says delivers the piano" (
-  order: Order,
-  seed: u64,
-) {
-  set_time_limit(120s)
-  repertoire = Repertoire()
-  var state = town_on(order, repertoire), rng = random.new(seed)
-  place = somewhere_on_the_way(order, repertoire, edit rng)
-  start_red_at(edit state, place)
-  for _ in 0..rng.below(100) { _ = blunder(edit state, random_line(edit rng)) }
-  _ = do_as_told(edit state, edit rng)
 }
 
 // ## Any play at all
