@@ -39,6 +39,24 @@ test "a line that's too long is skipped, and quit closes the connection" {
   })
 }
 
+test "a line of 400 bytes is read, and one of 401 is too long" {
+  with_server(() => {
+    enter("ann")
+    expect send("ann", "say {"x".repeat(396)}") == "ann says: {"x".repeat(396)}\n"
+    expect send("ann", "say {"x".repeat(397)}") == "That line is too long.\n"
+  })
+}
+
+test "before a name has been given, a line of over 400 bytes closes the connection" {
+  with_server(() => {
+    _ = receive("ann")
+    expect send("ann", "x".repeat(400))
+      == "A name is 1 to 12 letters or digits.\nWhat's your name?\n"
+    reply = write_bytes("ann", "{"x".repeat(401)}\n", 1s)
+    expect reply.is_closed() and reply.bytes().is_empty()
+  })
+}
+
 // How many of these lines are answered in the first three seconds, if they're all sent at once.
 fn answered_soon(lines: [Text]) -> Int {
   began = checkpoint().at

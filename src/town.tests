@@ -4,7 +4,7 @@ import ./scene { Scene }
 // ## Helpers
 // These type straight into a town, with no server. The tests in play/ use them too.
 
-pub fn town_of(players: [Str]) -> Town {
+pub fn town_of(players: [Text]) -> Town {
   var state = Town {}, tx = Tx.for_test()
   for name in players { expect state.arrive(edit tx, Name(name)) }
   state

@@ -1,7 +1,7 @@
 // What each carrier bears, and how they tire and rest.
 import ../orders { Order }
 import ../town { play, red_haul, town_of }
-import ./helpers { breath_shown }
+import ./helpers { breath_shown, carrier_rows }
 
 // ## Shares
 
@@ -29,6 +29,17 @@ test "two carriers on one step share its leftover kilos, whoever took hold first
   news = play(edit state, "ann", "join red, order 2, {grips}, pull n 2")
   for share in ["ann           56", "porter 2      56", "porter 3      64", "porter 4      64"] {
     expect news.contains("{share} kg")
+  }
+}
+
+test "of the carriers who would bear too much, the one who took hold first is named" {
+  var state = town_of(["ann"])
+  _ = play(edit state, "ann", "join red, order 4")
+  for (grips, named) in [("hire 3, hold 1", "porter 3"), ("dismiss 3, hire 3", "ann")] {
+    news = play(edit state, "ann", "{grips}, pull")
+    expect news.lines()[1]
+      == "You can't lift it: {named} would bear 180 kg, and 120 kg is the limit, so it needs another carrier."
+    expect news.contains("Beat 0: on the ground")
   }
 }
 
@@ -61,4 +72,19 @@ test "a rest drops the calls that were waiting" {
   expect play(edit state, "bo", "rest, push e 3")
     == "bo pushes east for 3 beats. Waiting for ann.\n"
   expect red_haul(state).scene.pose == Order.baker.start()
+}
+
+test "a rest on the stairs is a poor one, and the crew is told so" {
+  var state = town_of(["ann"])
+  climbed = play(edit state, "ann", "join red, order 2, hold 1, hire 4, hire 3, push nw, push n 5")
+  expect climbed.count("breath 79%") == 3
+  news = play(edit state, "ann", "rest")
+  expect news.lines()[0]
+    == "ann calls a rest. You get some breath back, though it's a poor rest on the stairs."
+  expect news.contains("Beat 7: on the ground")
+  expect carrier_rows(news) == [
+    "1 front-left ann breath 95%",
+    "4 back-right porter 4 breath 96%",
+    "3 back-left porter 3 breath 95%",
+  ]
 }

@@ -2,6 +2,9 @@
 import tasks
 import server/scenarios { close, wait }
 import ../main { both, enter, enter_pair, receive, send, with_server }
+import ../names { Name }
+import ../town { play, refusal_of, town_of }
+import ./helpers { carrier_rows }
 
 with scenarios
 
@@ -31,6 +34,28 @@ test "a mistake is explained to the player who made it, and to nobody else" {
     expect send("ann", "hold 3") == "bo has that grip.\n"
     expect receive("bo") == ""
   })
+}
+
+test "joining one's own crew, or naming a carrier who isn't there, is refused" {
+  var state = town_of(["ann"])
+  _ = play(edit state, "ann", "join movers, hold 1")
+  expect refusal_of(edit state, "ann", "join movers") == "You're already in that crew."
+  expect refusal_of(edit state, "ann", "dismiss 2") == "Nobody has that grip."
+  for line in ["porter 2 brace", "porter 1 brace"] {
+    expect refusal_of(edit state, "ann", line) == "There's no porter at that grip."
+  }
+
+  view = play(edit state, "ann", "l")
+  expect view == play(edit state, "ann", "look") and view.contains("Beat 0: on the ground")
+  expect carrier_rows(view) == ["1 front-left ann breath 100%"]
+}
+
+test "the first twenty crews are listed by name, and the rest are counted" {
+  numbers = List.filled_by(22, at => (at + 1).zero_pad(2))
+  var state = town_of(numbers.map(number => "p{number}"))
+  for number in numbers.reversed() { _ = play(edit state, Name("p{number}"), "join c{number}") }
+  rows = numbers[..20].map(number => "  c{number}: p{number}, on Cobblers' Lane\n")
+  expect play(edit state, "p01", "crews") == "The crews at work are:\n{rows.join("")}  and 2 more\n"
 }
 
 // ## Leaving

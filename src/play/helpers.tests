@@ -8,6 +8,12 @@ import ../town { Town, play, type_in }
 
 // ## In a town
 
+// Each carrier's row from the end of a reply, with single spaces, as in
+// "1 front-left ann 90 kg breath 97%".
+pub fn carrier_rows(news: Str) -> List<Text> {
+  news.lines().filter(line => line.ends_with("%")).map(row => row.words().list().join(" "))
+}
+
 // The breath that `look` shows for this carrier, such as "87%".
 pub fn breath_shown(edit state: Town, name: Name) -> Text {
   view = play(edit state, name, "look")

@@ -1,5 +1,6 @@
 // The move that a crew's calls come to, and what they're told when it's stuck.
 import ../town { play, town_of }
+import ./helpers { carrier_rows }
 
 // ## Calls
 
@@ -16,6 +17,35 @@ test "pushes go diagonally only if the weaker axis has at least half the force" 
   var state = town_of(["ann"])
   news = play(edit state, "ann", "join red, {lines}")
   expect news.lines()[1] == "The piano slides 1 square {way}." and news.contains("Beat 1: carried")
+}
+
+test "of two braces in one half, the lower-numbered grip is the pivot" {
+  var state = town_of(["ann"])
+  _ = play(edit state, "ann", "join red, order 12, hold 1, hire 4, hire 3")
+  _ = play(edit state, "ann", "porter 3 push e, porter 4 push e, push e")
+  news = play(edit state, "ann", "porter 4 brace, porter 3 brace, push e")
+  expect news.lines()[1] == "The piano swings 45 degrees clockwise around porter 3."
+  expect news.contains("Beat 2: carried, facing northeast.")
+}
+
+test "pushes at right angles slide and turn the piano at once" {
+  var state = town_of(["ann"])
+  news = play(edit state, "ann", "join red, order 12, hold 1, hire 3, porter 3 push n, push e")
+  expect news.lines()[1] == "The piano slides 1 square northeast, turning 45 degrees clockwise."
+  expect news.contains("Beat 1: carried") and news.count(" 110 kg") == 2
+}
+
+test "calls that move nothing say why, and each takes a beat and some breath" {
+  var state = town_of(["ann"])
+  expect play(edit state, "ann", "join red, hold 1, hire 3, porter 3 push, push").lines()[1]
+    == "You strain against each other, and it goes nowhere."
+  expect play(edit state, "ann", "porter 3 brace, pull").lines()[1]
+    == "The bracing holds it fast. To swing it, brace one end and push the other sideways."
+  news = play(edit state, "ann", "wait")
+  expect news.lines()[..2] == ["ann follows.", "Nobody pushes or pulls, and a beat goes by."]
+  expect news.contains("Beat 3: carried")
+  expect carrier_rows(news)
+    == ["1 front-left ann 90 kg breath 88%", "3 back-left porter 3 90 kg breath 90%"]
 }
 
 // ## Being stuck
