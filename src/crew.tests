@@ -331,7 +331,7 @@ fn Crew.make(edit self, motion: Motion) -> Text {
 
 fn grips_at(numbers: [Int]) -> List<Grip> { numbers.map(number => Grip.all[number - 1]) }
 
-test "every order can be delivered, past its neighbors and up its stairs" {
+test "a crew of players can deliver each of orders 1 to 4, past its neighbors and up its stairs" {
   set_time_limit(120s)
   (order, grips) = each(
     (Order.baker, grips_at([1, 4])),

@@ -8,7 +8,8 @@ import ./scene { Scene }
 import ./streets { Tile }
 import ./survey { Survey }
 
-fn new_orders() -> [Order] { Order.all[4..] }
+// Orders 5 to 100, whose streets are laid out from recipes.
+fn recipe_orders() -> [Order] { Order.all[4..] }
 
 // Runs a test once for each ten orders, which can then share a repertoire.
 pub fn each_ten() -> [Order] { each(Order.all.chunks(10).list()) }
@@ -46,8 +47,8 @@ fn can_walk_up(order: Order, closed: [Cell]) -> Bool {
   false
 }
 
-test "a new street fits the screen, and has a gate, stairs, a neighbor across the way and the tram" {
-  order = each(new_orders())
+test "streets 5 to 100 fit the screen, and have a gate, stairs, a neighbor in the way and the tram" {
+  order = each(recipe_orders())
   tiles = tiles_of(order)
   expect 2 * tiles[0].size <= 80 and tiles.size <= 40
   expect tiles.flatten().count(tile => tile is :gatepost) >= 2
@@ -58,8 +59,8 @@ test "a new street fits the screen, and has a gate, stairs, a neighbor across th
   expect 180 <= order.weight <= 480
 }
 
-test "there's room at every grip of a new order, where its piano starts" {
-  start = Scene(each(new_orders()))
+test "there's room at every grip of orders 5 to 100, where the piano starts" {
+  start = Scene(each(recipe_orders()))
   expect Grip.all.all(grip => start.obstacle_at(start.stand(grip)) is none)
 }
 
@@ -75,13 +76,13 @@ fn is_enough(surveyed: Survey, order: Order, carriers: Int) -> Bool {
   survey.turns_from(surveyed, order.start(), teams).has(surveyed.aboard())
 }
 
-test "however it's carried, a new order takes its grade's turns, and two can carry an easy one" {
+test "by any route, orders 5 to 100 take their grade's turns, and two can carry any easy order" {
   set_time_limit(120s)
   repertoire = Repertoire()
   for order in each_ten() {
     surveyed = Survey(order, repertoire)
     turns = survey.turns_from(surveyed, order.start()).get(surveyed.aboard())
-    if order.number() > 4 {
+    if recipe_orders().has(order) {
       expect turns is some(count) and count >= least_turns(order.grade())
     }
 
@@ -94,8 +95,8 @@ test "at least ten orders need five carriers, and both lengths and the extreme w
   repertoire = Repertoire()
   heavy = Order.all.filter(order => order.weight > 400)
   expect heavy.count(order => not is_enough(Survey(order, repertoire), order, 4)) >= 10
-  expect Shape.all.all(shape => new_orders().any(order => order.shape == shape))
-  expect [180, 480].all(weight => new_orders().any(order => order.weight == weight))
+  expect Shape.all.all(shape => recipe_orders().any(order => order.shape == shape))
+  expect [180, 480].all(weight => recipe_orders().any(order => order.weight == weight))
 }
 
 test "with one branch of a fork closed, someone on foot gets by but the piano doesn't" {

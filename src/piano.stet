@@ -7,9 +7,10 @@ part proofs/piano
 import math { pi }
 import ./grid { Cell, Direction, Turn }
 
-// A move is looked at in this many frames, with the piano grown by `margin` on every side. No point
-// travels twice the margin from one frame to the next, so nothing slips between two frames.
-const frame_count = 96
+// A move is looked at in this many frames, counting its start and its end, with the piano grown by
+// `margin` on every side. A point would have to travel twice the margin to slip between two frames,
+// and a test shows that none travels one and a half times.
+const frame_count = 97
 const margin = 0.05
 
 // Lengths are in squares. `reach` is how far from the center the carriers at the ends stand.
@@ -255,8 +256,8 @@ fn frames(shape: Shape, pose: Pose, motion: Motion) -> List<Frame> {
 
   (from_x, from_y) = resting(pose.heading).point_at(pivot)
   (to_x, to_y) = Frame { ..resting(end.heading), x: F64(shift.x), y: F64(shift.y) }.point_at(pivot)
-  List.filled_by(frame_count + 1, index => {
-    done = F64(index) / F64(frame_count)
+  List.filled_by(frame_count, index => {
+    done = F64(index) / F64(frame_count - 1)
     turned = turned_by(F64(Int(pose.heading)) + F64(motion.eighths()) * done)
     (pivot_x, pivot_y) = turned.point_at(pivot)
     x = from_x + (to_x - from_x) * done - pivot_x

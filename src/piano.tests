@@ -138,7 +138,7 @@ test "a walk has just the squares that the true carrier enters, even between fra
 
 // Half of this limit is within the 0.04 that `Shape.covers` allows for, so the proof about frames
 // covers the instants between them too.
-test "no corner travels twice the margin between frames, so the grown frames leave no gap" {
+test "no corner travels one and a half margins between frames, so the grown frames leave no gap" {
   shape = each(Shape.all)
   pose = Pose { center: origin, heading: each(Direction.all) }
   for motion in all_motions() {
@@ -263,7 +263,7 @@ test "a sweep lists squares as they're reached, each with the corner that's near
       expect reached >= latest
       latest = reached
 
-      done = F64(reached) / F64(frame_count)
+      done = F64(reached) / F64(frame_count - 1)
       named = model.distance(spot_called(touch.corner.title, shape), done, touch.cell)
       for other in Corner.all {
         expect named <= model.distance(spot_called(other.title, shape), done, touch.cell) + 1e-9
