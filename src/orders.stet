@@ -1,5 +1,5 @@
 // The pianos that the town has ordered, and the street that each has to go up.
-import ./grid { Cell }
+import ./drawn_layouts
 import ./layouts { Layout }
 import ./neighbors { Errand }
 import ./piano { Pose, Shape }
@@ -128,146 +128,121 @@ pub fn Order.street(self) -> read Street {
   // No piano is too light for its stairs. With six carriers, a step down is still worth two kilos.
   claim 12 * (8 + result.steps) <= @weight
 
-  match self {
-    :baker => streets.cobblers_lane
-    :doctor => streets.laundry_steps
-    :priest => streets.crooked_alley
-    :mayor => streets.fountain_square
-    else => @layout().street
-  }
+  @layout().street
 }
 
-pub fn Order.start(self) -> Pose {
-  match self {
-    :baker => Pose { center: Cell { x: 5, y: 18 }, heading: :e }
-    :doctor => Pose { center: Cell { x: 6, y: 29 }, heading: :n }
-    :priest => Pose { center: Cell { x: 26, y: 27 }, heading: :w }
-    :mayor => Pose { center: Cell { x: 6, y: 22 }, heading: :e }
-    else => @layout().start
-  }
-}
+pub fn Order.start(self) -> Pose { @layout().start }
 
-pub fn Order.errands(self) -> List<Errand> {
-  match self {
-    :baker => [Errand { name: "the postman", door: Cell { x: 13, y: 15 }, toward: :s, length: 5 }]
-    :doctor => [
-      Errand { name: "the washerwoman", door: Cell { x: 12, y: 14 }, toward: :s, length: 4 },
-      Errand { name: "the lamplighter", door: Cell { x: 14, y: 9 }, toward: :n, length: 5 },
-    ]
-    :priest => [Errand { name: "the sexton", door: Cell { x: 18, y: 24 }, toward: :s, length: 4 }]
-    :mayor => [
-      Errand { name: "the flower seller", door: Cell { x: 15, y: 16 }, toward: :s, length: 11 },
-      Errand { name: "the alderman", door: Cell { x: 20, y: 9 }, toward: :n, length: 5 },
-    ]
-    else => @layout().errands
-  }
-}
+pub fn Order.errands(self) -> List<Errand> { @layout().errands }
 
-// ## Streets that are laid out from recipes
+// ## Layouts
 
-const drawn_by_hand = 4
+// These are worked out as the program is built.
+const all_layouts: List<Layout> = Order.all.map(order => lay_out(order))
 
-const laid_out: List<Layout> =
-  Order.all[drawn_by_hand..].map(order => Layout(recipe(order), order.number()))
+fn Order.layout(self) -> read Layout { all_layouts[Int(self)] }
 
-fn Order.layout(self) -> read Layout { laid_out[Int(self) - drawn_by_hand] }
+fn Order.from_recipe(self, recipe: Str) -> Layout { Layout(recipe, @number()) }
 
-table recipe(order: Order) -> Str {
-  :baker or :doctor or :priest or :mayor => panic("this street is drawn by hand")
-  :tailor                                => "cellar slanting_stairs~ parapet"
-  :grocer                                => "cellar~ 5x4 slant 5x2 ramp"
-  :butcher                               => "side_court 4x2 promenade~"
-  :florist                               => "timber_yard 3x2~ belvedere"
-  :cooper                                => "slipway~ 3x2 halt"
-  :barber                                => "side_court~ slanting_stairs~ turnstile~"
-  :potter                                => "quay 5x4 forked_square~ 3x2~ ramp~"
-  :weaver                                => "coach_yard slanting_stairs parapet"
-  :miller                                => "quay~ 5x3~ turnstile~"
-  :glazier                               => "cellar 4x2 shelf 5x4 turnstile~"
-  :saddler                               => "timber_yard 3x2 toll_gate~ slanting_stairs~ belvedere"
-  :chemist                               => "cellar 3x7 halt~"
-  :printer                               => "side_court 4x2 zigzag~ 5x2 parapet"
-  :brewer                                => "quay 5x2~ belvedere~"
-  :dentist                               => "coach_yard~ 5x2 landing~ 4x2 halt~"
-  :hatter                                => "cellar slanting_stairs~ promenade~"
-  :draper                                => "timber_yard 4x2 jog 4x2 promenade"
-  :tanner                                => "gatehouse 3x3~ chicane~ 4x3 terrace"
-  :joiner                                => "timber_yard~ 5x2 terrace"
-  :vintner                               => "slipway~ 3x2~ slant 4x3 promenade~"
-  :jeweler                               => "dogleg~ 3x7 parapet"
-  :teacher                               => "coach_yard 4x2 ramp"
-  :notary                                => "gatehouse~ 4x3 terrace~"
-  :farrier                               => "dogleg~ 3x3~ belvedere"
-  :chandler                              => "timber_yard 4x4 ramp~"
-  :beekeeper                             => "slipway 5x3~ switchback 3x3~ belvedere"
-  :locksmith                             => "dogleg 5x7 zigzag 2x2 terrace~"
-  :clockmaker                            => "side_court~ 5x5 forked_lanes~ 4x2 belvedere~"
-  :bookbinder                            => "cellar~ 3x4 market 4x2 ramp"
-  :fishmonger                            => "quay 5x6 toll_gate~ 3x7 parapet~"
-  :innkeeper                             => "cellar~ 2x3 wicket 4x4 belvedere"
-  :midwife                               => "side_court 4x5 fountain_court~ 5x4 turnstile"
-  :librarian                             => "dogleg 4x3 market~ 5x2~ hairpin~ 4x2 halt"
-  :organist                              => "cellar~ 4x3 switchback 3x5 belvedere~"
-  :sculptor                              => "timber_yard~ 4x2 forked_stairs~ 4x3 ramp"
-  :painter                               => "dogleg~ 4x3 crooked_way~ slanting_stairs~ turnstile~"
-  :poet                                  => "slipway 4x2 fountain_court~ slanting_stairs~ terrace~"
-  :judge                                 => "gatehouse 3x5~ forked_square~ 3x3 halt~"
-  :banker                                => "timber_yard~ 4x4 crooked_way 5x6~ halt~"
-  :architect                             => "slipway 3x6~ forked_stairs 3x2 parapet"
-  :astronomer                            => "coach_yard~ 4x2 shelf 4x5 promenade"
-  :botanist                              => "dogleg~ 5x3~ kinked_fork 3x3~ promenade"
-  :surgeon                               => "side_court~ 5x2~ jog~ 5x6 ramp"
-  :optician                              => "cellar 5x2 forked_lanes 3x4~ promenade"
-  :plumber                               => "timber_yard~ 4x5 crooked_way~ 4x6 terrace~"
-  :roofer                                => "cellar 3x3~ landing~ 4x7 terrace"
-  :mason                                 => "slipway 4x3 horse_trough 4x3 ramp"
-  :blacksmith                            => "dogleg 3x4 forked_square~ 4x4 belvedere~"
-  :goldsmith                             => "well_yard 4x4 crooked_way~ 4x4 parapet~"
-  :wheelwright                           => "quay~ slanting_stairs jog~ 3x3 halt~"
-  :upholsterer                           => "dogleg 2x2 slant 5x4 terrace"
-  :confectioner                          => "coach_yard 5x3 forked_square 5x2 turnstile~"
-  :cheesemonger                          => "cellar 4x3 hairpin 5x5 parapet"
-  :ironmonger                            => "coach_yard 3x7~ jog~ 4x2 terrace~"
-  :milliner                              => "gatehouse~ 5x3~ switchback~ 4x3 parapet~"
-  :gardener                              => "well_yard~ 5x2 kinked_fork 3x4 terrace~"
-  :ferryman                              => "well_yard~ 4x6 chicane 2x6 belvedere~"
-  :postmistress                          => "gatehouse~ 3x4~ slant 3x3~ turnstile"
-  :stationmaster                         => "well_yard 3x7~ zigzag 5x4~ halt"
-  :auctioneer                            => "gatehouse~ 4x7 fountain_court 5x4 promenade~"
-  :photographer                          => "well_yard~ 3x7 landing~ 5x5 ramp~"
-  :mapmaker                              => "slipway 4x3 shelf 3x5~ halt"
-  :toymaker                              => "quay 4x2 horse_trough~ 3x2 turnstile~"
-  :engraver                              => "quay 3x3 slant~ 4x4 belvedere"
-  :dyer                                  => "slipway~ 3x6~ jog 5x5 promenade~"
-  :ropemaker                             => "timber_yard 4x6 landing~ 3x7 turnstile"
-  :soprano                               => "quay 3x6 market~ 2x4 promenade"
-  :tenor                                 => "coach_yard~ 3x2 landing~ 3x5 belvedere~"
-  :conductor                             => "slipway~ 4x6 zigzag 3x2 belvedere~"
-  :composer                              => "cellar 3x6 horse_trough~ 3x5~ terrace"
-  :choirmaster                           => "dogleg~ 3x6~ forked_lanes 3x6 ramp"
-  :ballerina                             => "quay 3x3 fountain_court~ 3x4~ terrace"
-  :magician                              => "well_yard 4x5 fountain_court~ 3x2~ ramp~"
-  :acrobat                               => "gatehouse 4x6 forked_lanes~ 4x5 halt"
-  :novelist                              => "side_court~ 3x3~ chicane 3x4 halt"
-  :professor                             => "gatehouse slanting_stairs kinked_fork 3x2~ belvedere~"
-  :inventor                              => "slipway~ 3x5 forked_lanes 3x5~ turnstile"
-  :explorer                              => "side_court~ 3x2 hairpin 3x4 ramp"
-  :admiral                               => "gatehouse 4x3 kinked_fork 4x3 ramp~"
-  :colonel                               => "timber_yard~ 4x4 shelf 3x7~ parapet~"
-  :bishop                                => "side_court~ 4x5 market 4x5 terrace~"
-  :abbess                                => "quay~ 4x2 forked_stairs~ 3x5 halt~"
-  :duchess                               => "well_yard 3x2 toll_gate~ 3x5~ jog~ 3x2~ turnstile~"
-  :count                                 => "slipway 3x3~ toll_gate~ 3x2~ ramp~"
-  :baroness                              => "gatehouse 4x3 zigzag~ 4x2 promenade"
-  :ambassador                            => "side_court~ 4x4 slant~ 3x3~ belvedere"
-  :governor                              => "gatehouse~ 4x3 forked_stairs~ 3x6 turnstile"
-  :magistrate                            => "timber_yard~ 3x6~ switchback 3x3 promenade"
-  :treasurer                             => "dogleg~ 4x2 toll_gate 3x4 hairpin 3x3~ halt"
-  :curator                               => "coach_yard 2x2 market~ 4x5 turnstile"
-  :archivist                             => "coach_yard~ 2x4 horse_trough 3x7 parapet~"
-  :bellringer                            => "quay 2x2 wicket 2x2 chicane~ 3x4~ parapet"
-  :falconer                              => "well_yard 3x2 wicket~ 3x4~ hairpin 3x2 promenade"
-  :hermit                                => "dogleg~ 3x2~ wicket~ 3x3~ chicane 2x3 turnstile~"
-  :widow                                 => "coach_yard~ 3x3 switchback~ 4x6 halt"
-  :tuner                                 => "well_yard 3x2 hairpin 4x3 wicket~ 4x5 terrace~"
+table lay_out(order: Order) -> Layout {
+  :baker         => drawn_layouts.cobblers_lane
+  :doctor        => drawn_layouts.laundry_steps
+  :priest        => drawn_layouts.crooked_alley
+  :mayor         => drawn_layouts.fountain_square
+  :tailor        => order.from_recipe("cellar slanting_stairs~ parapet")
+  :grocer        => order.from_recipe("cellar~ 5x4 slant 5x2 ramp")
+  :butcher       => order.from_recipe("side_court 4x2 promenade~")
+  :florist       => order.from_recipe("timber_yard 3x2~ belvedere")
+  :cooper        => order.from_recipe("slipway~ 3x2 halt")
+  :barber        => order.from_recipe("side_court~ slanting_stairs~ turnstile~")
+  :potter        => order.from_recipe("quay 5x4 forked_square~ 3x2~ ramp~")
+  :weaver        => order.from_recipe("coach_yard slanting_stairs parapet")
+  :miller        => order.from_recipe("quay~ 5x3~ turnstile~")
+  :glazier       => order.from_recipe("cellar 4x2 shelf 5x4 turnstile~")
+  :saddler       => order.from_recipe("timber_yard 3x2 toll_gate~ slanting_stairs~ belvedere")
+  :chemist       => order.from_recipe("cellar 3x7 halt~")
+  :printer       => order.from_recipe("side_court 4x2 zigzag~ 5x2 parapet")
+  :brewer        => order.from_recipe("quay 5x2~ belvedere~")
+  :dentist       => order.from_recipe("coach_yard~ 5x2 landing~ 4x2 halt~")
+  :hatter        => order.from_recipe("cellar slanting_stairs~ promenade~")
+  :draper        => order.from_recipe("timber_yard 4x2 jog 4x2 promenade")
+  :tanner        => order.from_recipe("gatehouse 3x3~ chicane~ 4x3 terrace")
+  :joiner        => order.from_recipe("timber_yard~ 5x2 terrace")
+  :vintner       => order.from_recipe("slipway~ 3x2~ slant 4x3 promenade~")
+  :jeweler       => order.from_recipe("dogleg~ 3x7 parapet")
+  :teacher       => order.from_recipe("coach_yard 4x2 ramp")
+  :notary        => order.from_recipe("gatehouse~ 4x3 terrace~")
+  :farrier       => order.from_recipe("dogleg~ 3x3~ belvedere")
+  :chandler      => order.from_recipe("timber_yard 4x4 ramp~")
+  :beekeeper     => order.from_recipe("slipway 5x3~ switchback 3x3~ belvedere")
+  :locksmith     => order.from_recipe("dogleg 5x7 zigzag 2x2 terrace~")
+  :clockmaker    => order.from_recipe("side_court~ 5x5 forked_lanes~ 4x2 belvedere~")
+  :bookbinder    => order.from_recipe("cellar~ 3x4 market 4x2 ramp")
+  :fishmonger    => order.from_recipe("quay 5x6 toll_gate~ 3x7 parapet~")
+  :innkeeper     => order.from_recipe("cellar~ 2x3 wicket 4x4 belvedere")
+  :midwife       => order.from_recipe("side_court 4x5 fountain_court~ 5x4 turnstile")
+  :librarian     => order.from_recipe("dogleg 4x3 market~ 5x2~ hairpin~ 4x2 halt")
+  :organist      => order.from_recipe("cellar~ 4x3 switchback 3x5 belvedere~")
+  :sculptor      => order.from_recipe("timber_yard~ 4x2 forked_stairs~ 4x3 ramp")
+  :painter       => order.from_recipe("dogleg~ 4x3 crooked_way~ slanting_stairs~ turnstile~")
+  :poet          => order.from_recipe("slipway 4x2 fountain_court~ slanting_stairs~ terrace~")
+  :judge         => order.from_recipe("gatehouse 3x5~ forked_square~ 3x3 halt~")
+  :banker        => order.from_recipe("timber_yard~ 4x4 crooked_way 5x6~ halt~")
+  :architect     => order.from_recipe("slipway 3x6~ forked_stairs 3x2 parapet")
+  :astronomer    => order.from_recipe("coach_yard~ 4x2 shelf 4x5 promenade")
+  :botanist      => order.from_recipe("dogleg~ 5x3~ kinked_fork 3x3~ promenade")
+  :surgeon       => order.from_recipe("side_court~ 5x2~ jog~ 5x6 ramp")
+  :optician      => order.from_recipe("cellar 5x2 forked_lanes 3x4~ promenade")
+  :plumber       => order.from_recipe("timber_yard~ 4x5 crooked_way~ 4x6 terrace~")
+  :roofer        => order.from_recipe("cellar 3x3~ landing~ 4x7 terrace")
+  :mason         => order.from_recipe("slipway 4x3 horse_trough 4x3 ramp")
+  :blacksmith    => order.from_recipe("dogleg 3x4 forked_square~ 4x4 belvedere~")
+  :goldsmith     => order.from_recipe("well_yard 4x4 crooked_way~ 4x4 parapet~")
+  :wheelwright   => order.from_recipe("quay~ slanting_stairs jog~ 3x3 halt~")
+  :upholsterer   => order.from_recipe("dogleg 2x2 slant 5x4 terrace")
+  :confectioner  => order.from_recipe("coach_yard 5x3 forked_square 5x2 turnstile~")
+  :cheesemonger  => order.from_recipe("cellar 4x3 hairpin 5x5 parapet")
+  :ironmonger    => order.from_recipe("coach_yard 3x7~ jog~ 4x2 terrace~")
+  :milliner      => order.from_recipe("gatehouse~ 5x3~ switchback~ 4x3 parapet~")
+  :gardener      => order.from_recipe("well_yard~ 5x2 kinked_fork 3x4 terrace~")
+  :ferryman      => order.from_recipe("well_yard~ 4x6 chicane 2x6 belvedere~")
+  :postmistress  => order.from_recipe("gatehouse~ 3x4~ slant 3x3~ turnstile")
+  :stationmaster => order.from_recipe("well_yard 3x7~ zigzag 5x4~ halt")
+  :auctioneer    => order.from_recipe("gatehouse~ 4x7 fountain_court 5x4 promenade~")
+  :photographer  => order.from_recipe("well_yard~ 3x7 landing~ 5x5 ramp~")
+  :mapmaker      => order.from_recipe("slipway 4x3 shelf 3x5~ halt")
+  :toymaker      => order.from_recipe("quay 4x2 horse_trough~ 3x2 turnstile~")
+  :engraver      => order.from_recipe("quay 3x3 slant~ 4x4 belvedere")
+  :dyer          => order.from_recipe("slipway~ 3x6~ jog 5x5 promenade~")
+  :ropemaker     => order.from_recipe("timber_yard 4x6 landing~ 3x7 turnstile")
+  :soprano       => order.from_recipe("quay 3x6 market~ 2x4 promenade")
+  :tenor         => order.from_recipe("coach_yard~ 3x2 landing~ 3x5 belvedere~")
+  :conductor     => order.from_recipe("slipway~ 4x6 zigzag 3x2 belvedere~")
+  :composer      => order.from_recipe("cellar 3x6 horse_trough~ 3x5~ terrace")
+  :choirmaster   => order.from_recipe("dogleg~ 3x6~ forked_lanes 3x6 ramp")
+  :ballerina     => order.from_recipe("quay 3x3 fountain_court~ 3x4~ terrace")
+  :magician      => order.from_recipe("well_yard 4x5 fountain_court~ 3x2~ ramp~")
+  :acrobat       => order.from_recipe("gatehouse 4x6 forked_lanes~ 4x5 halt")
+  :novelist      => order.from_recipe("side_court~ 3x3~ chicane 3x4 halt")
+  :professor     => order.from_recipe("gatehouse slanting_stairs kinked_fork 3x2~ belvedere~")
+  :inventor      => order.from_recipe("slipway~ 3x5 forked_lanes 3x5~ turnstile")
+  :explorer      => order.from_recipe("side_court~ 3x2 hairpin 3x4 ramp")
+  :admiral       => order.from_recipe("gatehouse 4x3 kinked_fork 4x3 ramp~")
+  :colonel       => order.from_recipe("timber_yard~ 4x4 shelf 3x7~ parapet~")
+  :bishop        => order.from_recipe("side_court~ 4x5 market 4x5 terrace~")
+  :abbess        => order.from_recipe("quay~ 4x2 forked_stairs~ 3x5 halt~")
+  :duchess       => order.from_recipe("well_yard 3x2 toll_gate~ 3x5~ jog~ 3x2~ turnstile~")
+  :count         => order.from_recipe("slipway 3x3~ toll_gate~ 3x2~ ramp~")
+  :baroness      => order.from_recipe("gatehouse 4x3 zigzag~ 4x2 promenade")
+  :ambassador    => order.from_recipe("side_court~ 4x4 slant~ 3x3~ belvedere")
+  :governor      => order.from_recipe("gatehouse~ 4x3 forked_stairs~ 3x6 turnstile")
+  :magistrate    => order.from_recipe("timber_yard~ 3x6~ switchback 3x3 promenade")
+  :treasurer     => order.from_recipe("dogleg~ 4x2 toll_gate 3x4 hairpin 3x3~ halt")
+  :curator       => order.from_recipe("coach_yard 2x2 market~ 4x5 turnstile")
+  :archivist     => order.from_recipe("coach_yard~ 2x4 horse_trough 3x7 parapet~")
+  :bellringer    => order.from_recipe("quay 2x2 wicket 2x2 chicane~ 3x4~ parapet")
+  :falconer      => order.from_recipe("well_yard 3x2 wicket~ 3x4~ hairpin 3x2 promenade")
+  :hermit        => order.from_recipe("dogleg~ 3x2~ wicket~ 3x3~ chicane 2x3 turnstile~")
+  :widow         => order.from_recipe("coach_yard~ 3x3 switchback~ 4x6 halt")
+  :tuner         => order.from_recipe("well_yard 3x2 hairpin 4x3 wicket~ 4x5 terrace~")
 }

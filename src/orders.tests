@@ -1,6 +1,6 @@
 import codec
 import sha256
-import ./grid { Direction }
+import ./grid { Cell, Direction }
 import ./moves { Repertoire }
 import ./neighbors { squares_of }
 import ./piano { Grip }

@@ -49,127 +49,3 @@ pub proof fn north_is_uphill(street: Street, upper: Cell, lower: Cell) {
   claim street.height(upper)
     == street.height(lower) + if street.rows[upper.y].has(:stairs) { 1 } else { 0 }
 }
-
-pub const cobblers_lane = Street("""
-  ------------------------
-  ----------TTTTTTTT------
-  ----------TTTTTTTT------
-  ----------TTTTTTTT------
-  #########..........#####
-  ########.............###
-  ########.............###
-  ########.............###
-  ########.............###
-  ########.............###
-  #################^^^^###
-  #################^^^^###
-  #################^^^^###
-  #################^^^^###
-  #################^^^^###
-  ###############......###
-  #........G...........###
-  #....................###
-  #....................###
-  #........G...........###
-  ########################
-  """)
-
-pub const laundry_steps = Street("""
-  --------------------------
-  ---TTTTTTTT---------------
-  ---TTTTTTTT---------------
-  ---TTTTTTTT---------------
-  ##..........##############
-  ##..........G.........####
-  ##....................####
-  ##....................####
-  ##..........G.........####
-  #################.....####
-  ###################^^^####
-  ###################^^^####
-  ###################^^^####
-  ###################^^^####
-  #################.....####
-  ####..................####
-  ####..................####
-  ####..................####
-  ####.....#################
-  ####.....#################
-  ####^^^###################
-  ####^^^###################
-  ####^^^###################
-  ####^^^###################
-  ####^^^###################
-  ###.....##################
-  ###.....##################
-  ###.....##################
-  ###.....##################
-  ###.....##################
-  ###.....##################
-  ###.....##################
-  ##########################
-  """)
-
-pub const crooked_alley = Street("""
-  ------------------------------
-  ------------------TTTTTTTT----
-  ------------------TTTTTTTT----
-  ------------------TTTTTTTT----
-  #################..........###
-  ################...........###
-  ################...........###
-  ###############............###
-  ##############......##########
-  #############......###########
-  ############......############
-  ###########......#############
-  #######.........##############
-  #######........###############
-  #######.......################
-  #######......#################
-  #######.....##################
-  #######.....##################
-  ########^^####################
-  ########^^####################
-  ########^^####################
-  ########^^####################
-  #######.....##################
-  #######......#################
-  #######.......G###############
-  #######..............G.......#
-  #######......................#
-  ########......G..............#
-  #####################G.......#
-  ##############################
-  """)
-
-pub const fountain_square = Street("""
-  --------------------------------
-  ----TTTTTTTTTT------------------
-  ----TTTTTTTTTT------------------
-  ----TTTTTTTTTT------------------
-  ###............#################
-  ###............G...............#
-  ###............................#
-  ###............................#
-  ###............G...............#
-  #######################........#
-  ########################.......#
-  ##########################^^^^##
-  ##########################^^^^##
-  ##########################^^^^##
-  ##########################^^^^##
-  ##########################^^^^##
-  ##########################^^^^##
-  ##############.................#
-  #############..................#
-  #############..................#
-  #..........G...................#
-  #...................OO.........#
-  #...................OO.........#
-  #..........G...................#
-  #############..................#
-  #############..................#
-  ##############................##
-  ################################
-  """)
