@@ -3,11 +3,12 @@ import net
 import rate_limit { Bucket, BucketLimit }
 import shared_state
 import tasks
-import server/listener
+import server/listener { Connection, EndReason }
 import ./book
 import ./commands
 import ./crew { Refusal }
 import ./names { Name }
+import ./orders { Order }
 import ./timekeeper
 import ./town { Shared }
 
@@ -29,8 +30,9 @@ pub const options: listener.Options = listener.Options {
   limits: tasks.Limits { cpu: :per_slice(10s), memory: 16 << 20 },
 }
 
-// However the connection ends, even in a panic, this is dropped and its player leaves.
-unique type Presence { name: Name } cleanup depart(name)
+// A player who has signed in. However the connection ends, even in a panic, this is dropped and
+// they leave.
+unique type Session { name: Name, allowance: Bucket } cleanup depart(name)
 
 fn depart(name: Name) {
   claim town.Town.depart(name: name) returned _
@@ -41,152 +43,145 @@ fn depart(name: Name) {
 // The player's outbox overflowed, and they've been sent the last of it.
 type FellBehind {}
 
-pub fn handle_connection(edit connection: listener.Connection) {
+pub fn handle_connection(edit connection: Connection) {
   // **Hanging up.** Whoever signs in departs, whether they quit or their connection fails.
-  claim after sign_in returned presence { depart(presence.name) called }
+  claim after sign_in returned session { depart(session.name) called }
 
   converse(edit connection) catch FellBehind(_) {}
 }
 
 // Returns when the player quits.
-fn converse(edit connection: listener.Connection) {
-  var allowance = Bucket.full(pace, Clock.monotonic())
+fn converse(edit connection: Connection) {
   connection.send("PIANOS TO THE SUMMIT\nEveryone on the hill has ordered a piano.\n")
-  presence = sign_in(edit connection, edit allowance)
-  name = presence.name
+  var session = sign_in(edit connection)
   loop {
-    send_news(edit connection, name)
+    session.send_news(edit connection)
     connection.mark_idle()
-    line = next_line(edit connection, edit allowance, name) else continue
-    if line.trim().equals_no_case_ascii("quit") { return connection.send("Goodbye.\n") }
-    if not line.is_blank() { run_line(edit connection, name, line) }
+    match session.wait_for_input(edit connection) {
+      :line(line) => {
+        session.keep_pace(edit connection)
+        if line.trim().equals_no_case_ascii("quit") { return connection.send("Goodbye.\n") }
+        if not line.is_blank() { session.run_line(edit connection, line) }
+      }
+      :long_line => {
+        session.skip_line(edit connection)
+        session.keep_pace(edit connection)
+        connection.send("That line is too long.\n")
+      }
+      :news => {}
+    }
   }
 }
 
-// A refusal goes through the outbox too, so that a player sees everything in order.
-fn run_line(edit connection: listener.Connection, name: Name, line: Str) {
-  {
-    command = commands.parse(line)
-    if command is :hint { wait_for_chart(edit connection, name) }
-    now = timekeeper.now()
-    saved = book.database.state()
-    shared_state.change(Shared, (state, tx) => state.obey(edit tx, name, command, now, saved))
-  } catch Refusal(refusal) {
-    shared_state.change(Shared, (state, tx) => state.tell(edit tx, name, refusal.why))
-  }
-}
-
-fn sign_in(edit connection: listener.Connection, edit allowance: Bucket) -> Presence {
+fn sign_in(edit connection: Connection) -> Session {
+  var allowance = Bucket.full(pace, Clock.monotonic())
   loop {
     connection.send("What's your name?\n")
     connection.mark_idle()
     line = connection.read_line(max_line_size).utf8_lossy()
-    keep_pace(edit connection, edit allowance, none)
+    keep_pace_at_sign_in(edit connection, edit allowance)
     name = names.parse_name(line) else {
       connection.send("{names.name_rule}\n")
       continue
     }
 
     if shared_state.change(Shared, (state, tx) => state.arrive(edit tx, name)) {
-      return Presence { name }
+      return Session { name, allowance }
     }
 
     connection.send("Someone in town is already called {name}.\n")
   }
 }
 
-// Returns none if there's news to send first, or if the line was too long.
-fn next_line(edit connection: listener.Connection, edit allowance: Bucket, name: Name) -> Text? {
-  line = read_line_or_news(edit connection, name) catch :too_long {
-    skip_line(edit connection, name)
-    keep_pace(edit connection, edit allowance, name)
-    connection.send("That line is too long.\n")
-    return none
+// Nobody has news until they've signed in, so this only has to sleep.
+fn keep_pace_at_sign_in(edit connection: Connection, edit allowance: Bucket) {
+  while allowance.try_take(pace, Clock.monotonic()) is :wait(delay) {
+    connection.flush()
+    if tasks.sleep(delay) is not :woke { fail EndReason.draining }
   }
+}
 
-  text = (try line).utf8_lossy()
-  keep_pace(edit connection, edit allowance, name)
-  text
+// A refusal goes through the outbox too, so that a player sees everything in order.
+fn Session.run_line(self, edit connection: Connection, line: Str) {
+  {
+    command = commands.parse(line)
+    if command is :hint { @wait_for_chart(edit connection) }
+    now = timekeeper.now()
+    saved = book.database.state()
+    shared_state.change(Shared, (state, tx) => state.obey(edit tx, @name, command, now, saved))
+  } catch Refusal(refusal) {
+    shared_state.change(Shared, (state, tx) => state.tell(edit tx, @name, refusal.why))
+  }
 }
 
 // ## Waiting
-// A player's outbox fills up unless it's emptied, so their news is sent during every wait.
+// A player's outbox fills up unless it's emptied. So each wait also ends when there's news, and is
+// in a loop that sends it.
 
-fn has_news(name: Name) -> Bool { shared_state.read(Shared, state => state.has_output(name)) }
+fn Session.has_news(self) -> Bool { shared_state.read(Shared, state => state.has_news(@name)) }
 
-fn send_news(edit connection: listener.Connection, name: Name) {
-  outbox = shared_state.change(Shared, (state, _) => state.take_outbox(name))
+fn Session.send_news(self, edit connection: Connection) {
+  outbox = shared_state.change(Shared, (state, _) => state.take_outbox(@name))
   connection.send(outbox.text)
   if outbox.is_last { fail FellBehind {} }
 }
 
-fn read_line_or_news(edit connection: listener.Connection, name: Name) -> List<u8>? {
-  connection.read_line_or(max_line_size, town.output_key(name), () => has_news(name))
+// Whichever came first. A long line is one that's over the limit, and has yet to be skipped.
+type Input = line(Text) | long_line | news
+
+fn Session.wait_for_input(self, edit connection: Connection) -> Input {
+  key = town.news_or_chart_key(@name)
+  line = connection.read_line_or(max_line_size, key, () => @has_news()) catch :too_long {
+    return :long_line
+  }
+
+  if line is some(bytes) { :line(bytes.utf8_lossy()) } else { :news }
 }
 
 // The connection's own `skip_line` would hold up the news until the line ended.
-fn skip_line(edit connection: listener.Connection, name: Name) {
+fn Session.skip_line(self, edit connection: Connection) {
   loop {
-    send_news(edit connection, name)
+    @send_news(edit connection)
     connection.skip(connection.buffered().find_or_end('\n'))
-    end = read_line_or_news(edit connection, name) catch :too_long { continue }
-    if end is not none { return }
+    if @wait_for_input(edit connection) is :line(_) { return }
   }
 }
 
-// Returns false if the time runs out first, or the task is canceled. Whatever makes `is_ready` true
-// has to wake the player's `output_key`.
-fn send_news_until(
-  edit connection: listener.Connection,
-  name: Name,
-  limit: Duration,
-  is_ready: nonblocking fn() -> Bool,
-) -> Bool {
-  deadline = Clock.monotonic() + limit
-  while not is_ready() {
-    if Clock.monotonic() >= deadline or tasks.is_canceled() { return false }
-    send_news(edit connection, name)
+fn Session.keep_pace(edit self, edit connection: Connection) {
+  while @allowance.try_take(pace, Clock.monotonic()) is :wait(delay) {
+    deadline = Clock.monotonic() + delay
+    @send_news(edit connection)
     connection.flush()
-    _ = town.output_key(name)
-      .wait_until(deadline - Clock.monotonic(), () => is_ready() or has_news(name))
+    _ = town.news_or_chart_key(@name).wait_until(deadline - Clock.monotonic(), () => @has_news())
+    if tasks.is_canceled() { fail EndReason.draining }
   }
-
-  true
 }
+
+fn is_charted(order: Order) -> Bool { shared_state.read(Shared, state => state.has_chart(order)) }
 
 // Returns once the street that this player's crew is on has been charted. A crewmate may start
-// another order during a wait, so it's looked at again after each.
-fn wait_for_chart(edit connection: listener.Connection, name: Name) {
-  while shared_state.change(Shared, (state, tx) => state.ask_for_chart(edit tx, name))
+// another order during a wait, so it's looked at again after each chart.
+fn Session.wait_for_chart(self, edit connection: Connection) {
+  while shared_state.change(Shared, (state, tx) => state.ask_for_chart(edit tx, @name))
       is some(order) {
-    is_charted = send_news_until(
-      edit connection,
-      name,
-      chart_patience,
-      () => shared_state.read(Shared, state => state.has_chart(order)),
-    )
-    if not is_charted { fail Refusal { why: "The foreman can't be found just now." } }
-  }
-}
+    deadline = Clock.monotonic() + chart_patience
+    while not is_charted(order) {
+      if Clock.monotonic() >= deadline or tasks.is_canceled() {
+        fail Refusal { why: "The foreman can't be found just now." }
+      }
 
-// There's no name, and so no news, until they've signed in.
-fn keep_pace(edit connection: listener.Connection, edit allowance: Bucket, signed_in: Name?) {
-  while allowance.try_take(pace, Clock.monotonic()) is :wait(delay) {
-    if signed_in is some(name) {
-      _ = send_news_until(edit connection, name, delay, () => false)
-    } else {
+      @send_news(edit connection)
       connection.flush()
-      _ = tasks.sleep(delay)
+      _ = town.news_or_chart_key(@name)
+        .wait_until(deadline - Clock.monotonic(), () => is_charted(order) or @has_news())
     }
-
-    if tasks.is_canceled() { fail listener.EndReason.draining }
   }
 }
 
 // ## Goodbyes
 
 // The listener calls this whenever a connection ends, unless handle_connection returned normally.
-pub fn send_goodbye(socket: net.Conn, reason: listener.EndReason) {
+pub fn send_goodbye(socket: net.Conn, reason: EndReason) {
   match reason {
     :full => _ = Net.write(socket, "The town is full. Try again later.\n")
     :idle => _ = Net.write(socket, "You've been quiet too long. Goodbye.\n")

@@ -17,7 +17,7 @@ const max_outbox_size = 256 << 10  // A player who falls further behind than thi
 const max_crews = 2000
 const max_crews_listed = 20
 const orders_per_page = 10
-const output_added = tasks.Notify.new()
+const news_or_chart_added = tasks.Notify.new()
 pub const delivery_added = tasks.Notify.new()
 pub const chart_wanted = tasks.Notify.new()
 
@@ -53,21 +53,21 @@ pub fn new() -> SharedState<Town> { shared_state.new(Town {}, Town.visit_tables)
 
 // This is woken whenever something is added to the player's outbox, or a chart is filed, so that
 // they can wait for both at once.
-pub fn output_key(name: Name) -> tasks.Notify { output_added.derive_from_text(name) }
+pub fn news_or_chart_key(name: Name) -> tasks.Notify { news_or_chart_added.derive_from_text(name) }
 
 pub fn Town.tell(edit self, edit tx: Tx, name: Name, text: Str) {
   edit outbox = @players.at_to_edit(name).outbox
   if outbox.is_last { return }
   outbox.is_last = outbox.text.size + text.size > max_outbox_size
   outbox.text.add(if outbox.is_last { "You fell too far behind.\n" } else { "{text}\n" })
-  tx.wake_all(output_key(name))
+  tx.wake_all(news_or_chart_key(name))
 }
 
 fn Town.tell_crew(edit self, edit tx: Tx, crew_name: Name, text: Str) {
   for member in copy @crews.at(crew_name).members { @tell(edit tx, member, text) }
 }
 
-pub fn Town.has_output(self, name: Name) -> Bool { not @players.at(name).outbox.text.is_empty() }
+pub fn Town.has_news(self, name: Name) -> Bool { not @players.at(name).outbox.text.is_empty() }
 
 pub fn Town.take_outbox(edit self, name: Name) -> Outbox {
   replace(edit @players.at_to_edit(name).outbox, Outbox {})
@@ -185,7 +185,7 @@ pub fn Town.take_wanted_charts(edit self) -> List<Order> {
 
 pub fn Town.file_charts(edit self, edit tx: Tx, charts: [Chart]) {
   for made in charts { @charts.put(made.order, made) }
-  for name in @players.keys() { tx.wake_all(output_key(name)) }
+  for name in @players.keys() { tx.wake_all(news_or_chart_key(name)) }
 }
 
 // ## The clock
