@@ -5,12 +5,11 @@ import ./chart { Chart }
 import ./drawing
 import ./efforts { Attempt, Effort }
 import ./foreman
-import ./haul { Beat, Carrier, Haul }
+import ./haul { Carrier, Haul }
 import ./names { Name }
 import ./orders { Order }
-import ./piano { Grip, Pose }
+import ./piano { Grip }
 import ./reports
-import ./scene { Snag }
 import ./tram
 
 pub const max_members = 6
@@ -51,8 +50,6 @@ pub type Crew {
   deadline: MonotonicTime? = none,  // When the crew stops waiting for the calls that are missing.
   daydreamers: Set<Text> = Set(),   // They missed a deadline, and aren't waited for until they act.
   finish: Finish? = none,           // A delivery that the town has yet to take for the book.
-  is_helped: Bool = false,          // The foreman has given a hint for this piano.
-  moved_from: Pose? = none,         // Where the last move began, until that's taken back.
 }
 
 pub fn Crew.new() -> Crew { Crew {} }
@@ -74,7 +71,7 @@ pub fn Crew.leave(edit self, name: Name) -> Text {
   claim not @haul.carriers.any(carrier => carrier.name == name)
   claim @haul.was_let_go(old @haul, name)
   claim @members == (old @members).filter(member => member != name)
-  claim @is_helped == old @is_helped and @moved_from == old @moved_from
+  claim @haul.is_helped == old @haul.is_helped and @haul.moved_from == old @haul.moved_from
 
   @members.retain(member => member != name)
   @daydreamers.swap_remove(name)
@@ -122,10 +119,8 @@ pub fn Crew.act(edit self, name: Name, action: Action, now: Now) -> Text fails R
 
   // **Taking a move back** works once, for anyone who has hold, exactly when there's room.
   claim if action is :back {
-    if old @moved_from is some(pose)
-        and (old @haul).grip_of(name) is not none
-        and (old @haul).scene.has_room_in(pose, (old @haul).grips()) {
-      succeeds and @haul.was_set_down_at(old @haul, pose) and @moved_from is none
+    if (old @haul).grip_of(name) is not none and (old @haul).can_take_back() {
+      succeeds and @haul.was_taken_back(old @haul)
     } else {
       fails
     }
@@ -143,8 +138,8 @@ pub fn Crew.act(edit self, name: Name, action: Action, now: Now) -> Text fails R
   claim if succeeds {
     match action {
       :call(_) => @has_noted_move(old self)
-      :back | :start(_, _) => @moved_from is none
-      else => @moved_from == old @moved_from and @haul.scene.pose == old @haul.scene.pose
+      :back | :start(_, _) => @haul.moved_from is none
+      else => @haul.moved_from == old @haul.moved_from and @haul.scene.pose == old @haul.scene.pose
     }
   }
 
@@ -152,7 +147,11 @@ pub fn Crew.act(edit self, name: Name, action: Action, now: Now) -> Text fails R
   claim if @finish != old @finish { tram.at(now.time).is_in() }
 
   // **Hints.** Only a new order clears the mark, unless a delivery takes it along.
-  claim if succeeds and action is :start(_, _) { not @is_helped } else { @has_kept_mark(old self) }
+  claim if succeeds and action is :start(_, _) {
+    not @haul.is_helped
+  } else {
+    @has_kept_mark(old self)
+  }
 
   // **Waiting.** A player's call is played at once or gets a deadline, which is never put off.
   claim if succeeds and action is :call(_) { @calls.is_empty() or @deadline is not none }
@@ -197,18 +196,15 @@ spec fn Crew.has_kept_piano(self, before: Crew) -> Bool {
 
 // The piano is marked as it was, or else it was delivered with that mark and the next has none.
 spec fn Crew.has_kept_mark(self, before: Crew) -> Bool {
-  (@finish == before.finish and @is_helped == before.is_helped)
-    or (@finish?.is_helped == before.is_helped and not @is_helped)
+  (@finish == before.finish and @haul.is_helped == before.haul.is_helped)
+    or (@finish?.is_helped == before.haul.is_helped and not @haul.is_helped)
 }
 
 // If the piano has gone anywhere, the move to take back began where it stood before. A delivery
 // leaves none.
 spec fn Crew.has_noted_move(self, before: Crew) -> Bool {
-  (@finish == before.finish and @moved_from == before.haul.scene.pose)
-    or (@finish == before.finish
-      and @moved_from == before.moved_from
-      and @haul.scene.pose == before.haul.scene.pose)
-    or (@finish is not none and @haul.beats == 0 and @moved_from is none)
+  (@finish == before.finish and @haul.has_noted_move(before.haul))
+    or (@finish is not none and @haul.beats == 0 and @haul.moved_from is none)
 }
 
 fn Crew.perform(edit self, name: Name, action: Action, now: Now) -> Text {
@@ -304,12 +300,12 @@ fn Crew.rest(edit self, name: Name, now: Now) -> Text {
 
 fn Crew.take_back(edit self, name: Name, now: Now) -> Text {
   _ = @grip_of(name)
-  pose = @moved_from else fail Refusal { why: "There's no move to take back." }
-  if @haul.set_down_at(pose) is some(snag) {
-    fail Refusal { why: reports.no_way_back_line(@haul, snag) }
+  match @haul.take_back() {
+    none => {}
+    some(:no_move) => fail Refusal { why: "There's no move to take back." }
+    some(:no_room(snag)) => fail Refusal { why: reports.no_way_back_line(@haul, snag) }
   }
 
-  @moved_from = none
   @forget_calls()
   "{name} takes the last move back.\n{reports.situation(@haul, tram.at(now.time))}"
 }
@@ -329,8 +325,6 @@ fn Crew.send_for(edit self, name: Name, order: Order, says_anyway: Bool, now: No
 fn Crew.start(edit self, order: Order, now: Now) -> Text {
   @forget_calls()
   @haul = Haul(order)
-  @is_helped = false
-  @moved_from = none
   @briefing(now)
 }
 
@@ -352,12 +346,12 @@ pub fn Crew.look(self, now: Now) -> Text {
 // This isn't an action, so it doesn't make up for a missed call.
 pub fn Crew.hint(edit self, way_up: Chart, now: Now) -> Text {
   // **A hint** marks the piano, and changes nothing else.
-  claim identical(self, Crew { ..old self, is_helped: true })
+  claim identical(self, Crew { ..old self, haul: @haul }) and @haul.was_marked_helped(old @haul)
 
   is_player_holding = @haul.carriers.any(carrier => @is_attentive(carrier.name))
   advice = foreman.advise(way_up, @haul, @members, is_player_holding, tram.at(now.time).is_in())
-  if @is_helped { return advice.line() }
-  @is_helped = true
+  if @haul.is_helped { return advice.line() }
+  @haul.mark_helped()
   "{advice.line()}\nThis delivery will be marked \"{book.helped_mark}\", so it can't rank or set a record."
 }
 
@@ -367,7 +361,7 @@ fn Crew.call(edit self, name: Name, call: Call, now: Now) -> Text {
   grip = @grip_of(name)
   @calls[grip] = call
   line = @call_line(name, grip, call)
-  if @awaited().is_empty() { return "{line}\n{@run(now)}" }
+  if @awaited().is_empty() { return "{line}\n{@play_calls(now)}" }
   "{line} {@wait_for_calls(now)}"
 }
 
@@ -434,7 +428,7 @@ pub fn Crew.hurry(edit self, now: Now) -> Text? {
   late = @awaited()
   @daydreamers.extend(late)
   line = "The crew stops waiting for {late.join(", ")}, who will just follow until they call again."
-  if @has_player_called() { return "{line}\n{@run(now)}" }
+  if @has_player_called() { return "{line}\n{@play_calls(now)}" }
   @forget_calls()
   "{line}\nNo player has called, so the piano stays as it is."
 }
@@ -452,7 +446,7 @@ fn Crew.awaited(self) -> List<Text> {
 }
 
 // Plays the calls for as long as the shortest push or pull, or until something stops the piano.
-fn Crew.run(edit self, now: Now) -> Text {
+fn Crew.play_calls(edit self, now: Now) -> Text {
   claim if @finish != old @finish { tram.at(now.time).is_in() }
   claim @calls.is_empty() and @deadline is none
   claim @has_kept_piano(old self) and @has_kept_mark(old self) and @has_noted_move(old self)
@@ -463,40 +457,14 @@ fn Crew.run(edit self, now: Now) -> Text {
   @forget_calls()
 
   tram_now = tram.at(now.time)
-  began_at = @haul.scene.pose
-  var beats = List<Beat>(), is_set_down = false
-  for _ in 0..length {
-    invariant @haul.scene.order == old @haul.scene.order and @haul.beats >= old @haul.beats
-
-    was_lifted = @haul.is_lifted
-    beat = @haul.beat(attempts, tram_now.is_in())
-    beats.push(beat)
-    if beat is :moved(_) { @moved_from = began_at }
-    is_set_down = not @haul.is_lifted and haul.was_carried(beat, was_lifted)
-    if is_set_down or beat is not :moved(_) { break }
-  }
-
-  var lines = List<Text>()
-  for same in beats.chunks_by(beat => beat) {
-    lines.push(reports.beat_line(@haul, same[0], same.size))
-  }
-
-  last = beats[beats.size - 1]
-  if last is :boarded {
-    lines.push(drawing.close_view(@haul, true))
-    lines.push(@deliver(now))
-    return lines.join("\n")
-  }
-
-  if is_set_down { lines.push(reports.set_down_line(@haul)) }
-  snag: Snag? = if last is :stuck(_, found) | :misses_tram(found) { found } else { none }
-  lines.push(reports.situation(@haul, tram_now, snag))
-  lines.join("\n")
+  run = @haul.run(attempts, length, tram_now.is_in())
+  news = reports.run_lines(@haul, run, tram_now)
+  if run.has_boarded() { "{news}\n{@deliver(now)}" } else { news }
 }
 
 fn Crew.deliver(edit self, now: Now) -> Text {
   order = @haul.scene.order
-  @finish = Finish { order, beats: @haul.beats, is_helped: @is_helped }
+  @finish = Finish { order, beats: @haul.beats, is_helped: @haul.is_helped }
   cheer = "DELIVERED: {order.customer}'s {order.instrument}, in {@haul.beats} beats."
   "{cheer}\n\n{@start(order.following(), now)}"
 }

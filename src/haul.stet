@@ -18,6 +18,8 @@ pub type Haul {
   pub readonly carriers: List<Carrier> = [],
   pub readonly is_lifted: Bool = false,
   pub readonly beats: Int = 0,
+  pub readonly moved_from: Pose? = none,  // Where the last move began, until that's taken back.
+  pub readonly is_helped: Bool = false,   // The foreman has given a hint for this piano.
   breaths: Breaths = Map(),
 }
   // **Holding.** A piano is only ever off the ground in hands that can hold it.
@@ -43,6 +45,13 @@ pub fn Haul.grips(self) -> List<Grip> { @carriers.map(carrier => carrier.grip) }
 pub fn Haul.breath(self, name: Str) -> Breath { breath_of(@breaths, name) }
 
 fn breath_of(breaths: Breaths, name: Str) -> Breath { breaths.get(name) else load.full_breath }
+
+// The piano is marked as having had a hint, and is otherwise as it was.
+pub spec fn Haul.was_marked_helped(self, before: Haul) -> Bool {
+  identical(self, Haul { ..before, is_helped: true })
+}
+
+pub fn Haul.mark_helped(edit self) { @is_helped = true }
 
 // ## The load
 
@@ -187,7 +196,7 @@ pub type Beat =
   | too_steep(Trouble)    // They couldn't have held it after the move, so they didn't make it.
 
 // Whether the crew had the piano in the air as this beat ended.
-pub fn was_carried(beat: Beat, was_lifted: Bool) -> Bool {
+fn was_carried(beat: Beat, was_lifted: Bool) -> Bool {
   match beat {
     :cannot_lift(_) | :boarded => false
     :stalled(:no_effort) => was_lifted
@@ -379,26 +388,6 @@ pub fn Haul.rest(edit self) {
   @beats += 1
 }
 
-// The piano is on the ground in this pose, and its carriers and the neighbors are as they were.
-pub spec fn Haul.was_set_down_at(self, before: Haul, pose: Pose) -> Bool {
-  @scene.pose == pose
-    and not @is_lifted
-    and @carriers == before.carriers
-    and @scene.order == before.scene.order
-    and @scene.neighbors == before.scene.neighbors
-}
-
-// Sets the piano down in this pose, which takes no beat, or returns what's in the way there.
-pub fn Haul.set_down_at(edit self, pose: Pose) -> Snag? {
-  claim (result is none) == (old @scene).has_room_in(pose, (old self).grips())
-  claim if result is none { @was_set_down_at(old self, pose) } else { identical(self, old self) }
-  claim identical(@breaths, old @breaths) and @beats == old @beats
-
-  if @scene.put_at(pose, @grips()) is some(snag) { return snag }
-  @is_lifted = false
-  none
-}
-
 pub fn Haul.is_on_stairs(self) -> Bool {
   @scene.piano_cells().any(cell => @scene.tile(cell) is :stairs)
 }
@@ -416,4 +405,74 @@ fn recovered(breaths: Breaths, recover: fn(Breath) -> Breath) -> Breaths {
   }
 
   after
+}
+
+// ## Whole moves
+
+// There's at least one beat. `is_set_down` means that the carriers couldn't hold on after the last.
+pub data Run { beats: List<Beat>, is_set_down: Bool }
+
+pub fn Run.has_boarded(self) -> Bool { @beats.last() is some(:boarded) }
+
+// Makes the same attempts for this many beats, or until something stops the piano. That's one move.
+pub fn Haul.run(edit self, attempts: [Attempt], length: Int, is_tram_in: Bool) -> Run {
+  require length >= 1
+  claim @scene.order == old @scene.order and @beats >= old @beats and @is_helped == old @is_helped
+  claim if result.has_boarded() { is_tram_in and @beats > old @beats }
+  claim @has_noted_move(old self)
+
+  began_at = @scene.pose
+  var beats = List<Beat>(), is_set_down = false
+  for _ in 0..length {
+    invariant @scene.order == old @scene.order and @beats >= old @beats
+
+    was_lifted = @is_lifted
+    beat = @beat(attempts, is_tram_in)
+    beats.push(beat)
+    if beat is :moved(_) { @moved_from = began_at }
+    is_set_down = not @is_lifted and was_carried(beat, was_lifted)
+    if is_set_down or beat is not :moved(_) { break }
+  }
+
+  Run { beats, is_set_down }
+}
+
+// If the piano has gone anywhere, the move to take back began where it stood before.
+pub spec fn Haul.has_noted_move(self, before: Haul) -> Bool {
+  @moved_from == before.scene.pose or @has_made_no_move(before)
+}
+
+pub spec fn Haul.has_made_no_move(self, before: Haul) -> Bool {
+  @moved_from == before.moved_from and @scene.pose == before.scene.pose
+}
+
+pub spec fn Haul.can_take_back(self) -> Bool {
+  @moved_from is some(pose) and @scene.has_room_in(pose, @grips())
+}
+
+// The piano is on the ground where its last move began, with no move left to take back. Its
+// carriers, the neighbors, the beats and everyone's breath are as they were.
+pub spec fn Haul.was_taken_back(self, before: Haul) -> Bool {
+  @scene.pose == before.moved_from
+    and @moved_from is none
+    and not @is_lifted
+    and @carriers == before.carriers
+    and @scene.order == before.scene.order
+    and @scene.neighbors == before.scene.neighbors
+    and @beats == before.beats
+    and identical(@breaths, before.breaths)
+}
+
+pub type BackRefusal = no_move | no_room(Snag)
+
+// Sets the piano down where its last move began.
+pub fn Haul.take_back(edit self) -> BackRefusal? {
+  claim (result is none) == (old self).can_take_back()
+  claim if result is none { @was_taken_back(old self) } else { identical(self, old self) }
+
+  pose = @moved_from else return :no_move
+  if @scene.put_at(pose, @grips()) is some(snag) { return :no_room(snag) }
+  @is_lifted = false
+  @moved_from = none
+  none
 }

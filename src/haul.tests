@@ -96,13 +96,13 @@ test "a rest gives back half of a full breath, or a sixth on the stairs" {
   expect haul.breath("bo") == before + regained
 }
 
-test "setting it down somewhere else changes no beat, breath, grip or neighbor" {
+test "taking a run back changes no beat, breath, grip or neighbor" {
   var haul = held(Scene(:baker), [:front_left, :back_right])
-  for _ in 0..3 { _ = push_together(edit haul, :e) }
+  _ = haul.run(haul.grips().map(grip => Attempt { grip, effort: :push(:e) }), 3, is_tram_in: false)
   before = copy haul
-  expect haul.set_down_at(Order.baker.start()) is none
+  expect haul.take_back() is none
   expect haul.scene.pose == Order.baker.start() and haul.scene.neighbors == before.scene.neighbors
-  expect haul == Haul { ..before, scene: haul.scene, is_lifted: false }
+  expect haul == Haul { ..before, scene: haul.scene, is_lifted: false, moved_from: none }
 }
 
 // Ann pushes the front that way, while Bo braces the back.

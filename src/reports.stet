@@ -1,7 +1,7 @@
 // Puts what happens to a piano into words.
 import ./drawing
 import ./grid { Direction, Turn }
-import ./haul { Beat, Haul, Trouble, shares }
+import ./haul { Beat, Haul, Run, Trouble, shares }
 import ./load
 import ./orders { Order }
 import ./piano { Motion }
@@ -50,8 +50,21 @@ pub fn status(haul: Haul, tram_now: Tram) -> Text {
   text
 }
 
+// How each beat went, and where that leaves the crew. `haul` is as the run left it.
+pub fn run_lines(haul: Haul, run: Run, tram_now: Tram) -> Text {
+  var lines = run.beats.chunks_by(beat => beat).map(same => beat_line(haul, same[0], same.size))
+  if run.is_set_down { lines.push(set_down_line(haul)) }
+  lines.push(match run.beats.last() {
+    some(:boarded) => drawing.close_view(haul, is_tram_in: true)
+    some(:stuck(_, snag) | :misses_tram(snag)) => situation(haul, tram_now, snag)
+    else => situation(haul, tram_now)
+  })
+
+  lines.join("\n")
+}
+
 // `haul` is as the beat left it. `count` is how many beats in a row went the same way.
-pub fn beat_line(haul: Haul, beat: Beat, count: Int) -> Text {
+fn beat_line(haul: Haul, beat: Beat, count: Int) -> Text {
   match beat {
     :moved(motion) => "The piano {motion_words(haul, motion, count)}."
     :boarded => "HEAVE! The piano rolls aboard the tram."
