@@ -38,7 +38,8 @@ pub type Action =
   | direct(Grip, Call)  // the porter there
   | dismiss(Grip)
 
-// An action that's refused changes nothing, and only the player who tried it is told.
+// An action that's refused changes nothing, and only the player who tried it is told. Each refusal
+// is worded by the function that fails with it.
 pub data Refusal { why: Text }
 
 pub data Finish { order: Order, beats: Int, is_helped: Bool }
@@ -213,32 +214,19 @@ fn Crew.perform(edit self, name: Name, action: Action, now: Now) -> Text {
 
   match action {
     :hold(grip) => @hold(name, grip)
-    :let_go => {
-      _ = @grip_of(name)
-      @release(name, "{name} lets go.")
-    }
+    :let_go => @let_go(name)
     :call(call) => @call(name, call, now)
     :nudge => @nudge(name, now)
     :rest => @rest(name, now)
     :back => @take_back(name, now)
-    :hire(grip) => "{name} hires a porter.\n{@hold(porter_name(grip), grip)}"
-    :direct(grip, call) => {
-      porter = porter_name(grip)
-      if @haul.holder(grip) != porter { fail Refusal { why: "There's no porter at that grip." } }
-      @calls[grip] = call
-      "At {name}'s word, {@call_line(porter, grip, call)}"
-    }
-    :dismiss(grip) => {
-      holder = @haul.holder(grip) else fail Refusal { why: "Nobody has that grip." }
-      if @is_attentive(holder) {
-        fail Refusal { why: "{holder} has to let go for themselves. {silence_advice}" }
-      }
-
-      @release(holder, "{name} waves {holder} off the piano.")
-    }
+    :hire(grip) => @hire(name, grip)
+    :direct(grip, call) => @direct(name, grip, call)
+    :dismiss(grip) => @dismiss(name, grip)
     :start(order, says_anyway) => @send_for(name, order, says_anyway, now)
   }
 }
+
+// ## Grips
 
 // The space keeps a player from having the same name.
 pub fn porter_name(grip: Grip) -> Text { "porter {grip.number()}" }
@@ -260,6 +248,24 @@ fn Crew.hold(edit self, name: Str, grip: Grip) -> Text {
   }
 
   @regripped("{name} takes hold at {grip.number()}, {grip.title}.", was_lifted)
+}
+
+fn Crew.let_go(edit self, name: Name) -> Text {
+  _ = @grip_of(name)
+  @release(name, "{name} lets go.")
+}
+
+fn Crew.hire(edit self, name: Name, grip: Grip) -> Text {
+  "{name} hires a porter.\n{@hold(porter_name(grip), grip)}"
+}
+
+fn Crew.dismiss(edit self, name: Name, grip: Grip) -> Text {
+  holder = @haul.holder(grip) else fail Refusal { why: "Nobody has that grip." }
+  if @is_attentive(holder) {
+    fail Refusal { why: "{holder} has to let go for themselves. {silence_advice}" }
+  }
+
+  @release(holder, "{name} waves {holder} off the piano.")
 }
 
 fn Crew.release(edit self, name: Str, headline: Str) -> Text {
@@ -286,10 +292,7 @@ fn Crew.regripped(edit self, headline: Str, was_lifted: Bool) -> Text {
   text
 }
 
-fn Crew.forget_calls(edit self) {
-  @calls.clear()
-  @deadline = none
-}
+// ## Resting, going back and starting again
 
 fn Crew.rest(edit self, name: Name, now: Now) -> Text {
   @forget_calls()
@@ -303,7 +306,12 @@ fn Crew.take_back(edit self, name: Name, now: Now) -> Text {
   match @haul.take_back() {
     none => {}
     some(:no_move) => fail Refusal { why: "There's no move to take back." }
-    some(:no_room(snag)) => fail Refusal { why: reports.no_way_back_line(@haul, snag) }
+    some(:no_room(snag)) => {
+      advice = if snag.obstacle is :neighbor(_) { "Rest to let them by" } else { "Try other grips" }
+      fail Refusal {
+        why: "You can't take the move back: {reports.snag_words(@haul, snag)}. {advice}.",
+      }
+    }
   }
 
   @forget_calls()
@@ -316,7 +324,12 @@ fn Crew.send_for(edit self, name: Name, order: Order, says_anyway: Bool, now: No
       fail Refusal { why: "The others have to let go of this piano first. {silence_advice}" }
     }
 
-    if not says_anyway { fail Refusal { why: reports.giving_up_line(@haul, order) } }
+    if not says_anyway {
+      number = order.number()
+      fail Refusal {
+        why: "That would give up this piano, at beat {@haul.beats}. To do it, type `order {number} anyway`. To list the orders, type `orders {number}`.",
+      }
+    }
   }
 
   "{name} sends for another piano.\n{@start(order, now)}"
@@ -328,15 +341,9 @@ fn Crew.start(edit self, order: Order, now: Now) -> Text {
   @briefing(now)
 }
 
-pub fn Crew.briefing(self, now: Now) -> Text {
-  order = @haul.scene.order
-  [
-    "Order {order.number()}: {reports.order_summary(order)}. Get it onto the tram at the top.",
-    drawing.whole_street(@haul, tram.at(now.time).is_in()),
-    drawing.legend,
-    reports.status(@haul, tram.at(now.time)),
-  ].join("\n")
-}
+// ## Looking and asking
+
+pub fn Crew.briefing(self, now: Now) -> Text { reports.briefing(@haul, tram.at(now.time)) }
 
 pub fn Crew.look(self, now: Now) -> Text {
   situation = reports.situation(@haul, tram.at(now.time))
@@ -355,14 +362,24 @@ pub fn Crew.hint(edit self, way_up: Chart, now: Now) -> Text {
   "{advice.line()}\nThis delivery will be marked \"{book.helped_mark}\", so it can't rank or set a record."
 }
 
-// ## Moving
+// ## Calls
 
 fn Crew.call(edit self, name: Name, call: Call, now: Now) -> Text {
   grip = @grip_of(name)
-  @calls[grip] = call
-  line = @call_line(name, grip, call)
+  line = @note_call(name, grip, call)
   if @awaited().is_empty() { return "{line}\n{@play_calls(now)}" }
   "{line} {@wait_for_calls(now)}"
+}
+
+fn Crew.direct(edit self, name: Name, grip: Grip, call: Call) -> Text {
+  porter = porter_name(grip)
+  if @haul.holder(grip) != porter { fail Refusal { why: "There's no porter at that grip." } }
+  "At {name}'s word, {@note_call(porter, grip, call)}"
+}
+
+fn Crew.note_call(edit self, name: Str, grip: Grip, call: Call) -> Text {
+  @calls[grip] = call
+  reports.call_line(@haul, name, Attempt { grip, effort: call.effort }, call.beats)
 }
 
 fn Crew.nudge(edit self, name: Name, now: Now) -> Text {
@@ -379,16 +396,9 @@ fn Crew.wait_for_calls(edit self, now: Now) -> Text {
   "Waiting for {@awaited().join(", ")}."
 }
 
-fn Crew.call_line(self, name: Str, grip: Grip, call: Call) -> Text {
-  direction = Attempt { grip, effort: call.effort }.direction(@haul.scene.pose.heading)
-  way = direction?.title else ""
-  length = if call.beats > 1 { " for {call.beats} beats" } else { "" }
-  match call.effort {
-    :push(_) => "{name} pushes {way}{length}."
-    :pull(_) => "{name} pulls {way}{length}."
-    :brace => "{name} braces."
-    :follow => "{name} follows."
-  }
+fn Crew.forget_calls(edit self) {
+  @calls.clear()
+  @deadline = none
 }
 
 fn Crew.is_member(self, name: Str) -> Bool { @members.any(member => member == name) }

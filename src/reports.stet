@@ -1,5 +1,6 @@
 // Puts what happens to a piano into words.
 import ./drawing
+import ./efforts { Attempt }
 import ./grid { Direction, Turn }
 import ./haul { Beat, Haul, Run, Trouble, shares }
 import ./load
@@ -30,12 +31,23 @@ pub fn timetable(tram_now: Tram) -> Text {
   "{tram_line(tram_now)} It comes every {tram.period_seconds} s, and stops for {tram.stop_seconds} s."
 }
 
+// The order, the whole street, and the state of the piano and its carriers.
+pub fn briefing(haul: Haul, tram_now: Tram) -> Text {
+  order = haul.scene.order
+  [
+    "Order {order.number()}: {order_summary(order)}. Get it onto the tram at the top.",
+    drawing.whole_street(haul, tram_now.is_in()),
+    drawing.legend,
+    status(haul, tram_now),
+  ].join("\n")
+}
+
 // The close view, and the state of the piano and its carriers.
 pub fn situation(haul: Haul, tram_now: Tram, snag: Snag? = none) -> Text {
   "{drawing.close_view(haul, tram_now.is_in(), snag?.cell)}\n{status(haul, tram_now)}"
 }
 
-pub fn status(haul: Haul, tram_now: Tram) -> Text {
+fn status(haul: Haul, tram_now: Tram) -> Text {
   posture = if haul.is_lifted { "carried" } else { "on the ground" }
   var text = "Beat {haul.beats}: {posture}, facing {haul.scene.pose.heading.title}. "
   text.add(tram_line(tram_now))
@@ -48,6 +60,18 @@ pub fn status(haul: Haul, tram_now: Tram) -> Text {
   }
 
   text
+}
+
+pub fn call_line(haul: Haul, name: Str, attempt: Attempt, beats: Int) -> Text {
+  direction = attempt.direction(haul.scene.pose.heading)
+  way = direction?.title else ""
+  length = if beats > 1 { " for {beats} beats" } else { "" }
+  match attempt.effort {
+    :push(_) => "{name} pushes {way}{length}."
+    :pull(_) => "{name} pulls {way}{length}."
+    :brace => "{name} braces."
+    :follow => "{name} follows."
+  }
 }
 
 // How each beat went, and where that leaves the crew. `haul` is as the run left it.
@@ -96,16 +120,6 @@ pub fn set_down_line(haul: Haul) -> Text {
   "The piano is set down safely where it is: {trouble_words(why)}."
 }
 
-pub fn no_way_back_line(haul: Haul, snag: Snag) -> Text {
-  advice = if snag.obstacle is :neighbor(_) { "Rest to let them by" } else { "Try other grips" }
-  "You can't take the move back: {snag_words(haul, snag)}. {advice}."
-}
-
-pub fn giving_up_line(haul: Haul, wanted: Order) -> Text {
-  number = wanted.number()
-  "That would give up this piano, at beat {haul.beats}. To do it, type `order {number} anyway`. To list the orders, type `orders {number}`."
-}
-
 fn trouble_words(trouble: Trouble) -> Text {
   match trouble {
     :unbalanced => "it needs a carrier in front (grip 1, 2 or 5) and one behind (3, 4 or 6)"
@@ -126,7 +140,7 @@ fn motion_words(haul: Haul, motion: Motion, count: Int) -> Text {
   }
 }
 
-fn snag_words(haul: Haul, snag: Snag) -> Text {
+pub fn snag_words(haul: Haul, snag: Snag) -> Text {
   obstacle: Str = match snag.obstacle {
     :fixture(tile) => tile.title
     :neighbor(name) => name

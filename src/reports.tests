@@ -1,5 +1,4 @@
 import random
-import ./efforts { Attempt }
 import ./haul { held, held_where_room }
 import ./moves { Repertoire }
 import ./piano { Grip }
