@@ -1,5 +1,7 @@
 // A crew of players around one piano. It collects their calls, and moves when everyone who has hold
 // has made one. Each method returns what the whole crew should be told.
+part crew_rules
+
 import ./book
 import ./chart { Chart }
 import ./drawing
@@ -82,135 +84,29 @@ pub fn Crew.leave(edit self, name: Name) -> Text {
 // ## Actions
 
 pub fn Crew.act(edit self, name: Name, action: Action, now: Now) -> Text fails Refusal {
-  // **Refusals** change nothing.
-  claim if fails { identical(self, old self) }
-
-  // **Leaving.** Anyone who has hold can let go, and being dismissed is the same as letting go.
-  claim if action is :let_go {
-    if (old @haul).grip_of(name) is none {
-      fails
-    } else {
-      succeeds and @haul.was_let_go(old @haul, name)
-    }
-  }
-
-  claim if action is :dismiss(grip) {
-    if (old @haul).holder(grip) is some(holder) and not (old self).is_attentive(holder) {
-      succeeds and @haul.was_let_go(old @haul, holder)
-    } else {
-      fails
-    }
-  }
+  // An action works exactly when it's allowed. **Refusals** change nothing.
+  claim succeeds == (old self).allows(name, action)
+  claim if succeeds { @has_carried_out(old self, name, action) } else { identical(self, old self) }
 
   // **Keeping the piano.** Once a beat has passed, only an order that says `anyway` gives it up.
   claim if old @haul.beats > 0 and action is not :start(_, true) { @has_kept_piano(old self) }
-
-  // Any order works before the first beat. After that, one that says `anyway` does, unless another
-  // carrier is paying attention.
-  claim if action is :start(order, says_anyway) {
-    if old @haul.beats <= 0 or (says_anyway and not (old self).is_held_by_another(name)) {
-      succeeds and @haul.scene.order == order and @haul.beats == 0
-    } else {
-      fails
-    }
-  }
-
-  // **A rest** drops the calls that were waiting, and ends the wait.
-  claim if action is :rest { succeeds and @calls.is_empty() and @deadline is none }
-
-  // **Taking a move back** works once, for anyone who has hold, exactly when there's room.
-  claim if action is :back {
-    if (old @haul).grip_of(name) is not none and (old @haul).can_take_back() {
-      succeeds and @haul.was_taken_back(old @haul)
-    } else {
-      fails
-    }
-  }
-
-  claim if succeeds and action is :back { @calls.is_empty() and @deadline is none }
-
-  // It never wins back a beat or any breath.
-  claim if action is :back {
-    @haul.beats == old @haul.beats
-      and every anyone: Text { @haul.breath(anyone) == (old @haul).breath(anyone) }
-  }
-
-  // Only a call makes a move to take back, and a new piano has none.
-  claim if succeeds {
-    match action {
-      :call(_) => @has_noted_move(old self)
-      :back | :start(_, _) => @haul.moved_from is none
-      else => @haul.moved_from == old @haul.moved_from and @haul.scene.pose == old @haul.scene.pose
-    }
-  }
 
   // **The tram.** A piano is only delivered while the timetable has the tram in.
   claim if @finish != old @finish { tram.at(now.time).is_in() }
 
   // **Hints.** Only a new order clears the mark, unless a delivery takes it along.
-  claim if succeeds and action is :start(_, _) {
-    not @haul.is_helped
-  } else {
-    @has_kept_mark(old self)
-  }
+  claim if action is not :start(_, _) { @has_kept_mark(old self) }
 
-  // **Waiting.** A player's call is played at once or gets a deadline, which is never put off.
-  claim if succeeds and action is :call(_) { @calls.is_empty() or @deadline is not none }
-  claim if @deadline is some(deadline) { deadline == (old @deadline else now.steady + 30s) }
-  claim if old @deadline is not none and @deadline is none { @calls.is_empty() }
-
-  // **Silence.** Any member can start the wait for a silent carrier. One who has hold makes a call.
-  claim if action is :call(_)
-      and (old @haul).grip_of(name) is not none
-      and any other in (old @haul).carriers {
-        other.name != name and (old self).is_awaited(other)
-      } {
-    succeeds and @deadline is not none
-  }
-
-  // One without hold nudges, which leaves the piano and the calls as they were.
-  claim if action is :nudge {
-    if (old @haul).grip_of(name) is none
-        and any carrier in (old @haul).carriers { (old self).is_awaited(carrier) } {
-      succeeds and @deadline is not none and identical((@haul, @calls), (old @haul, old @calls))
-    } else {
-      fails
-    }
-  }
+  // **Waiting.** A deadline is never put off.
+  claim @has_kept_deadline(old self, now)
 
   news = @perform(name, action, now)
   @daydreamers.swap_remove(name)
   news
 }
 
-spec fn Crew.is_held_by_another(self, name: Name) -> Bool {
-  any carrier in @haul.carriers { carrier.name != name and @is_attentive(carrier.name) }
-}
-
-// The crew is on the same order with none of its beats lost, or else it has delivered that piano.
-spec fn Crew.has_kept_piano(self, before: Crew) -> Bool {
-  (@haul.scene.order == before.haul.scene.order and @haul.beats >= before.haul.beats)
-    or (@finish is some(finish)
-      and finish.order == before.haul.scene.order
-      and finish.beats > before.haul.beats)
-}
-
-// The piano is marked as it was, or else it was delivered with that mark and the next has none.
-spec fn Crew.has_kept_mark(self, before: Crew) -> Bool {
-  (@finish == before.finish and @haul.is_helped == before.haul.is_helped)
-    or (@finish?.is_helped == before.haul.is_helped and not @haul.is_helped)
-}
-
-// If the piano has gone anywhere, the move to take back began where it stood before. A delivery
-// leaves none.
-spec fn Crew.has_noted_move(self, before: Crew) -> Bool {
-  (@finish == before.finish and @haul.has_noted_move(before.haul))
-    or (@finish is not none and @haul.beats == 0 and @haul.moved_from is none)
-}
-
 fn Crew.perform(edit self, name: Name, action: Action, now: Now) -> Text {
-  claim if @deadline is some(deadline) { deadline == (old @deadline else now.steady + 30s) }
-  claim if old @deadline is not none and @deadline is none { @calls.is_empty() }
+  claim @has_kept_deadline(old self, now)
 
   match action {
     :hold(grip) => @hold(name, grip)

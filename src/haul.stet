@@ -140,6 +140,11 @@ pub fn Haul.trouble(self) -> Trouble? { trouble(@scene, @carriers, @breaths) }
 
 pub type GripRefusal = taken(by: Text) | no_room | out_of_breath
 
+// A grip is only refused for one of these reasons.
+pub spec fn Haul.can_take_hold(self, name: Str, grip: Grip) -> Bool {
+  @holder(grip) is none and @scene.obstacle_at(@scene.stand(grip)) is none and @breath(name) > 0
+}
+
 // Someone who already has hold moves to the new grip.
 pub fn Haul.take_hold(edit self, name: Str, grip: Grip) -> GripRefusal? {
   claim identical(@scene, old @scene)
@@ -152,11 +157,7 @@ pub fn Haul.take_hold(edit self, name: Str, grip: Grip) -> GripRefusal? {
   // **Breath.** Taking hold takes no beat, and gives nobody any breath back.
   claim identical(@breaths, old @breaths) and @beats == old @beats
 
-  // A grip is only refused for one of these reasons.
-  claim (result is none)
-    == ((old self).holder(grip) is none
-      and @scene.obstacle_at(@scene.stand(grip)) is none
-      and (old self).breath(name) > 0)
+  claim (result is none) == (old self).can_take_hold(name, grip)
 
   if @holder(grip) is some(holder) { return :taken(holder) }
   if @scene.obstacle_at(@scene.stand(grip)) is not none { return :no_room }
@@ -419,7 +420,7 @@ pub fn Haul.run(edit self, attempts: [Attempt], length: Int, is_tram_in: Bool) -
   require length >= 1
   claim @scene.order == old @scene.order and @beats >= old @beats and @is_helped == old @is_helped
   claim if result.has_boarded() { is_tram_in and @beats > old @beats }
-  claim @has_noted_move(old self)
+  claim if not result.has_boarded() { @has_noted_move(old self) }
 
   began_at = @scene.pose
   var beats = List<Beat>(), is_set_down = false
