@@ -209,7 +209,9 @@ pub fn breath_after(breath: Breath, share: Size, work: Work) -> Breath {
   max(breath - share / work.divisor - work.extra_breath, 0)
 }
 
-// **Tiring.** Of two carriers who do the same, the one who bears more never outlasts the other.
+// Of two carriers who do the same, the one who bears more never outlasts the other. Nothing calls
+// this, since it's no step in another proof. It covers what haul's `lower_tires_sooner` leaves out:
+// two carriers on one step, whose shares differ by a leftover kilo.
 pub proof fn heavier_tires_sooner(a: Breath, b: Breath, heavy: Size, light: Size, work: Work) {
   require a <= b, heavy >= light
   claim breath_after(a, heavy, work) <= breath_after(b, light, work)

@@ -91,13 +91,24 @@ pub fn Scene.obstacle_at(self, cell: Cell, is_boarding: Bool = false) -> Obstacl
 
 // What would stop this move, with carriers at these grips.
 pub fn Scene.snag(self, motion: Motion, grips: [Grip], is_boarding: Bool = false) -> Snag? {
-  claim if result is none {
-    every touch in piano.sweep(@order.shape, @pose, motion) {
-      is_vacant(@order, @neighbors, touch.cell) and (is_boarding or @tile(touch.cell) is not :berth)
-    }
+  // **Partway.** A move that would cross a wall or a neighbor is always stopped.
+  claim if result is none { @is_clear_for(motion, grips) }
+
+  // **The stuck corner** is the one that the sweep gives for the first square that's blocked. If no
+  // corner is named, the piano itself would get through.
+  claim @first_blocked(motion, is_boarding) == match result {
+    some(Snag { part: :corner(corner), cell, .. }) => some(Touch { cell, corner })
+    else => none
   }
 
-  claim if result is none { @is_clear_for(motion, grips) }
+  // The obstacle that's named is really there, and a carrier who is named would walk into it.
+  claim if result is some(snag) { @obstacle_at(snag.cell, is_boarding) == snag.obstacle }
+  claim if result is some(Snag { part: :carrier(grip), cell, .. }) {
+    grips.has(grip) and piano.walk(@order.shape, @pose, motion, grip).has(cell)
+  }
+
+  // This is no rule, but a step in the proof of `shift`. It follows from the first claim, since a
+  // walk ends where its carrier stops, but the prover only sees that where the walks are made.
   claim if result is none {
     every grip in grips {
       is_vacant(
@@ -105,17 +116,6 @@ pub fn Scene.snag(self, motion: Motion, grips: [Grip], is_boarding: Bool = false
         @neighbors,
         piano.stand(@order.shape, piano.moved(@order.shape, @pose, motion), grip),
       )
-    }
-  }
-
-  // **The stuck corner** is the one that the sweep gives for the first square that's blocked. A
-  // carrier is only named if the piano itself would get through.
-  claim if result is some(snag) {
-    @obstacle_at(snag.cell, is_boarding) == snag.obstacle and match snag.part {
-      :corner(corner) => @first_blocked(motion, is_boarding) == Touch { cell: snag.cell, corner }
-      :carrier(grip) => grips.has(grip)
-        and @first_blocked(motion, is_boarding) is none
-        and piano.walk(@order.shape, @pose, motion, grip).has(snag.cell)
     }
   }
 
@@ -138,26 +138,6 @@ spec fn Scene.first_blocked(self, motion: Motion, is_boarding: Bool) -> Touch? {
 }
 
 fn Scene.carrier_snag(self, motion: Motion, grip: Grip, is_boarding: Bool) -> Snag? {
-  claim if result is some(snag) {
-    snag.part == :carrier(grip)
-      and @obstacle_at(snag.cell, is_boarding) == snag.obstacle
-      and piano.walk(@order.shape, @pose, motion, grip).has(snag.cell)
-  }
-
-  claim if result is none {
-    every cell in piano.walk(@order.shape, @pose, motion, grip) {
-      is_vacant(@order, @neighbors, cell)
-    }
-  }
-
-  claim if result is none {
-    is_vacant(
-      @order,
-      @neighbors,
-      piano.stand(@order.shape, piano.moved(@order.shape, @pose, motion), grip),
-    )
-  }
-
   for cell in piano.walk(@order.shape, @pose, motion, grip) {
     if @obstacle_at(cell, is_boarding) is some(obstacle) {
       return Snag { part: :carrier(grip), obstacle, cell }
@@ -169,6 +149,7 @@ fn Scene.carrier_snag(self, motion: Motion, grip: Grip, is_boarding: Bool) -> Sn
 
 // Makes the whole move, or returns what stops it.
 pub fn Scene.shift(edit self, motion: Motion, grips: [Grip], is_boarding: Bool = false) -> Snag? {
+  // The answer is `snag`'s, so all that it claims holds here too.
   claim result == (old self).snag(motion, grips, is_boarding)
   claim if result is none {
     @pose == piano.moved(@order.shape, old @pose, motion)
@@ -176,16 +157,10 @@ pub fn Scene.shift(edit self, motion: Motion, grips: [Grip], is_boarding: Bool =
     @pose == old @pose
   }
 
+  // **The tram.** Only a piano that's boarding gets onto the track.
   claim if not is_boarding and (old self).is_off_track() { @is_off_track() }
 
-  // **Partway.** The piano crosses no wall and no neighbor on the way either.
-  claim if result is none {
-    every touch in piano.sweep(@order.shape, old @pose, motion) {
-      is_vacant(@order, @neighbors, touch.cell)
-    }
-  }
-
-  claim if result is none { (old self).is_clear_for(motion, grips) }
+  // **Carriers** end the move on no wall and no neighbor.
   claim if result is none {
     every grip in grips { @has_room_at(grip) }
   }
