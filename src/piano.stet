@@ -208,9 +208,21 @@ pub fn walk(shape: Shape, pose: Pose, motion: Motion, grip: Grip) -> List<Cell> 
   path
 }
 
-// Such a point says nothing of which squares a path enters, since only rounding puts it in one.
+// ## Passing a corner
+// A carrier who goes diagonally through the point where four squares meet enters neither square at
+// the side. Rounding could put them in one in two ways, so it takes two checks:
+// - A frame may catch them at that very point, where `cell_under` could give any of the four. So
+//   `walk` leaves out a frame that `is_at_corner`.
+// - The frames before and after it are then in diagonal squares, as they also are if no frame
+//   caught them there. So `corner_cut` has to see that they crossed both edges at the same instant.
+
+// Two places, or two instants, that are this close differ only by rounding.
+const place_tolerance = 1e-9    // in squares
+const instant_tolerance = 1e-9  // as a fraction of the time between two frames
+
 fn is_at_corner(point: (F64, F64)) -> Bool {
-  (point.0 - point.0.round()).abs() < 1e-9 and (point.1 - point.1.round()).abs() < 1e-9
+  (point.0 - point.0.round()).abs() < place_tolerance
+    and (point.1 - point.1.round()).abs() < place_tolerance
 }
 
 // A carrier has no margin, so on the way from one frame to the next they can cut the corner of a
@@ -221,7 +233,7 @@ fn corner_cut(from: (F64, F64), to: (F64, F64)) -> Cell? {
   if start.x == end.x or start.y == end.y { return none }
   x_crossed_at = (F64(max(start.x, end.x)) - from.0) / (to.0 - from.0)
   y_crossed_at = (F64(max(start.y, end.y)) - from.1) / (to.1 - from.1)
-  if (x_crossed_at - y_crossed_at).abs() < 1e-9 { return none }  // straight through the corner
+  if (x_crossed_at - y_crossed_at).abs() < instant_tolerance { return none }
   if x_crossed_at < y_crossed_at { Cell { ..start, x: end.x } } else { Cell { ..start, y: end.y } }
 }
 
