@@ -174,7 +174,7 @@ take the library's tables on trust.
 - **A move** is made if the crew can lift the piano, nothing is in the way, and nobody's exact share
   of the weight would be over 120 kg. In the street, the obstacle that's named is really in the way.
 - **Shares** add up to the piano's weight, and rounding moves each by under 1 kg. On stairs, a lower
-  carrier bears more, and tires sooner for the same work.
+  carrier bears more, and tires sooner, given the same breath and the same work.
 - **Holding.** A piano is only off the ground while it has a carrier in each half, and each carrier
   has some breath and bears 120 kg at most. When one lets go or leaves, it doesn't move, and it stays
   up exactly when the others can hold it.
@@ -182,13 +182,14 @@ take the library's tables on trust.
   puts a piano on the track only by putting all of it aboard.
 - **`back`** works exactly when the player has a grip, there's a move to take back, and there's room.
   It sets the piano down where that move began, and changes no count of beats and nobody's breath.
-- **Keeping the piano.** Once a beat has passed, nothing that a crew does swaps its undelivered piano,
-  except an order that says `anyway`. A command that's refused changes no crew, piano or player.
+- **Keeping the piano.** Once a beat has passed, a crew at work stays on its order until it delivers,
+  unless an order says `anyway`. A command that's refused changes no crew, piano or player.
 - **Waiting.** A player's call or nudge that has to wait gets a deadline, which is set 30 seconds
   ahead and isn't put off. Once the crew stops waiting, whoever hadn't called can be dismissed, and
   doesn't hold up a new order.
-- **The book** never changes, removes or repeats a delivery, and one that's marked there as helped
-  never ranks. A crew is only told that a delivery is in the book once the book has said so.
+- **The book** never changes or removes a delivery, and entering one again doesn't add it twice. One
+  that's marked there as helped never ranks. A crew is only told that a delivery is in the book once
+  the book has said so.
 - **A hint** marks the piano until it's delivered or given up, and changes nothing else about the
   crew. The foreman never says to wait for a tram that's in.
 

@@ -4,7 +4,6 @@ part crew_rules
 
 import ./book
 import ./chart { Chart }
-import ./drawing
 import ./efforts { Attempt, Effort }
 import ./foreman
 import ./haul { Carrier, Haul }
@@ -106,6 +105,7 @@ pub fn Crew.act(edit self, name: Name, action: Action, now: Now) -> Text fails R
 }
 
 fn Crew.perform(edit self, name: Name, action: Action, now: Now) -> Text {
+  // This is a step in the proof of `act`.
   claim @has_kept_deadline(old self, now)
 
   match action {
