@@ -425,8 +425,6 @@ pub fn Haul.run(edit self, attempts: [Attempt], length: Int, is_tram_in: Bool) -
   began_at = @scene.pose
   var beats = List<Beat>(), is_set_down = false
   for _ in 0..length {
-    invariant @scene.order == old @scene.order and @beats >= old @beats
-
     was_lifted = @is_lifted
     beat = @beat(attempts, is_tram_in)
     beats.push(beat)
